@@ -1,0 +1,28 @@
+// What the repairer asks of a watch.
+import json { Json }
+import ./positions { Position }
+import ./units { Amplitude, Rate, Tenths }
+
+// The target for every position's rate. Both edges are inside it.
+pub data Band is Json { low: Rate, high: Rate } where low < high
+
+pub fn Band.width(self) -> Tenths { @high - @low }
+
+pub fn Band.holds(self, rate: Tenths) -> Bool { @low <= rate <= @high }
+
+pub type SettlingSeconds = Int where 1 <= it <= 3600
+
+pub data Limits is Json {
+  band: Band,
+  min_amplitude: Amplitude,
+  settling_seconds: SettlingSeconds,
+  positions: List<Position>,
+} where positions.size > 0
+
+// These suit an everyday mechanical wristwatch, which seldom rests with its crown to the right.
+pub const everyday = Limits {
+  band: Band { low: -50, high: 100 },
+  min_amplitude: 220,
+  settling_seconds: 30,
+  positions: [:dial_up, :dial_down, :crown_down, :crown_left, :crown_up],
+}
