@@ -1,0 +1,65 @@
+// A round is the readings that were taken between one adjustment and the next.
+import json { Json }
+import ./limits { Limits, SettlingSeconds }
+import ./positions { Position }
+import ./units { Amplitude, Rate, Tenths }
+
+// A reading carries the evidence that the watch had settled, so no other kind can be made or
+// loaded.
+pub data Reading is Json {
+  rate: Rate,
+  amplitude: Amplitude,
+  laid_at: Moment,
+  settling_seconds: SettlingSeconds,
+  taken_at: Moment,
+} where taken_at - laid_at >= Duration.from_seconds(settling_seconds)
+
+pub table Work | label: Str {
+  slowed       | "Nudged slower"
+  quickened    | "Nudged faster"
+  inspected    | "Worked on the movement"
+}
+
+pub Work is Json
+
+pub data Adjustment is Json { work: Work, note: Text, made_at: Moment }
+
+// A round keeps its own limits, so that changing them later doesn't rewrite the past.
+pub data Round is Json {
+  opened_by: Adjustment?,
+  limits: Limits,
+  readings: Map<Position, Reading> = Map(),
+}
+
+// The positions that the limits ask for, and that have no reading yet.
+pub fn Round.missing(self) -> List<Position> {
+  @limits.positions.filter(position => not @readings.has(position))
+}
+
+// The positions to show. One that's dropped from the limits stays for as long as it has a reading.
+pub fn Round.positions(self) -> List<Position> {
+  Position.all.filter(position => @limits.positions.has(position) or @readings.has(position))
+}
+
+// The stretch of rates that a round's dots cover.
+pub data Cluster { slowest: Rate, fastest: Rate }
+
+pub fn Cluster.width(self) -> Tenths { @fastest - @slowest }
+
+pub fn Round.cluster(self) -> Cluster? {
+  claim (result is none) == @readings.is_empty()
+  claim if result is some(cluster) {
+    every _, reading in @readings { cluster.slowest <= reading.rate <= cluster.fastest }
+      and any _, reading in @readings { reading.rate == cluster.slowest }
+      and any _, reading in @readings { reading.rate == cluster.fastest }
+  }
+
+  rates = @readings.values().map(reading => reading.rate)
+  Cluster { slowest: try rates.min(), fastest: try rates.max() }
+}
+
+pub fn Round.lowest_amplitude(self) -> Amplitude? {
+  @readings.values().map(reading => reading.amplitude).min()
+}
+
+pub fn Round.is_weak(self, reading: Reading) -> Bool { reading.amplitude < @limits.min_amplitude }

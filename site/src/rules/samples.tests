@@ -1,0 +1,22 @@
+// Rounds for tests to judge and describe.
+import ./limits
+import ./positions { Position }
+import ./round { Reading, Round }
+import ./units { Amplitude, Rate }
+
+// Gives the rates to the positions in order. The band is −5.0 to +10.0, the least amplitude is
+// 220°, and five positions make the round complete.
+pub fn round_of(rates: [Rate], last_amplitude: Amplitude = 270) -> Round {
+  var round = Round { opened_by: none, limits: limits.everyday }
+  for index, rate in rates {
+    round.readings[Position.all[index]] = Reading {
+      rate,
+      amplitude: if index == rates.size - 1 { last_amplitude } else { 270 },
+      laid_at: Moment.epoch(),
+      settling_seconds: 30,
+      taken_at: Moment.epoch() + 30s,
+    }
+  }
+
+  round
+}
