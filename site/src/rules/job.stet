@@ -1,0 +1,122 @@
+// The steps of regulating one watch: wind it, lay it down, wait, read it, and adjust it.
+import json { Json }
+import ./limits { Limits }
+import ./positions { Position }
+import ./round { Adjustment, Reading, Round }
+import ./units { Amplitude, Rate }
+
+// One spell of lying still in one position.
+pub data Rest is Json { position: Position, since: Moment }
+
+// After its reading a watch is still lying as it was, so a typo can be mended without a new wait.
+pub type Stage = in_hand | resting(Rest) | timed(Rest)
+pub Stage is Json
+
+pub type Refusal = not_wound | not_settled | moved
+
+// Other files can read these fields, but can change them only by the steps below.
+pub type Job {
+  pub readonly earlier: List<Round>,
+  pub readonly round: Round,
+  pub readonly wound_at: Moment?,
+  pub readonly stage: Stage,
+}
+  // Nothing is timed in a round until the watch has been wound for it.
+  claim if @wound_at is none { @stage is :in_hand and @round.readings.is_empty() }
+
+pub Job is Json
+
+pub fn Job.new(limits: Limits) -> Job {
+  Job { earlier: [], round: Round { opened_by: none, limits }, wound_at: none, stage: :in_hand }
+}
+
+pub fn Job.round_number(self) -> Int { @earlier.size + 1 }
+
+// Winding disturbs the balance, so it ends any countdown.
+pub fn Job.wind(edit self, now: Moment) {
+  claim identical(self, Job { ..old self, wound_at: now, stage: :in_hand })
+
+  @wound_at = now
+  @stage = :in_hand
+}
+
+// Starts the countdown from the top, even if the watch was in this position already.
+pub fn Job.lay(edit self, position: Position, now: Moment) {
+  claim fails == (old @wound_at is none)
+  claim if succeeds { @stage == :resting(Rest { position, since: now }) }
+  claim identical(@round, old @round) and identical(@earlier, old @earlier)
+
+  if @wound_at is none { fail Refusal.not_wound }
+  @stage = :resting(Rest { position, since: now })
+}
+
+pub fn Job.pick_up(edit self) {
+  claim identical(self, Job { ..old self, stage: :in_hand })
+
+  @stage = :in_hand
+}
+
+pub fn Job.settling_time(self) -> Duration { Duration.from_seconds(@round.limits.settling_seconds) }
+
+pub fn Job.time_left(self, rest: Rest, now: Moment) -> Duration {
+  max(0s, @settling_time() - (now - rest.since))
+}
+
+// `rest` is the one that she was looking at as she typed. If the watch has been moved or adjusted
+// since, perhaps in another tab, then the numbers belong to the past and are refused.
+pub fn Job.record(edit self, rest: Rest, rate: Rate, amplitude: Amplitude, now: Moment) {
+  spec waited = now.micros() - rest.since.micros()
+  spec has_settled = waited >= old @round.limits.settling_seconds * 1_000_000
+  claim succeeds == (old @stage == :resting(rest) and has_settled)
+  claim if fails { identical(self, old self) }
+  claim if succeeds {
+    @round.readings.get(rest.position) is some(reading)
+      and reading.rate == rate
+      and reading.amplitude == amplitude
+  }
+
+  claim every other: Position {
+    other == rest.position or @round.readings.get(other) == (old @round).readings.get(other)
+  }
+
+  claim identical(@earlier, old @earlier) and @round.limits == old @round.limits
+
+  if @stage != :resting(rest) { fail Refusal.moved }
+  if @time_left(rest, now) > 0s { fail Refusal.not_settled }
+  @round.readings[rest.position] = Reading {
+    rate,
+    amplitude,
+    laid_at: rest.since,
+    settling_seconds: @round.limits.settling_seconds,
+    taken_at: now,
+  }
+
+  @stage = :timed(rest)
+}
+
+// Lets the latest reading be typed again, so long as the watch hasn't been moved.
+pub fn Job.reopen(edit self) {
+  claim @stage == if old @stage is :timed(rest) { :resting(rest) } else { old @stage }
+  claim identical(@round, old @round) and identical(@earlier, old @earlier)
+
+  if @stage is :timed(rest) { @stage = :resting(rest) }
+}
+
+pub fn Job.adjust(edit self, adjustment: Adjustment) {
+  claim @earlier == old @earlier + [old @round]
+  claim @round.opened_by == adjustment and @round.limits == old @round.limits
+
+  // Neither a reading nor a countdown from before the adjustment can count after it.
+  claim @round.readings.is_empty() and @stage == :in_hand and @wound_at is none
+
+  fresh = Round { opened_by: adjustment, limits: @round.limits }
+  @earlier.push(replace(edit @round, fresh))
+  @wound_at = none
+  @stage = :in_hand
+}
+
+pub fn Job.set_limits(edit self, limits: Limits) {
+  claim identical(self, Job { ..old self, round: Round { ..old @round, limits } })
+
+  @round.limits = limits
+}

@@ -1,0 +1,73 @@
+import json
+import ./limits
+import ./verdict { judge }
+
+fn at(time: Duration) -> Moment { Moment.epoch() + time }
+
+const dial_up = Rest { position: :dial_up, since: at(0s) }
+const nudge = Adjustment { work: :slowed, note: "", made_at: at(1h) }
+
+fn resting_job() -> Job {
+  var job = Job(limits.everyday)
+  job.wind(at(0s))
+  job.lay(:dial_up, at(0s))
+  job
+}
+
+fn time_well(edit job: Job, positions: [Position]) {
+  job.wind(at(2h))
+  for position in positions {
+    job.lay(position, at(2h))
+    job.record(Rest { position, since: at(2h) }, 20, 270, at(3h))
+  }
+}
+
+test "a watch has to be wound before it's laid down" {
+  var job = Job(limits.everyday)
+  expect job.lay(:dial_up, at(0s)) fails :not_wound
+}
+
+test "a reading is accepted the moment that the settling time runs out, and only once" {
+  var job = resting_job()
+  expect job.record(dial_up, 40, 270, at(29_999ms)) fails :not_settled
+  expect job.record(dial_up, 40, 270, at(-1h)) fails :not_settled
+  job.record(dial_up, 40, 270, at(30s))
+  expect job.record(dial_up, 50, 270, at(31s)) fails :moved
+  expect job.round.readings.get(:dial_up)?.rate == 40
+}
+
+test "laying the watch down again starts the wait over" {
+  var job = resting_job()
+  job.lay(:dial_up, at(20s))
+  expect job.record(dial_up, 40, 270, at(30s)) fails :moved
+  expect job.time_left(Rest { position: :dial_up, since: at(20s) }, at(30s)) == 20s
+}
+
+test "a typo can be mended until the watch is moved" {
+  var job = resting_job()
+  job.record(dial_up, 400, 270, at(30s))
+  job.reopen()
+  job.record(dial_up, 40, 270, at(31s))
+  job.pick_up()
+  job.reopen()
+  expect job.record(dial_up, 4, 270, at(32s)) fails :moved
+  expect job.round.readings.get(:dial_up)?.rate == 40
+}
+
+test "good readings from either side of an adjustment don't add up to a pass" {
+  var job = Job(limits.everyday)
+  time_well(edit job, [:dial_up, :dial_down])
+  job.adjust(nudge)
+  time_well(edit job, [:crown_down, :crown_left, :crown_up])
+  expect judge(job.round) == :unfinished
+  time_well(edit job, [:dial_up, :dial_down])
+  expect judge(job.round) == :pass
+}
+
+test "a saved job loads, unless a reading in it was taken too soon" {
+  var job = resting_job()
+  job.record(dial_up, 40, 270, at(30s))
+  saved = json.encode(job)
+  expect json.try_decode<Job>(saved) == job
+  expect json.try_decode<Job>(saved.replace("00:00:30", "00:00:29")) is none
+}
