@@ -1,0 +1,14 @@
+main { display: grid; gap: 2rem; max-width: 66rem; margin-inline: auto; padding: 2rem 1.25rem 4rem }
+
+.hero { display: grid; grid-template-columns: 1fr 23rem; align-items: center; gap: 1.5rem 3rem }
+.pitch { display: grid; justify-items: start; gap: 1.25rem }
+.pitch h1 { font-size: clamp(2.4rem, 6vw, 4rem); line-height: 1 }
+.pitch p { max-width: 31rem; font-size: 1.25rem; color: var(--muted-foreground) }
+
+figure { margin: 0 }
+figcaption { margin-top: 0.4rem; font: italic 1.15rem var(--font-heading); text-align: center }
+
+@media (width < 48rem) {
+  .hero { grid-template-columns: 1fr }
+  figure { order: -1; width: 15rem; justify-self: center }
+}
