@@ -26,3 +26,17 @@ pub const everyday = Limits {
   settling_seconds: 30,
   positions: [:dial_up, :dial_down, :crown_down, :crown_left, :crown_up],
 }
+
+pub const vintage = Limits {
+  band: Band { low: -100, high: 300 },
+  min_amplitude: 190,
+  settling_seconds: 45,
+  positions: [:dial_up, :dial_down, :crown_down],
+}
+
+pub const fine = Limits {
+  band: Band { low: -40, high: 60 },
+  min_amplitude: 240,
+  settling_seconds: 60,
+  positions: Position.all,
+}

@@ -8,6 +8,9 @@ main { display: grid; gap: 2rem; max-width: 66rem; margin-inline: auto; padding:
 figure { margin: 0 }
 figcaption { margin-top: 0.4rem; font: italic 1.15rem var(--font-heading); text-align: center }
 
+.watches { padding-block: 0.4rem }
+.watches a { font-weight: 600; overflow-wrap: anywhere }
+
 @media (width < 48rem) {
   .hero { grid-template-columns: 1fr }
   figure { order: -1; width: 15rem; justify-self: center }

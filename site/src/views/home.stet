@@ -1,8 +1,15 @@
 // The first screen.
+import icons { Icon }
+import router
+import widgets/dialog
+import ../bench { Watch }
 import ../rules/positions { Position }
+import ./limits_dialog { Details, LimitsDialog }
 import ./watch_drawing { WatchDrawing }
 
 pub view Home() {
+  var is_adding = false
+
   <main>
     <section class="hero">
       <div class="pitch">
@@ -11,10 +18,54 @@ pub view Home() {
           "Time it in each position, and see whether the regulator can bring it in "
           "before you spend an afternoon nudging."
         </p>
+        <button class="primary big" on.click={@is_adding = true}>"Time a watch"</button>
       </div>
       <TurningWatch/>
     </section>
+    if not bench.watches.is_empty() {
+      <section class="stack">
+        <h2>"On your bench"</h2>
+        <ul class="list panel watches" tabindex="-1">
+          for watch in bench.watches { <WatchRow watch={watch}/> }
+        </ul>
+      </section>
+    }
   </main>
+  if @is_adding {
+    <LimitsDialog
+      title="A new watch"
+      accept="Put it on the bench"
+      first={Details { name: "", limits: bench.defaults }}
+      on.save={open(bench.add(value.name, value.limits))}
+      on.close={@is_adding = false}
+    />
+  }
+}
+
+fn open(id: Int) { router.push("?watch={id}") }
+
+view WatchRow(watch: Watch) {
+  action ask_to_remove() {
+    skip if running
+
+    id = watch.id
+    is_sure = await dialog.confirm(
+      "Remove {watch.name}?",
+      detail: "All of its readings will be erased.",
+      accept: "Remove",
+      is_destructive: true,
+    )
+    if is_sure { bench.remove(id) }
+  }
+
+  <li>
+    <div>
+      <a href="?watch={watch.id}">{watch.name}</a><small>"Round {watch.job.round_number()}"</small>
+    </div>
+    <button class="ghost icon" aria-label="Remove {watch.name}" on.click={ask_to_remove()}>
+      <Icon name={icons.trash_2}/>
+    </button>
+  </li>
 }
 
 // It goes through the positions once, and then keeps still.

@@ -1,0 +1,94 @@
+// The form for a watch's name and limits, which serves both to add a watch and to change one.
+import widgets/dialog
+import ../bench
+import ../rules/draft { Draft, Mistake }
+import ../rules/limits { Limits, everyday, fine, vintage }
+import ../rules/positions { Position }
+
+pub data Details { name: Text, limits: Limits }
+
+pub view LimitsDialog(title: Str, accept: Str, first: Details, on.save: Details, on.close) {
+  var name = first.name
+  var draft = Draft(first.limits)
+  var is_default = false
+  var mistake: Mistake? = none
+
+  fn save() {
+    chosen = @draft.limits() catch found {
+      @mistake = found
+      return
+    }
+
+    if @is_default { bench.set_defaults(chosen) }
+    on.save(Details { name: @name, limits: chosen })
+    on.close()
+  }
+
+  <dialog.Dialog aria-label={title} on.close={on.close()}>
+    <form autocomplete="off" on.submit={save()} on.input={@mistake = none}>
+      <h2>{title}</h2>
+      <label>
+        "Name or ticket number"
+        <input maxlength="60" placeholder="Mrs. Okafor’s Seamaster" value={edit @name}/>
+      </label>
+      <Presets draft={edit @draft}/>
+      <Numbers draft={edit @draft}/>
+      <Positions draft={edit @draft}/>
+      <label>
+        <input type="checkbox" checked={edit @is_default}/>
+        "Start new watches with these limits"
+      </label>
+      if @mistake is some(mistake) { <p class="danger" role="alert">{mistake.message}</p> }
+      <footer>
+        <button type="button" on.click={on.close()}>"Cancel"</button>
+        <button class="primary">{accept}</button>
+      </footer>
+    </form>
+  </dialog.Dialog>
+}
+
+view Presets(edit draft: Draft) {
+  <div class="segmented" role="group" aria-label="Suggested limits">
+    for (label, preset) in [("Vintage", vintage), ("Everyday", everyday), ("Fine", fine)]
+        key label {
+      <button
+        type="button"
+        aria-pressed={@draft == Draft(preset)}
+        on.click={@draft = Draft(preset)}
+      >
+        {label}
+      </button>
+    }
+  </div>
+}
+
+view Numbers(edit draft: Draft) {
+  <div class="numbers">
+    <label>"Slowest rate (s/day)" <input value={edit @draft.low}/></label>
+    <label>"Fastest rate (s/day)" <input value={edit @draft.high}/></label>
+    <label>
+      "Minimum amplitude (°)" <input inputmode="numeric" value={edit @draft.min_amplitude}/>
+    </label>
+    <label>
+      "Settling time (s)" <input inputmode="numeric" value={edit @draft.settling_seconds}/>
+    </label>
+  </div>
+}
+
+view Positions(edit draft: Draft) {
+  <fieldset>
+    <legend>"Positions in a round"</legend>
+    <div class="positions">
+      for position in Position.all {
+        <label>
+          <input
+            type="checkbox"
+            checked={@draft.positions.has(position)}
+            on.change={@draft.choose(position, checked)}
+          />
+          {position.label}
+        </label>
+      }
+    </div>
+  </fieldset>
+}

@@ -1,0 +1,57 @@
+import test_tabs { css, open_tab, role }
+import ./steps { open_new_watch }
+
+with test_tabs
+
+const everyday_line = "−5.0 to +10.0 s/day · at least 220° · 5 positions · 30 s to settle"
+
+test "her own limits are saved for this watch alone" {
+  tab = open_new_watch()
+  tab.click("Limits")
+  tab.type("Slowest rate (s/day)", "-2.5")
+  tab.type("Fastest rate (s/day)", "8")
+  tab.type("Minimum amplitude (°)", "250")
+  tab.type("Settling time (s)", "20")
+  tab.click(role(:checkbox, "Crown right"))
+  tab.click("Save")
+  tab.reload()
+  expect tab.is_visible("−2.5 to +8.0 s/day · at least 250° · 6 positions · 20 s to settle")
+  expect open_new_watch().is_visible(everyday_line)
+}
+
+test "new defaults are for later watches, and leave the others alone" {
+  first = open_new_watch()
+  tab = open_tab("/")
+  tab.click("Time a watch")
+  tab.click("Vintage")
+  tab.click("Start new watches with these limits")
+  tab.click("Put it on the bench")
+  later = open_new_watch()
+  expect later.is_visible("−10.0 to +30.0 s/day · at least 190° · 3 positions · 45 s to settle")
+  expect first.is_visible(everyday_line)
+}
+
+test "limits that make no sense are explained, and aren't saved" {
+  tab = open_new_watch()
+  for (field, typed, mistake) in [
+    ("Slowest rate (s/day)", "", Mistake.rate),
+    ("Slowest rate (s/day)", "10", Mistake.order),
+    ("Minimum amplitude (°)", "2200", Mistake.amplitude),
+    ("Settling time (s)", "0", Mistake.settling),
+  ] {
+    tab.click("Limits")
+    tab.type(field, typed)
+    tab.click("Save")
+    expect tab.is_visible(mistake.message)
+    tab.click("Cancel")
+    expect tab.is_visible(everyday_line)
+  }
+}
+
+test "a round needs a position" {
+  tab = open_new_watch()
+  tab.click("Limits")
+  for position in everyday.positions { tab.click(role(:checkbox, position.label)) }
+  tab.click("Save")
+  expect tab.is_visible("Choose at least one position.")
+}
