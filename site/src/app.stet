@@ -1,6 +1,7 @@
 import router
 import site
 import widgets/dialog
+import widgets/toasts
 import ./bench { Watch }
 import ./views/home { Home }
 import ./views/workbench { Workbench }
@@ -14,4 +15,5 @@ fn open_watch() -> Watch? { bench.find(try (try router.query("watch")).to_int())
 view Page() {
   if open_watch() is some(watch) { <Workbench key={watch.id} watch={watch}/> } else { <Home/> }
   <dialog.ConfirmDialog/>
+  <toasts.ToastList/>
 }

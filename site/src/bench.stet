@@ -48,6 +48,9 @@ pub fn change<E>(id: Int, make_change: pure fn(edit Watch) fails E) fails E {
   })
 }
 
+// Catches up with another tab's changes, which a tab that was frozen may have missed.
+pub fn refresh() { @saved.read_again() }
+
 fn name_or_number(name: Str, id: Int) -> Text {
   if name.is_blank() { "Watch {id}" } else { name.trim() }
 }

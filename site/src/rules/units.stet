@@ -34,3 +34,16 @@ pub fn signed(tenths: Tenths) -> Text {
   sign = if tenths > 0 { "+" } else if tenths < 0 { "−" } else { "" }
   "{sign}{unsigned(tenths)}"
 }
+
+// Changes the sign of a rate that may be only half typed.
+pub fn flip_sign(typed: Str) -> Text {
+  text = typed.trim().replace("−", "-")
+  if text.strip_prefix("-") is some(digits) { return "+{digits}" }
+  "−{text.strip_prefix("+") else text}"
+}
+
+// It rounds up, so that it never shows 0:00 while there's time left.
+pub fn countdown(left: Duration) -> Text {
+  seconds = left.micros().ceil_div(1_000_000)
+  "{seconds / 60}:{(seconds % 60).zero_pad(2)}"
+}

@@ -23,3 +23,11 @@ test "a rate of less than a second keeps its sign" {
 }
 
 test "a rate reads back as it was written" (rate: Rate) { expect read_rate(signed(rate)) == rate }
+
+test "the sign can be changed before or after the digits are typed" {
+  expect ["", "4", "+4", "-4", "−4"].map(typed => flip_sign(typed)) == ["−", "−4", "−4", "+4", "+4"]
+}
+
+test "a countdown rounds up" {
+  expect [1ms, 30s, 59_001ms, 605s].map(countdown) == ["0:01", "0:30", "1:00", "10:05"]
+}

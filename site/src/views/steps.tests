@@ -1,5 +1,5 @@
 // What a repairer does on the page, for the page tests to share.
-import test_tabs { BrowserTab, open_tab }
+import test_tabs { BrowserTab, open_tab, wait }
 
 // The watch has the everyday limits: −5.0 to +10.0, 220°, 30 seconds and five positions.
 pub fn open_new_watch(name: Str = "Seamaster") -> BrowserTab {
@@ -8,4 +8,28 @@ pub fn open_new_watch(name: Str = "Seamaster") -> BrowserTab {
   tab.type("Name or ticket number", name)
   tab.click("Put it on the bench")
   tab
+}
+
+pub fn wind(tab: BrowserTab) { tab.click("It’s fully wound") }
+
+pub fn lay(tab: BrowserTab) {
+  wait(1s)
+  tab.click("It’s in place")
+}
+
+pub fn plot(tab: BrowserTab, rate: Str, amplitude: Str = "270") {
+  tab.type("Rate (s/day)", rate)
+  tab.type("Amplitude (°)", amplitude)
+  tab.click("Plot it")
+}
+
+pub fn time_position(tab: BrowserTab, rate: Str, amplitude: Str = "270") {
+  lay(tab)
+  wait(31s)
+  plot(tab, rate, amplitude)
+}
+
+pub fn time_round(tab: BrowserTab, rates: [Str]) {
+  wind(tab)
+  for rate in rates { time_position(tab, rate) }
 }

@@ -46,11 +46,12 @@
 .post { fill: #8494a5 }
 .foot { fill: #4b5a6b; stroke: #4b5a6b; stroke-width: 2; stroke-linejoin: round }
 
+.winding { fill: none; stroke: #e0483a; stroke-width: 1.8; stroke-linecap: round; stroke-linejoin: round }
 .flourishes text { fill: var(--hue); font-weight: 700 }
 .flourishes path { fill: #f2a90f }
 
 @media (prefers-reduced-motion: no-preference) {
-  .flourishes > * { animation: twinkle 1.2s ease-in-out infinite alternate }
+  .winding, .flourishes > * { animation: twinkle 1.2s ease-in-out infinite alternate }
   .flourishes > :nth-child(even) { animation-delay: -1.2s }
 }
 

@@ -4,7 +4,12 @@ import ../rules/positions { Position }
 import ./watch_sides { CaseOutline, Dial, Mood, Movement }
 
 // `settled` runs from 0 to 1, and fills the ring around the watch.
-pub view WatchDrawing(position: Position, mood: Mood, settled: F64 = 0.0) {
+pub view WatchDrawing(
+  position: Position,
+  mood: Mood,
+  settled: F64 = 0.0,
+  is_winding: Bool = false,
+) {
   <div
     class="scene"
     role="img"
@@ -28,6 +33,9 @@ pub view WatchDrawing(position: Position, mood: Mood, settled: F64 = 0.0) {
       </div>
     </div>
     <Flourishes mood={mood}/>
+    if is_winding {
+      <svg viewBox="0 0 100 100"><path class="winding" d="M87 57q9 -13 0 -26m0 5v-5h5"/></svg>
+    }
   </div>
 }
 

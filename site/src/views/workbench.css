@@ -5,3 +5,9 @@ hgroup { display: grid; flex: 1 1 16rem; gap: 0; min-width: 0 }
 h1 { font-size: 1.5rem; overflow-wrap: anywhere }
 .limits { margin: 0; color: var(--muted-foreground); font-size: 0.9rem }
 .tools { display: flex; gap: 0.4rem; margin-inline-start: auto }
+
+.halves { display: grid; grid-template-columns: minmax(0, 5fr) minmax(0, 7fr); align-items: start; gap: 1rem }
+
+@media (width < 60rem) {
+  .halves { grid-template-columns: minmax(0, 1fr) }
+}

@@ -3,11 +3,15 @@ import icons { Icon }
 import ../bench { Watch }
 import ../rules/limits { Limits }
 import ../rules/units { signed }
+import ./guide { Guide }
 import ./limits_dialog { Details, LimitsDialog }
 
 pub view Workbench(watch: Watch) {
   <main>
     <Heading watch={watch}/>
+    <div class="halves">
+      <Guide key={watch.job.round_number()} watch={watch}/>
+    </div>
   </main>
 }
 

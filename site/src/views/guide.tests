@@ -1,0 +1,94 @@
+import test_tabs { css, role, wait }
+import ./steps { lay, open_new_watch, plot, time_position, time_round, wind }
+
+with test_tabs
+
+test "the guide goes from winding through each position, and the drawing follows" {
+  tab = open_new_watch()
+  expect tab.is_disabled("Time dial up")
+  wind(tab)
+  for index, name in ["dial up", "dial down", "crown down", "crown left", "crown up"] {
+    expect tab.is_visible("Lay it {name}") and tab.is_visible(role(:img, "A watch lying {name}"))
+    time_position(tab, "{index - 1}")
+  }
+
+  expect tab.texts(css(".strip b")) == ["−1.0", "0.0", "+1.0", "+2.0", "+3.0"]
+}
+
+test "the fields open only when the countdown ends, even across a reload" {
+  tab = open_new_watch()
+  wind(tab)
+  lay(tab)
+  expect tab.texts(role(:timer)) == ["0:30"]
+  wait(12_500ms)
+  tab.reload()
+  expect tab.texts(role(:timer)) == ["0:18"]
+  wait(17s)
+  expect tab.is_disabled("Rate (s/day)") and tab.is_disabled("Plot it")
+  wait(700ms)
+  expect tab.is_focused("Rate (s/day)") and tab.is_enabled("Plot it")
+}
+
+test "restarting the countdown throws away what was typed" {
+  tab = open_new_watch()
+  wind(tab)
+  lay(tab)
+  wait(31s)
+  tab.type("Rate (s/day)", "7")
+  tab.click("Bumped it? Restart the countdown")
+  expect tab.texts(role(:timer)) == ["0:30"] and tab.value("Rate (s/day)") == ""
+}
+
+test "turning or winding the watch ends its countdown" {
+  tab = open_new_watch()
+  wind(tab)
+  lay(tab)
+  wait(20_500ms)
+  tab.click("Time dial up")
+  expect tab.texts(role(:timer)) == ["0:10"]
+  tab.click(each("Time crown up", "I’ve wound it again"))
+  lay(tab)
+  expect tab.texts(role(:timer)) == ["0:30"]
+}
+
+test "Enter does each step, but pressing it twice doesn't start the next countdown" {
+  tab = open_new_watch()
+  tab.press("enter")
+  tab.press("enter")
+  wait(1s)
+  expect tab.is_visible("Lay it dial up")
+  tab.press("enter")
+  wait(31s)
+  tab.type("Rate (s/day)", "4")
+  tab.type("Amplitude (°)", "270")
+  tab.press("enter")
+  tab.press("enter")
+  expect tab.is_visible("Lay it dial down")
+}
+
+test "a number that can't be a reading is pointed out" {
+  tab = open_new_watch()
+  wind(tab)
+  time_position(tab, "fast")
+  expect tab.is_visible("Type the rate in seconds a day, such as +4 or −12.5.")
+  plot(tab, "4", "2700")
+  expect tab.is_visible("Type the amplitude in whole degrees, from 1 to 360.")
+  tab.type("Amplitude (°)", "265")
+  tab.click("Change the sign")
+  tab.click("Plot it")
+  expect tab.texts(css(".last-reading")) == ["Dial up read −4.0 s/day at 265°."]
+}
+
+test "a typo is fixed at once, but timing a position again takes a new wait" {
+  tab = open_new_watch()
+  time_round(tab, ["1", "22"])
+  tab.click("Fix a typo")
+  plot(tab, "2")
+  tab.click("Time dial up again")
+  lay(tab)
+  expect tab.is_disabled("Plot it") and not tab.is_visible("Fix a typo")
+  wait(31s)
+  plot(tab, "3")
+  expect tab.texts(css(".strip b")) == ["+3.0", "+2.0", "–", "–", "–"]
+  expect tab.is_visible("Lay it crown down")
+}

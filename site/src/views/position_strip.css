@@ -1,0 +1,19 @@
+.strip { display: flex; gap: 0.35rem }
+
+button {
+  display: grid;
+  flex: 1;
+  place-content: space-between center;
+  min-width: 0;
+  padding: 0.35rem 0.1rem;
+  border: 2px solid var(--border);
+  border-bottom: 4px solid var(--hue);
+  border-radius: 12px;
+  line-height: 1.25;
+  text-align: center;
+}
+
+span { font-size: 0.78rem }
+b { font-variant-numeric: tabular-nums }
+.timed, button:enabled:hover { background: color-mix(in oklab, var(--hue) 15%, var(--card)) }
+button[aria-current] { border-color: var(--hue) }

@@ -1,0 +1,79 @@
+// Where she types what the timing machine shows. The fields stay shut while the watch settles, so
+// that an early number can't sit in them and be sent later.
+import widgets/toasts
+import ../bench { Watch }
+import ../rules/job { Refusal, Rest }
+import ../rules/units { Amplitude, Rate, flip_sign, read_amplitude, read_rate }
+
+table Field | hint: Str {
+  rate      | "Type the rate in seconds a day, such as +4 or −12.5."
+  amplitude | "Type the amplitude in whole degrees, from 1 to 360."
+}
+
+table explain(refusal: Refusal) -> Str {
+  :not_settled         => "That wasn’t recorded, because the watch hasn’t settled yet."
+  :moved or :not_wound => "That wasn’t recorded, because this watch has moved on in another tab."
+}
+
+pub view ReadingForm(watch: Watch, rest: Rest, is_settled: Bool) {
+  var typed_rate = ""
+  var typed_amplitude = ""
+  var wrong: Field? = none
+
+  fn point_out(field: Field) {
+    @wrong = field
+    Window.focus(field.name)
+  }
+
+  fn submit() {
+    rate = read_rate(@typed_rate) else return point_out(:rate)
+    amplitude = read_amplitude(@typed_amplitude) else return point_out(:amplitude)
+    record(watch.id, rest, rate, amplitude)
+  }
+
+  <form autocomplete="off" on.submit={submit()} on.input={@wrong = none}>
+    // A phone's number pad may have no minus key.
+    <button
+      type="button"
+      aria-label="Change the sign"
+      disabled={not is_settled}
+      on.click={
+        @typed_rate = flip_sign(@typed_rate)
+        Window.focus("rate")
+      }
+    >
+      "±"
+    </button>
+    <label>
+      "Rate (s/day)"
+      <input
+        id="rate"
+        inputmode="decimal"
+        disabled={not is_settled}
+        autofocus={is_settled}
+        aria-invalid={@wrong == :rate}
+        value={edit @typed_rate}
+      />
+    </label>
+    <label>
+      "Amplitude (°)"
+      <input
+        id="amplitude"
+        inputmode="numeric"
+        disabled={not is_settled}
+        aria-invalid={@wrong == :amplitude}
+        value={edit @typed_amplitude}
+      />
+    </label>
+    <button class="primary big" disabled={not is_settled}>"Plot it"</button>
+  </form>
+  if @wrong is some(field) { <p class="danger" role="alert">{field.hint}</p> }
+}
+
+fn record(id: Int, rest: Rest, rate: Rate, amplitude: Amplitude) {
+  now = Clock.now()
+  bench.change(id, watch => watch.job.record(rest, rate, amplitude, now)) catch refusal {
+    bench.refresh()
+    toasts.show(explain(refusal), kind: :error)
+  }
+}
