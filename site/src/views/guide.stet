@@ -2,6 +2,8 @@
 import ../bench { Watch }
 import ../rules/job { Job, Rest }
 import ../rules/positions { Position }
+import ../rules/verdict { judge }
+import ./conclusion { Conclusion }
 import ./position_strip { PositionStrip }
 import ./timing_steps { LastReading, Place, Settle, Wind, Winding }
 import ./watch_drawing { WatchDrawing }
@@ -14,13 +16,15 @@ fn next_step(job: Job, picked: Position?) -> Step {
   if job.wound_at is none { return :wind }
   if job.stage is :resting(rest) { return :settle(rest) }
   if picked is some(position) { return :place(position) }
+  if judge(job.round) is :inspect(_) { return :conclude }
   :place(job.round.missing().first() else return :conclude)
 }
 
-pub view Guide(watch: Watch) {
+pub view Guide(watch: Watch, on.adjust) {
   var picked: Position? = none
   var now = Clock.now()
 
+  live verdict = judge(watch.job.round)
   live step = next_step(watch.job, @picked)
   live position: Position? = match @step {
     :place(position) => position
@@ -35,7 +39,12 @@ pub view Guide(watch: Watch) {
     else => @whole_wait
   }
 
-  live mood: Mood = if @step is :settle(_) and @time_left > 0s { :asleep } else { :awake }
+  live mood: Mood = match @step {
+    :settle(_) if @time_left > 0s => :asleep
+    :conclude if @verdict is :pass => :delighted
+    :conclude if @verdict is :inspect(_) => :worried
+    else => :awake
+  }
 
   task count_down {
     run while @step is :settle(_)
@@ -78,7 +87,7 @@ pub view Guide(watch: Watch) {
         is_winding={@step is :wind}
       />
     </div>
-    <div class="step">
+    <div class="step" tabindex="-1">
       match @step {
         :wind => <Wind job={watch.job} on.done={wind()}/>
         :place(position) => <Place key={position} position={position} on.done={lay(position)}/>
@@ -89,7 +98,7 @@ pub view Guide(watch: Watch) {
           time_left={@time_left}
           on.restart={lay(rest.position)}
         />
-        :conclude => <h2>"The round is complete"</h2>
+        :conclude => <Conclusion verdict={@verdict} on.adjust={on.adjust()}/>
       }
       if @step is :place(_) and @picked is not none {
         <button class="link" on.click={@picked = none}>"Never mind"</button>

@@ -4,6 +4,8 @@ import router
 import widgets/dialog
 import ../bench { Watch }
 import ../rules/positions { Position }
+import ../rules/verdict { judge }
+import ./advice { VerdictBadge }
 import ./limits_dialog { Details, LimitsDialog }
 import ./watch_drawing { WatchDrawing }
 
@@ -62,6 +64,7 @@ view WatchRow(watch: Watch) {
     <div>
       <a href="?watch={watch.id}">{watch.name}</a><small>"Round {watch.job.round_number()}"</small>
     </div>
+    <VerdictBadge verdict={judge(watch.job.round)}/>
     <button class="ghost icon" aria-label="Remove {watch.name}" on.click={ask_to_remove()}>
       <Icon name={icons.trash_2}/>
     </button>

@@ -1,5 +1,5 @@
 // What a repairer does on the page, for the page tests to share.
-import test_tabs { BrowserTab, open_tab, wait }
+import test_tabs { BrowserTab, css, open_tab, role, wait }
 
 // The watch has the everyday limits: −5.0 to +10.0, 220°, 30 seconds and five positions.
 pub fn open_new_watch(name: Str = "Seamaster") -> BrowserTab {
@@ -33,3 +33,12 @@ pub fn time_round(tab: BrowserTab, rates: [Str]) {
   wind(tab)
   for rate in rates { time_position(tab, rate) }
 }
+
+pub fn adjust(tab: BrowserTab, work: Str = "Nudged slower", note: Str = "") {
+  tab.click("Record an adjustment")
+  tab.click(role(:radio, work))
+  tab.type("Note (optional)", note)
+  tab.click(css("dialog .primary"))
+}
+
+pub fn advice(tab: BrowserTab) -> List<Text> { tab.texts(css(".advice > *")) }

@@ -3,19 +3,29 @@ import icons { Icon }
 import ../bench { Watch }
 import ../rules/limits { Limits }
 import ../rules/units { signed }
+import ./adjustment_dialog { AdjustmentDialog }
+import ./advice { Advice }
 import ./guide { Guide }
 import ./limits_dialog { Details, LimitsDialog }
 
 pub view Workbench(watch: Watch) {
+  var is_adjusting = false
+
   <main>
-    <Heading watch={watch}/>
+    <Heading watch={watch} on.adjust={@is_adjusting = true}/>
     <div class="halves">
-      <Guide key={watch.job.round_number()} watch={watch}/>
+      <Guide key={watch.job.round_number()} watch={watch} on.adjust={@is_adjusting = true}/>
+      <section class="panel stack" aria-label="Results">
+        <Advice job={watch.job}/>
+      </section>
     </div>
   </main>
+  if @is_adjusting {
+    <AdjustmentDialog watch={watch} on.close={@is_adjusting = false}/>
+  }
 }
 
-view Heading(watch: Watch) {
+view Heading(watch: Watch, on.adjust) {
   var is_editing = false
 
   <header>
@@ -28,6 +38,7 @@ view Heading(watch: Watch) {
     </hgroup>
     <div class="tools">
       <button on.click={@is_editing = true}><Icon name={icons.sliders_horizontal}/>"Limits"</button>
+      <button on.click={on.adjust()}><Icon name={icons.wrench}/>"Record an adjustment"</button>
     </div>
   </header>
   if @is_editing {

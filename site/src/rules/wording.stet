@@ -1,0 +1,80 @@
+// Puts a round's verdict into words.
+import ./positions { Position }
+import ./round { Round }
+import ./units { unsigned }
+import ./verdict { Slide, Verdict, judge }
+
+pub fn headline(round: Round) -> Text {
+  match judge(round) {
+    :unfinished => "{round.readings.size} of {round.positions().size} timed"
+    :inspect(_) => "The regulator can’t fix this"
+    :regulate(slide) if slide.best < 0 => "Slow it by {unsigned(slide.best)} s/day"
+    :regulate(slide) => "Speed it up by {unsigned(slide.best)} s/day"
+    :pass => "It passes!"
+  }
+}
+
+pub fn reasons(round: Round) -> List<Text> {
+  match judge(round) {
+    :unfinished if round.readings.is_empty() => ["Each rate will land here as a colored dot."]
+    :unfinished => ["Still to time: {names(round.missing())}."]
+    :inspect(faults) => {
+      var found = List<Text>()
+      if faults.is_too_wide { found.push(why_too_wide(round)) }
+      if faults.is_weak { found.push(why_weak(round)) }
+      found
+    }
+    :regulate(slide) => [leeway(slide)]
+    :pass => ["In one complete round, every rate was in your band and every amplitude was enough."]
+  }
+}
+
+pub table summary(verdict: Verdict) -> Str {
+  :unfinished  => "Unfinished"
+  :inspect(_)  => "Inspect"
+  :regulate(_) => "Regulate"
+  :pass        => "Passed"
+}
+
+pub table tone(verdict: Verdict) -> Literal {
+  :unfinished  => "neutral"
+  :inspect(_)  => "danger"
+  :regulate(_) => "warning"
+  :pass        => "success"
+}
+
+fn names(positions: [Position]) -> Text {
+  positions.map(position => position.label.lower_ascii()).join(", ")
+}
+
+fn why_too_wide(round: Round) -> Text {
+  cluster = round.cluster() else panic("a round with no readings can't be too wide")
+  band = round.limits.band
+  "The cluster is {unsigned(cluster.width())} s/day wide, and your band is only "
+    + "{unsigned(band.width())}. Wherever you slide it, a dot sticks out."
+}
+
+fn why_weak(round: Round) -> Text {
+  var weak = List<Text>()
+  for position, reading in round.readings {
+    if round.is_weak(reading) {
+      weak.push("{reading.amplitude}° {position.label.lower_ascii()}")
+    }
+  }
+
+  "Amplitude is below your minimum of {round.limits.min_amplitude}°: {weak.join(", ")}."
+}
+
+fn leeway(slide: Slide) -> Text {
+  if slide.least == slide.most {
+    return "The cluster only just fits, so there’s no room to spare."
+  }
+
+  (near, far, way) = if slide.best < 0 {
+    (slide.most, slide.least, "slower")
+  } else {
+    (slide.least, slide.most, "faster")
+  }
+
+  "Anything from {unsigned(near)} to {unsigned(far)} s/day {way} brings every dot into the band."
+}

@@ -1,0 +1,1 @@
+.suspects { margin: 0; text-align: start }
