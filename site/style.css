@@ -9,9 +9,9 @@
   --paper: light-dark(#fbf5e9, #181613);
 }
 
-body { background: var(--paper) }
+html, body { background: var(--paper) }
 
-h1, h2, h3 { font-weight: 700; letter-spacing: -0.01em }
+h1, h2, h3 { margin: 0; font-family: var(--font-heading); font-weight: 700; letter-spacing: -0.01em }
 h1 { font-size: 2rem }
 h2 { font-size: 1.6rem; line-height: 1.15 }
 

@@ -2,6 +2,7 @@ import router
 import site
 import widgets/dialog
 import widgets/toasts
+import widgets/tooltips
 import ./bench { Watch }
 import ./views/home { Home }
 import ./views/workbench { Workbench }
@@ -16,4 +17,5 @@ view Page() {
   if open_watch() is some(watch) { <Workbench key={watch.id} watch={watch}/> } else { <Home/> }
   <dialog.ConfirmDialog/>
   <toasts.ToastList/>
+  <tooltips.Tooltips/>
 }

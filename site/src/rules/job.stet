@@ -32,6 +32,9 @@ pub fn Job.new(limits: Limits) -> Job {
 
 pub fn Job.round_number(self) -> Int { @earlier.size + 1 }
 
+// Every round, from the first to the current one.
+pub fn Job.rounds(self) -> List<Round> { @earlier + [@round] }
+
 // Winding disturbs the balance, so it ends any countdown.
 pub fn Job.wind(edit self, now: Moment) {
   claim identical(self, Job { ..old self, wound_at: now, stage: :in_hand })

@@ -2,13 +2,13 @@
 // quarter turn clockwise from the one before it.
 import json { Json }
 
-pub table Position | label: Str    | initials: Str {
-  dial_up          | "Dial up"     | "DU"
-  dial_down        | "Dial down"   | "DD"
-  crown_down       | "Crown down"  | "CD"
-  crown_left       | "Crown left"  | "CL"
-  crown_up         | "Crown up"    | "CU"
-  crown_right      | "Crown right" | "CR"
+pub table Position | label: Str {
+  dial_up          | "Dial up"
+  dial_down        | "Dial down"
+  crown_down       | "Crown down"
+  crown_left       | "Crown left"
+  crown_up         | "Crown up"
+  crown_right      | "Crown right"
 }
 
 pub Position is Json

@@ -63,3 +63,13 @@ pub fn Round.lowest_amplitude(self) -> Amplitude? {
 }
 
 pub fn Round.is_weak(self, reading: Reading) -> Bool { reading.amplitude < @limits.min_amplitude }
+
+// What an adjustment did to the rate. Only a position that both rounds timed can tell.
+pub fn Round.average_move_from(self, before: Round) -> Tenths? {
+  moves = Position.all.filter_map(position => {
+    (try @readings.get(position)).rate - (try before.readings.get(position)).rate
+  })
+
+  if moves.is_empty() { return none }
+  (F64(moves.sum()) / F64(moves.size)).round().to_int()
+}

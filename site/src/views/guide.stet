@@ -47,14 +47,16 @@ pub view Guide(watch: Watch, on.adjust) {
   }
 
   task count_down {
-    run while @step is :settle(_)
+    restart on @step
 
+    :settle(rest) = @step else return
     loop {
       @now = Clock.now()
 
       // If the clock is set back, the countdown would otherwise stall until it had caught up.
-      if @step is :settle(rest) and @now < rest.since { lay(rest.position) }
-      await sleep(100ms)
+      if @now < rest.since { lay(rest.position) }
+      waited = @now - rest.since
+      await sleep(waited.round_down(1s) + 1s - waited)
     }
   }
 

@@ -42,7 +42,7 @@
   transition: fill var(--turning-time), stroke var(--turning-time);
 }
 
-.ring { fill: none; stroke: var(--hue); stroke-width: 3; stroke-linecap: round; rotate: -90deg; transform-origin: center }
+.ring { fill: none; stroke: var(--hue); stroke-width: 3; stroke-linecap: round; rotate: -90deg; transform-origin: center; transition: stroke-dasharray 0.4s }
 .post { fill: #8494a5 }
 .foot { fill: #4b5a6b; stroke: #4b5a6b; stroke-width: 2; stroke-linejoin: round }
 

@@ -34,7 +34,7 @@ pub view WatchDrawing(
     </div>
     <Flourishes mood={mood}/>
     if is_winding {
-      <svg viewBox="0 0 100 100"><path class="winding" d="M87 57q9 -13 0 -26m0 5v-5h5"/></svg>
+      <svg viewBox="0 0 100 100"><path class="winding" d="M90 56q6 -14 -4 -28m0 4v-4h4"/></svg>
     }
   </div>
 }

@@ -5,6 +5,7 @@ import ../rules/limits { Limits }
 import ../rules/units { signed }
 import ./adjustment_dialog { AdjustmentDialog }
 import ./advice { Advice }
+import ./chart { Chart }
 import ./guide { Guide }
 import ./limits_dialog { Details, LimitsDialog }
 
@@ -17,6 +18,7 @@ pub view Workbench(watch: Watch) {
       <Guide key={watch.job.round_number()} watch={watch} on.adjust={@is_adjusting = true}/>
       <section class="panel stack" aria-label="Results">
         <Advice job={watch.job}/>
+        <Chart job={watch.job}/>
       </section>
     </div>
   </main>

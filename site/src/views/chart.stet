@@ -1,0 +1,120 @@
+// Every round's rates against the target band, with the current round on top.
+import locale
+import ../rules/job { Job }
+import ../rules/limits { Band }
+import ../rules/positions { Position }
+import ../rules/round { Round }
+import ../rules/scale { Scale }
+import ../rules/units { signed, unsigned }
+import ./track { Dot, Stretch, Track }
+
+pub view Chart(job: Job) {
+  var is_zoomed = false
+
+  live whole_scale = Scale.around(job.rounds())
+  live close_scale = Scale.around([job.round])
+  live scale = if @is_zoomed { @close_scale } else { @whole_scale }
+
+  <div class="chart">
+    <Axis scale={@scale} band={job.round.limits.band}/>
+    <CurrentRound scale={@scale} round={job.round}/>
+    rounds = job.rounds()
+    for index in reverse 0..job.earlier.size {
+      <Divider before={rounds[index]} after={rounds[index + 1]}/>
+      <EarlierRound scale={@scale} round={rounds[index]} number={index + 1}/>
+    }
+  </div>
+  if @close_scale != @whole_scale {
+    <label class="zoom">
+      <input type="checkbox" role="switch" checked={edit @is_zoomed}/>
+      "Zoom in on this round"
+    </label>
+  }
+}
+
+view Axis(scale: Scale, band: Band) {
+  <div class="line axis" aria-hidden="true">
+    <span></span>
+    <div class="labels">
+      <b style.left="{scale.percent((band.low + band.high) / 2)}%">"Target"</b>
+      for tick in scale.ticks() {
+        <span style.left="{scale.percent(tick)}%">{signed(tick).replace(".0", "")}</span>
+      }
+    </div>
+    <span class="figures"><span>"s/day"</span><span>"Ampl."</span></span>
+  </div>
+}
+
+view CurrentRound(scale: Scale, round: Round) {
+  <div class="current">
+    for position in round.positions() {
+      <PositionLine scale={scale} round={round} position={position}/>
+    }
+    <ClusterLine scale={scale} round={round}/>
+  </div>
+}
+
+view PositionLine(scale: Scale, round: Round, position: Position) {
+  found = round.readings.get(position)
+
+  <div class="line position" data-position={position.name}>
+    <span>{position.label}</span>
+    <Track scale={scale} band={round.limits.band}>
+      if found is some(reading) {
+        <Dot scale={scale} position={position} reading={reading}/>
+      }
+    </Track>
+    if found is some(reading) {
+      <span class="figures">
+        <b class.beyond={not round.limits.band.holds(reading.rate)}>{signed(reading.rate)}</b>
+        <span class.beyond={round.is_weak(reading)}>" {reading.amplitude}°"</span>
+      </span>
+    }
+  </div>
+}
+
+view ClusterLine(scale: Scale, round: Round) {
+  cluster = round.cluster() else return
+  is_too_wide = cluster.width() > round.limits.band.width()
+
+  <div class="line cluster" class.too-wide={is_too_wide}>
+    <span>"Cluster"</span>
+    <Track scale={scale} band={round.limits.band}>
+      <Stretch class="bracket" scale={scale} from={cluster.slowest} to={cluster.fastest}/>
+    </Track>
+    <span class="spread">"{unsigned(cluster.width())} wide"</span>
+  </div>
+}
+
+// The adjustment that came between two rounds, and what it did.
+view Divider(before: Round, after: Round) {
+  adjustment = after.opened_by else return
+
+  <p class="divider">
+    <b>{adjustment.work.label}</b>
+    " at {locale.moment_time(adjustment.made_at)}"
+    if not adjustment.note.is_empty() { " · “{adjustment.note}”" }
+    if after.average_move_from(before) is some(moved) {
+      " · the dots moved {signed(moved)} s/day on average"
+    }
+  </p>
+}
+
+view EarlierRound(scale: Scale, round: Round, number: Int) {
+  <div class="line earlier">
+    <span>"Round {number}"</span>
+    <Track scale={scale} band={round.limits.band}>
+      for position in Position.all {
+        reading = round.readings.get(position) else continue
+        <Dot scale={scale} position={position} reading={reading} is_pale={true}/>
+      }
+    </Track>
+    <span class="spread">
+      if round.cluster() is some(cluster) {
+        "{unsigned(cluster.width())} wide"
+      } else {
+        "not timed"
+      }
+    </span>
+  </div>
+}

@@ -1,0 +1,61 @@
+import test_tabs { BrowserTab, css, role, wait }
+import ./steps { adjust, open_new_watch, time_position, time_round, wind }
+
+with test_tabs
+
+// Reads rates off the picture as a person would, by the band's edges at −5 and +10.
+fn rate_at(tab: BrowserTab, x: F64) -> F64 {
+  band = tab.bounding_boxes(css(".band"))[0]
+  (-5.0 + 15.0 * (x - band.x) / band.width).round()
+}
+
+fn drawn_rates(tab: BrowserTab, selector: Str) -> List<F64> {
+  wait(1s)
+  tab.bounding_boxes(css(selector)).map(box => rate_at(tab, box.x + box.width / 2.0))
+}
+
+test "dots, labels and the bracket are drawn at their rates" {
+  set_time_limit(120s)
+  tab = open_new_watch()
+  time_round(tab, ["12", "-2"])
+  time_position(tab, "3", "210")
+  expect drawn_rates(tab, ".dot") == [12.0, -2.0, 3.0]
+  expect tab.texts(css(".labels span")) == ["−10", "−5", "0", "+5", "+10", "+15"]
+  expect drawn_rates(tab, ".labels span") == [-10.0, -5.0, 0.0, 5.0, 10.0, 15.0]
+  bracket = tab.bounding_box(css(".bracket"))
+  expect (rate_at(tab, bracket.x), rate_at(tab, bracket.x + bracket.width)) == (-2.0, 12.0)
+  expect tab.texts(css(".position .figures")) == ["+12.0 270°", "−2.0 270°", "+3.0 210°"]
+  expect tab.texts(css(".beyond")) == ["+12.0", "210°"]
+  expect tab.texts(css(".spread")) == ["14.0 wide"]
+}
+
+test "earlier rounds stay in pale colors, newest first" {
+  set_time_limit(120s)
+  tab = open_new_watch()
+  time_round(tab, ["40", "36"])
+  adjust(tab)
+  time_round(tab, ["-20"])
+  adjust(tab, "Nudged faster")
+  time_round(tab, ["4"])
+  expect drawn_rates(tab, ".dot:not(.pale)") == [4.0]
+  expect drawn_rates(tab, ".pale") == [-20.0, 40.0, 36.0]
+  expect tab.texts(css(".earlier > span")) == ["Round 2", "0.0 wide", "Round 1", "4.0 wide"]
+
+  tab.click("Zoom in on this round")
+  expect drawn_rates(tab, ".dot") == [4.0, -10.0, 15.0, 15.0]
+  expect (tab.count(css(".off-left")), tab.count(css(".off-right"))) == (1, 2)
+}
+
+test "a nudge's effect is measured only where both rounds have a reading" {
+  tab = open_new_watch()
+  time_round(tab, ["30", "20", "25"])
+  adjust(tab, note: "a hair")
+  wind(tab)
+  tab.click("Time crown up")
+  time_position(tab, "0")
+  expect not tab.has_text(css(".divider"), "moved")
+  for rate in ["10", "3"] { time_position(tab, rate) }
+  expect tab.has_text(css(".divider"), "Nudged slower at 9:01")
+  expect tab.has_text(css(".divider"), "“a hair” · the dots moved −18.5 s/day on average")
+  expect tab.is_visible(role(:img, "Crown down: +25.0 s/day, 270°"))
+}
