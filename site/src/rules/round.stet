@@ -58,11 +58,11 @@ pub fn Round.cluster(self) -> Cluster? {
   Cluster { slowest: try rates.min(), fastest: try rates.max() }
 }
 
-pub fn Round.lowest_amplitude(self) -> Amplitude? {
-  @readings.values().map(reading => reading.amplitude).min()
-}
-
 pub fn Round.is_weak(self, reading: Reading) -> Bool { reading.amplitude < @limits.min_amplitude }
+
+pub fn Round.count_in_band_after(self, shift: Tenths) -> Int {
+  @readings.count((_, reading) => @limits.band.holds(reading.rate + shift))
+}
 
 // What an adjustment did to the rate. Only a position that both rounds timed can tell.
 pub fn Round.average_move_from(self, before: Round) -> Tenths? {

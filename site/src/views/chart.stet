@@ -6,7 +6,8 @@ import ../rules/positions { Position }
 import ../rules/round { Round }
 import ../rules/scale { Scale }
 import ../rules/units { signed, unsigned }
-import ./track { Dot, Stretch, Track }
+import ./current_round { CurrentRound }
+import ./track { Dot, Track }
 
 pub view Chart(job: Job) {
   var is_zoomed = false
@@ -42,47 +43,6 @@ view Axis(scale: Scale, band: Band) {
       }
     </div>
     <span class="figures"><span>"s/day"</span><span>"Ampl."</span></span>
-  </div>
-}
-
-view CurrentRound(scale: Scale, round: Round) {
-  <div class="current">
-    for position in round.positions() {
-      <PositionLine scale={scale} round={round} position={position}/>
-    }
-    <ClusterLine scale={scale} round={round}/>
-  </div>
-}
-
-view PositionLine(scale: Scale, round: Round, position: Position) {
-  found = round.readings.get(position)
-
-  <div class="line position" data-position={position.name}>
-    <span>{position.label}</span>
-    <Track scale={scale} band={round.limits.band}>
-      if found is some(reading) {
-        <Dot scale={scale} position={position} reading={reading}/>
-      }
-    </Track>
-    if found is some(reading) {
-      <span class="figures">
-        <b class.beyond={not round.limits.band.holds(reading.rate)}>{signed(reading.rate)}</b>
-        <span class.beyond={round.is_weak(reading)}>" {reading.amplitude}°"</span>
-      </span>
-    }
-  </div>
-}
-
-view ClusterLine(scale: Scale, round: Round) {
-  cluster = round.cluster() else return
-  is_too_wide = cluster.width() > round.limits.band.width()
-
-  <div class="line cluster" class.too-wide={is_too_wide}>
-    <span>"Cluster"</span>
-    <Track scale={scale} band={round.limits.band}>
-      <Stretch class="bracket" scale={scale} from={cluster.slowest} to={cluster.fastest}/>
-    </Track>
-    <span class="spread">"{unsigned(cluster.width())} wide"</span>
   </div>
 }
 

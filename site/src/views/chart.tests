@@ -59,3 +59,22 @@ test "a nudge's effect is measured only where both rounds have a reading" {
   expect tab.has_text(css(".divider"), "“a hair” · the dots moved −18.5 s/day on average")
   expect tab.is_visible(role(:img, "Crown down: +25.0 s/day, 270°"))
 }
+
+test "the rings are drawn where the advised slide would put the dots" {
+  set_time_limit(120s)
+  tab = open_new_watch()
+  time_round(tab, ["25", "22", "16", "18", "20"])
+  expect drawn_rates(tab, ".landing") == [7.0, 4.0, -2.0, 0.0, 2.0]
+}
+
+test "trying a slide changes no verdict, and a new reading brings back the advised one" {
+  tab = open_new_watch()
+  time_round(tab, ["24", "22", "16", "18", "20"])
+  expect tab.is_visible("A slide of −17.5 s/day puts 5 of 5 in the band.")
+  tab.type("Try a slide", "100")
+  expect tab.is_visible("A slide of −10.0 s/day puts 3 of 5 in the band.")
+  expect tab.is_visible("Slow it by 17.5 s/day")
+  tab.click("Time dial up again")
+  time_position(tab, "26")
+  expect tab.is_visible("A slide of −18.5 s/day puts 5 of 5 in the band.")
+}

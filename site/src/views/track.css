@@ -24,6 +24,9 @@
   background: color-mix(in oklab, var(--hue) 35%, var(--card));
 }
 
+.trail { border-top: 2px dotted var(--hue) }
+.landing { position: absolute; width: 1.05rem; height: 1.05rem; border: 3px solid var(--hue); border-radius: 50%; background: var(--card); translate: -50% 0 }
+
 .off-left, .off-right { border-radius: 0 }
 .off-left { clip-path: polygon(0 50%, 100% 0, 100% 100%) }
 .off-right { clip-path: polygon(100% 50%, 0 0, 0 100%) }

@@ -41,3 +41,9 @@ pub view Dot(scale: Scale, position: Position, reading: Reading, is_pale: Bool =
     style.left="{scale.percent(reading.rate)}%"
   ></div>
 }
+
+// Where a dot would land after a slide, with a trail from where it is.
+pub view Ring(scale: Scale, rate: Tenths, shift: Tenths) {
+  <Stretch class="trail" scale={scale} from={rate} to={rate + shift}/>
+  <div class="landing" style.left="{scale.percent(rate + shift)}%"></div>
+}

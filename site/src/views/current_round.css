@@ -1,0 +1,17 @@
+.position > :first-child { padding-inline-start: 0.4rem; border-inline-start: 4px solid var(--hue); line-height: 1.15 }
+.beyond { color: var(--destructive); text-decoration: underline dotted; text-underline-offset: 0.25em }
+
+.cluster { color: var(--muted-foreground) }
+.too-wide { color: var(--destructive) }
+.bracket { height: 0.6rem; border: 2px solid; border-top: 0; border-radius: 0 0 5px 5px }
+
+.trial { padding-block: 0.5rem }
+.trial label { font: inherit }
+.trial p { grid-column: 1 / -1; margin: 0.2rem 0 0; color: var(--muted-foreground); text-align: center }
+
+/* A thumb's middle stops half a thumb short of each end, so the slider overhangs by that much. */
+.trial input { width: calc(100% + 16px); max-width: none; margin-inline: -8px }
+
+@media (width >= 36rem) {
+  .position > :first-child { white-space: nowrap }
+}
