@@ -97,6 +97,12 @@ pub fn Job.record(edit self, rest: Rest, rate: Rate, amplitude: Amplitude, now: 
   @stage = :timed(rest)
 }
 
+// The reading that this rest has already given, if it has been reopened.
+pub fn Job.reading_from(self, rest: Rest) -> Reading? {
+  reading = try @round.readings.get(rest.position)
+  if reading.laid_at == rest.since { reading } else { none }
+}
+
 // Lets the latest reading be typed again, so long as the watch hasn't been moved.
 pub fn Job.reopen(edit self) {
   claim @stage == if old @stage is :timed(rest) { :resting(rest) } else { old @stage }

@@ -15,7 +15,7 @@ test "the guide goes from winding through each position, and the drawing follows
   expect tab.texts(css(".strip b")) == ["−1.0", "0.0", "+1.0", "+2.0", "+3.0"]
 }
 
-test "the fields open only when the countdown ends, even across a reload" {
+test "the fields appear only when the countdown ends, even across a reload" {
   tab = open_new_watch()
   wind(tab)
   lay(tab)
@@ -24,7 +24,7 @@ test "the fields open only when the countdown ends, even across a reload" {
   tab.reload()
   expect tab.texts(role(:timer)) == ["0:18"]
   wait(17s)
-  expect tab.is_disabled("Rate (s/day)") and tab.is_disabled("Plot it")
+  expect not tab.is_visible("Rate (s/day)") and not tab.is_visible("Plot it")
   wait(700ms)
   expect tab.is_focused("Rate (s/day)") and tab.is_enabled("Plot it")
 }
@@ -36,7 +36,9 @@ test "restarting the countdown throws away what was typed" {
   wait(31s)
   tab.type("Rate (s/day)", "7")
   tab.click("Bumped it? Restart the countdown")
-  expect tab.texts(role(:timer)) == ["0:30"] and tab.value("Rate (s/day)") == ""
+  expect tab.texts(role(:timer)) == ["0:30"]
+  wait(31s)
+  expect tab.value("Rate (s/day)") == ""
 }
 
 test "turning or winding the watch ends its countdown" {
@@ -83,12 +85,26 @@ test "a typo is fixed at once, but timing a position again takes a new wait" {
   tab = open_new_watch()
   time_round(tab, ["1", "22"])
   tab.click("Fix a typo")
+  expect tab.is_visible("Correct the dial down reading")
+  expect (tab.value("Rate (s/day)"), tab.value("Amplitude (°)")) == ("+22.0", "270")
   plot(tab, "2")
   tab.click("Time dial up again")
   lay(tab)
-  expect tab.is_disabled("Plot it") and not tab.is_visible("Fix a typo")
+  expect not tab.is_visible("Plot it") and not tab.is_visible("Fix a typo")
   wait(31s)
+  expect tab.is_visible("Read the machine, dial up") and tab.value("Rate (s/day)") == ""
   plot(tab, "3")
   expect tab.texts(css(".strip b")) == ["+3.0", "+2.0", "–", "–", "–"]
   expect tab.is_visible("Lay it crown down")
+}
+
+test "a longer settling time applies to the countdown in hand" {
+  tab = open_new_watch()
+  wind(tab)
+  lay(tab)
+  wait(40_200ms)
+  tab.click("Limits")
+  tab.type("Settling time (s)", "120")
+  tab.click("Save")
+  expect tab.texts(role(:timer)) == ["1:20"] and not tab.is_visible("Plot it")
 }

@@ -1,9 +1,8 @@
-// Where she types what the timing machine shows. The fields stay shut while the watch settles, so
-// that an early number can't sit in them and be sent later.
+// Where she types what the timing machine shows.
 import widgets/toasts
 import ../bench { Watch }
 import ../rules/job { Refusal, Rest }
-import ../rules/units { Amplitude, Rate, flip_sign, read_amplitude, read_rate }
+import ../rules/units { Amplitude, Rate, flip_sign, read_amplitude, read_rate, signed }
 
 table Field | hint: Str {
   rate      | "Type the rate in seconds a day, such as +4 or −12.5."
@@ -15,9 +14,9 @@ table explain(refusal: Refusal) -> Str {
   :moved or :not_wound => "That wasn’t recorded, because this watch has moved on in another tab."
 }
 
-pub view ReadingForm(watch: Watch, rest: Rest, is_settled: Bool) {
-  var typed_rate = ""
-  var typed_amplitude = ""
+pub view ReadingForm(watch: Watch, rest: Rest) {
+  var typed_rate = watch.job.reading_from(rest).map(it => signed(it.rate)) else ""
+  var typed_amplitude = watch.job.reading_from(rest).map(it => "{it.amplitude}") else ""
   var wrong: Field? = none
 
   fn point_out(field: Field) {
@@ -36,7 +35,6 @@ pub view ReadingForm(watch: Watch, rest: Rest, is_settled: Bool) {
     <button
       type="button"
       aria-label="Change the sign"
-      disabled={not is_settled}
       on.click={
         @typed_rate = flip_sign(@typed_rate)
         Window.focus("rate")
@@ -49,8 +47,7 @@ pub view ReadingForm(watch: Watch, rest: Rest, is_settled: Bool) {
       <input
         id="rate"
         inputmode="decimal"
-        disabled={not is_settled}
-        autofocus={is_settled}
+        autofocus
         aria-invalid={@wrong == :rate}
         value={edit @typed_rate}
       />
@@ -60,12 +57,11 @@ pub view ReadingForm(watch: Watch, rest: Rest, is_settled: Bool) {
       <input
         id="amplitude"
         inputmode="numeric"
-        disabled={not is_settled}
         aria-invalid={@wrong == :amplitude}
         value={edit @typed_amplitude}
       />
     </label>
-    <button class="primary big" disabled={not is_settled}>"Plot it"</button>
+    <button class="primary big">"Plot it"</button>
   </form>
   if @wrong is some(field) { <p class="danger" role="alert">{field.hint}</p> }
 }

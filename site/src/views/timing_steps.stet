@@ -43,19 +43,24 @@ pub view Place(position: Position, on.done) {
 }
 
 pub view Settle(watch: Watch, rest: Rest, time_left: Duration, on.restart) {
-  <h2>
-    <span role="status">
-      if time_left > 0s {
-        "Settling {rest.position.label.lower_ascii()}… "
-      } else {
-        "Read the machine"
-      }
-    </span>
+  name = rest.position.label.lower_ascii()
+
+  <h2 aria-live="polite">
     if time_left > 0s {
-      <span class="number" role="timer">{countdown(time_left)}</span>
+      "Let it settle, {name}"
+    } else if watch.job.reading_from(rest) is none {
+      "Read the machine, {name}"
+    } else {
+      "Correct the {name} reading"
     }
   </h2>
-  <ReadingForm watch={watch} rest={rest} is_settled={time_left == 0s}/>
+
+  // There are no fields until the watch has settled, so an early number can't wait in them.
+  if time_left > 0s {
+    <div role="timer">{countdown(time_left)}</div>
+  } else {
+    <ReadingForm watch={watch} rest={rest}/>
+  }
   <button class="link" on.click={on.restart()}>"Bumped it? Restart the countdown"</button>
 }
 

@@ -54,7 +54,7 @@ view Flourishes(mood: Mood) {
   <svg class="flourishes" viewBox="0 0 100 100">
     if mood is :asleep {
       for step in 0..3 {
-        <text x={68 + step * 5} y={22 - step * 2} font-size={5 + step}>"z"</text>
+        <text x={86 + step * 4} y={14 - step * 4} font-size={6 + step * 2}>"z"</text>
       }
     }
     if mood is :delighted {
