@@ -1,4 +1,4 @@
-import test_tabs { css }
+import test_tabs { css, role }
 import ./steps { advice, open_new_watch, time_position, time_round }
 
 with test_tabs
@@ -13,6 +13,7 @@ test "a fast cluster is to be slowed" {
     "Anything from 14.0 to 21.0 s/day slower brings every dot into the band.",
   ]
   expect tab.is_visible("Nudge the regulator slower") and tab.has_text(css(".step"), "−, S or R")
+  expect tab.is_visible(role(:img, "A regulator with its lever toward minus"))
 }
 
 test "a slow cluster is to be speeded up" {
@@ -23,6 +24,7 @@ test "a slow cluster is to be speeded up" {
     "Anything from 7.0 to 12.0 s/day faster brings every dot into the band.",
   ]
   expect tab.is_visible("Nudge the regulator faster") and tab.has_text(css(".step"), "+, F or A")
+  expect tab.is_visible(role(:img, "A regulator with its lever toward plus"))
 }
 
 test "a wide cluster stops the round at once, though she may time the rest" {

@@ -5,6 +5,7 @@ import ../rules/positions { Position }
 import ../rules/verdict { judge }
 import ./conclusion { Conclusion }
 import ./position_strip { PositionStrip }
+import ./regulator { Regulator }
 import ./timing_steps { LastReading, Place, Settle, Wind, Winding }
 import ./watch_drawing { WatchDrawing }
 import ./watch_sides { Mood }
@@ -82,12 +83,16 @@ pub view Guide(watch: Watch, on.adjust) {
   <section class="panel guide" aria-label="Guide">
     <PositionStrip job={watch.job} current={@position} on.pick={pick(value)}/>
     <div class="picture">
-      <WatchDrawing
-        position={@position else :crown_right}
-        mood={@mood}
-        settled={1.0 - @time_left.float_seconds() / @whole_wait.float_seconds()}
-        is_winding={@step is :wind}
-      />
+      if @step is :conclude and @verdict is :regulate(slide) {
+        <Regulator angle={if slide.best < 0 { -15 } else { 15 }} is_nudging={true}/>
+      } else {
+        <WatchDrawing
+          position={@position else :crown_right}
+          mood={@mood}
+          settled={1.0 - @time_left.float_seconds() / @whole_wait.float_seconds()}
+          is_winding={@step is :wind}
+        />
+      }
     </div>
     <div class="step" tabindex="-1">
       match @step {
