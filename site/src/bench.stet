@@ -3,8 +3,9 @@ import json { Json }
 import storage
 import ./rules/job { Job }
 import ./rules/limits { Limits, everyday }
+import ./rules/practice { Lesson, Lever, Practice, practice_limits }
 
-pub data Watch is Json { key id: Int, name: Text, job: Job }
+pub data Watch is Json { key id: Int, name: Text, job: Job, practice: Practice? }
 
 data Bench is Json { watches: List<Watch> = [], next_id: Int = 1, defaults: Limits = everyday }
 
@@ -16,13 +17,32 @@ pub live defaults = @saved.value.defaults
 
 pub fn find(id: Int) -> Watch? { @watches.first_where(watch => watch.id == id) }
 
+fn Bench.add(edit self, name: Str, limits: Limits, practice: Practice?) -> Int {
+  id = @next_id
+  @next_id += 1
+  @watches.insert(0, Watch { id, name: name_or_number(name, id), job: Job(limits), practice })
+  id
+}
+
 // Returns the new watch's id.
 pub fn add(name: Str, limits: Limits) -> Int {
+  @saved.change(bench => bench.add(name, limits, none))
+}
+
+// Starts a lesson over, in place of any earlier try at it, and returns the new watch's id.
+pub fn start_practice(lesson: Lesson) -> Int {
   @saved.change(bench => {
-    id = bench.next_id
-    bench.next_id += 1
-    bench.watches.insert(0, Watch { id, name: name_or_number(name, id), job: Job(limits) })
-    id
+    bench.watches.retain(watch => watch.practice?.lesson != lesson)
+    bench.add(lesson.title, practice_limits, Practice { lesson })
+  })
+}
+
+pub fn adjust_practice(id: Int, lever: Lever, looks_inside: Bool) {
+  now = Clock.now()
+  change(id, watch => {
+    if edit watch.practice is some(practice) {
+      watch.job.adjust(practice.work_on(lever, looks_inside, now) else return)
+    }
   })
 }
 

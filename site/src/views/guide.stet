@@ -5,6 +5,7 @@ import ../rules/positions { Position }
 import ../rules/verdict { judge }
 import ./conclusion { Conclusion }
 import ./position_strip { PositionStrip }
+import ./practice_machine { PracticeMachine }
 import ./regulator { Regulator }
 import ./timing_steps { LastReading, Place, Settle, Wind, Winding }
 import ./watch_drawing { WatchDrawing }
@@ -91,6 +92,12 @@ pub view Guide(watch: Watch, on.adjust) {
           mood={@mood}
           settled={1.0 - @time_left.float_seconds() / @whole_wait.float_seconds()}
           is_winding={@step is :wind}
+        />
+      }
+      if watch.practice is some(practice) and @step is :settle(rest) {
+        <PracticeMachine
+          display={practice.display(rest.position, @time_left)}
+          is_steady={@time_left == 0s}
         />
       }
     </div>

@@ -8,6 +8,8 @@ main { display: grid; gap: 2rem; max-width: 66rem; margin-inline: auto; padding:
 figure { margin: 0 }
 figcaption { margin-top: 0.4rem; font: italic 1.15rem var(--font-heading); text-align: center }
 
+.lessons { display: grid; grid-template-columns: repeat(auto-fit, minmax(14rem, 1fr)); gap: 1rem }
+
 .watches { padding-block: 0.4rem }
 .watches a { font-weight: 600; overflow-wrap: anywhere }
 

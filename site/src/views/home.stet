@@ -4,8 +4,10 @@ import router
 import widgets/dialog
 import ../bench { Watch }
 import ../rules/positions { Position }
+import ../rules/practice { Lesson }
 import ../rules/verdict { judge }
 import ./advice { VerdictBadge }
+import ./lesson_card { LessonCard }
 import ./limits_dialog { Details, LimitsDialog }
 import ./watch_drawing { WatchDrawing }
 
@@ -32,6 +34,17 @@ pub view Home() {
         </ul>
       </section>
     }
+    <section class="stack">
+      <hgroup>
+        <h2>"Or practice on one of ours"</h2>
+        <p>"They settle in three seconds, and come with their own timing machine."</p>
+      </hgroup>
+      <div class="lessons">
+        for lesson in Lesson.all {
+          <LessonCard lesson={lesson} on.choose={open(bench.start_practice(lesson))}/>
+        }
+      </div>
+    </section>
   </main>
   if @is_adding {
     <LimitsDialog

@@ -7,7 +7,14 @@ import ../rules/positions { Position }
 
 pub data Details { name: Text, limits: Limits }
 
-pub view LimitsDialog(title: Str, accept: Str, first: Details, on.save: Details, on.close) {
+pub view LimitsDialog(
+  title: Str,
+  accept: Str,
+  first: Details,
+  is_practice: Bool = false,
+  on.save: Details,
+  on.close,
+) {
   var name = first.name
   var draft = Draft(first.limits)
   var is_default = false
@@ -34,10 +41,14 @@ pub view LimitsDialog(title: Str, accept: Str, first: Details, on.save: Details,
       <Presets draft={edit @draft}/>
       <Numbers draft={edit @draft}/>
       <Positions draft={edit @draft}/>
-      <label>
-        <input type="checkbox" checked={edit @is_default}/>
-        "Start new watches with these limits"
-      </label>
+
+      // A practice watch's short settling time mustn't become the default for real ones.
+      if not is_practice {
+        <label>
+          <input type="checkbox" checked={edit @is_default}/>
+          "Start new watches with these limits"
+        </label>
+      }
       if @mistake is some(mistake) { <p class="danger" role="alert">{mistake.message}</p> }
       <footer>
         <button type="button" on.click={on.close()}>"Cancel"</button>

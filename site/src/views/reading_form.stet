@@ -2,6 +2,7 @@
 import widgets/toasts
 import ../bench { Watch }
 import ../rules/job { Refusal, Rest }
+import ../rules/practice { Display }
 import ../rules/units { Amplitude, Rate, flip_sign, read_amplitude, read_rate, signed }
 
 table Field | hint: Str {
@@ -28,6 +29,13 @@ pub view ReadingForm(watch: Watch, rest: Rest) {
     rate = read_rate(@typed_rate) else return point_out(:rate)
     amplitude = read_amplitude(@typed_amplitude) else return point_out(:amplitude)
     record(watch.id, rest, rate, amplitude)
+  }
+
+  fn copy_from(display: Display) {
+    @typed_rate = signed(display.rate)
+    @typed_amplitude = "{display.amplitude}"
+    @wrong = none
+    Window.focus("plot")
   }
 
   <form autocomplete="off" on.submit={submit()} on.input={@wrong = none}>
@@ -61,9 +69,14 @@ pub view ReadingForm(watch: Watch, rest: Rest) {
         value={edit @typed_amplitude}
       />
     </label>
-    <button class="primary big">"Plot it"</button>
+    <button id="plot" class="primary big">"Plot it"</button>
   </form>
   if @wrong is some(field) { <p class="danger" role="alert">{field.hint}</p> }
+  if watch.practice is some(practice) {
+    <button class="small" on.click={copy_from(practice.display(rest.position))}>
+      "Type them for me"
+    </button>
+  }
 }
 
 fn record(id: Int, rest: Rest, rate: Rate, amplitude: Amplitude) {

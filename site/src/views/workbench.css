@@ -3,6 +3,7 @@ main { display: grid; grid-template-columns: minmax(0, 1fr); gap: 1rem; max-widt
 header { display: flex; flex-wrap: wrap; align-items: center; gap: 0.5rem 0.75rem }
 hgroup { display: grid; flex: 1 1 16rem; gap: 0; min-width: 0 }
 h1 { font-size: 1.5rem; overflow-wrap: anywhere }
+h1 .badge { font-family: var(--font-sans); vertical-align: middle }
 .limits { margin: 0; color: var(--muted-foreground); font-size: 0.9rem }
 .tools { display: flex; gap: 0.4rem; margin-inline-start: auto }
 

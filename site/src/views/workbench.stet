@@ -8,6 +8,7 @@ import ./advice { Advice }
 import ./chart { Chart }
 import ./guide { Guide }
 import ./limits_dialog { Details, LimitsDialog }
+import ./practice_dialog { PracticeDialog }
 
 pub view Workbench(watch: Watch) {
   var is_adjusting = false
@@ -23,7 +24,11 @@ pub view Workbench(watch: Watch) {
     </div>
   </main>
   if @is_adjusting {
-    <AdjustmentDialog watch={watch} on.close={@is_adjusting = false}/>
+    if watch.practice is some(practice) {
+      <PracticeDialog watch={watch} practice={practice} on.close={@is_adjusting = false}/>
+    } else {
+      <AdjustmentDialog watch={watch} on.close={@is_adjusting = false}/>
+    }
   }
 }
 
@@ -35,7 +40,10 @@ view Heading(watch: Watch, on.adjust) {
       <Icon name={icons.arrow_left}/>
     </a>
     <hgroup>
-      <h1>{watch.name}</h1>
+      <h1>
+        {watch.name}
+        if watch.practice is not none { " " <span class="badge primary">"Practice"</span> }
+      </h1>
       <LimitsLine limits={watch.job.round.limits}/>
     </hgroup>
     <div class="tools">
@@ -48,6 +56,7 @@ view Heading(watch: Watch, on.adjust) {
       title="Limits for this watch"
       accept="Save"
       first={Details { name: watch.name, limits: watch.job.round.limits }}
+      is_practice={watch.practice is not none}
       on.save={bench.revise(watch.id, value.name, value.limits)}
       on.close={@is_editing = false}
     />

@@ -1,0 +1,2 @@
+.close-up { width: min(100%, 16rem); margin-inline: auto }
+input[type="range"] { width: 100% }
