@@ -32,3 +32,13 @@ button.big { min-height: 3rem; padding-inline: 1.4rem; font-size: 1.1rem }
 [data-position="crown_left"] { --hue: #9160e0 }
 [data-position="crown_up"] { --hue: #e0529c }
 [data-position="crown_right"] { --hue: #0fa3b1 }
+
+@media print {
+  .screen-only { display: none !important }
+  .panel { padding-inline: 0; border: 0 }
+
+  /* The chart's dots and band are backgrounds, which a printer would otherwise leave out. */
+  html, body { background: none; print-color-adjust: exact }
+  html { font-size: 75% }
+  :root { --font-size: 12px }
+}

@@ -60,6 +60,10 @@ pub fn Round.cluster(self) -> Cluster? {
 
 pub fn Round.is_weak(self, reading: Reading) -> Bool { reading.amplitude < @limits.min_amplitude }
 
+pub fn Round.last_reading_at(self) -> Moment? {
+  @readings.values().map(reading => reading.taken_at).max()
+}
+
 pub fn Round.count_in_band_after(self, shift: Tenths) -> Int {
   @readings.count((_, reading) => @limits.band.holds(reading.rate + shift))
 }

@@ -26,7 +26,7 @@ pub view Chart(job: Job) {
     }
   </div>
   if @close_scale != @whole_scale {
-    <label class="zoom">
+    <label class="zoom screen-only">
       <input type="checkbox" role="switch" checked={edit @is_zoomed}/>
       "Zoom in on this round"
     </label>

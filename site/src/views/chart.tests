@@ -25,7 +25,7 @@ test "dots, labels and the bracket are drawn at their rates" {
   bracket = tab.bounding_box(css(".bracket"))
   expect (rate_at(tab, bracket.x), rate_at(tab, bracket.x + bracket.width)) == (-2.0, 12.0)
   expect tab.texts(css(".position .figures")) == ["+12.0 270°", "−2.0 270°", "+3.0 210°"]
-  expect tab.texts(css(".beyond")) == ["+12.0", "210°"]
+  expect tab.texts(css(".chart .beyond")) == ["+12.0", "210°"]
   expect tab.texts(css(".spread")) == ["14.0 wide"]
 }
 

@@ -17,6 +17,7 @@ pub view Conclusion(verdict: Verdict, on.adjust) {
     :pass => {
       <h2>"Put the tweezers down"</h2>
       <p>"This watch is within all your limits. Any further adjustment needs a new round."</p>
+      <button class="primary big" on.click={Window.print()}>"Print its timing sheet"</button>
     }
     :unfinished => {}
   }

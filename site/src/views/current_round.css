@@ -1,5 +1,4 @@
 .position > :first-child { padding-inline-start: 0.4rem; border-inline-start: 4px solid var(--hue); line-height: 1.15 }
-.beyond { color: var(--destructive); text-decoration: underline dotted; text-underline-offset: 0.25em }
 
 .cluster { color: var(--muted-foreground) }
 .too-wide { color: var(--destructive) }
@@ -13,5 +12,6 @@
 .trial input { width: calc(100% + 16px); max-width: none; margin-inline: -8px }
 
 @media (width >= 36rem) {
+  .current .position { height: 2.9rem }
   .position > :first-child { white-space: nowrap }
 }

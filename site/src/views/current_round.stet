@@ -5,6 +5,7 @@ import ../rules/round { Round }
 import ../rules/scale { Scale }
 import ../rules/units { Tenths, signed, unsigned }
 import ../rules/verdict { judge }
+import ./figures { Figures }
 import ./track { Dot, Ring, Stretch, Track }
 
 pub view CurrentRound(scale: Scale, round: Round) {
@@ -49,10 +50,7 @@ view PositionLine(scale: Scale, round: Round, position: Position, shift: Tenths)
       }
     </Track>
     if found is some(reading) {
-      <span class="figures">
-        <b class.beyond={not round.limits.band.holds(reading.rate)}>{signed(reading.rate)}</b>
-        <span class.beyond={round.is_weak(reading)}>" {reading.amplitude}°"</span>
-      </span>
+      <Figures round={round} reading={reading}/>
     }
   </div>
 }
@@ -77,7 +75,7 @@ view Trial(scale: Scale, round: Round, shift: Tenths, on.shift: Tenths) {
   inside = round.count_in_band_after(shift)
   outcome = "A slide of {signed(shift)} s/day puts {inside} of {round.readings.size} in the band."
 
-  <div class="line trial">
+  <div class="line trial screen-only">
     <label for="slide">"Try a slide"</label>
     <input
       id="slide"

@@ -2,7 +2,7 @@
 .picture { position: relative; align-self: center; width: min(100%, clamp(14rem, 100svh - 29.5rem, 27rem)) }
 
 /* The steps differ in height, and the page shouldn't jump between them. */
-.step { display: grid; flex: 1; align-content: start; justify-items: center; gap: 0.6rem; min-height: 10.5rem; text-align: center }
+.step { display: grid; align-content: start; justify-items: center; gap: 0.6rem; min-height: 10.5rem; text-align: center }
 .step:focus { outline: none }
 .step :global(> p) { max-width: 27rem; margin: 0; text-wrap: balance }
 

@@ -81,7 +81,7 @@ pub view Guide(watch: Watch, on.adjust) {
     @picked = position
   }
 
-  <section class="panel guide" aria-label="Guide">
+  <section class="panel guide screen-only" aria-label="Guide">
     <PositionStrip job={watch.job} current={@position} on.pick={pick(value)}/>
     <div class="picture">
       if @step is :conclude and @verdict is :regulate(slide) {

@@ -7,8 +7,8 @@ h1 .badge { font-family: var(--font-sans); vertical-align: middle }
 .limits { margin: 0; color: var(--muted-foreground); font-size: 0.9rem }
 .tools { display: flex; gap: 0.4rem; margin-inline-start: auto }
 
-.halves { display: grid; grid-template-columns: minmax(0, 5fr) minmax(0, 7fr); align-items: start; gap: 1rem }
+.halves { display: grid; grid-template-columns: minmax(0, 5fr) minmax(0, 7fr); gap: 1rem }
 
-@media (width < 60rem) {
+@media print, (width < 60rem) {
   .halves { grid-template-columns: minmax(0, 1fr) }
 }

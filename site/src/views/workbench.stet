@@ -8,6 +8,7 @@ import ./advice { Advice }
 import ./chart { Chart }
 import ./guide { Guide }
 import ./limits_dialog { Details, LimitsDialog }
+import ./logbook { Logbook }
 import ./practice_dialog { PracticeDialog }
 
 pub view Workbench(watch: Watch) {
@@ -22,6 +23,7 @@ pub view Workbench(watch: Watch) {
         <Chart job={watch.job}/>
       </section>
     </div>
+    if watch.job.rounds().any(round => not round.readings.is_empty()) { <Logbook job={watch.job}/> }
   </main>
   if @is_adjusting {
     if watch.practice is some(practice) {
@@ -36,7 +38,7 @@ view Heading(watch: Watch, on.adjust) {
   var is_editing = false
 
   <header>
-    <a class="button ghost icon" href="./" aria-label="All watches">
+    <a class="button ghost icon screen-only" href="./" aria-label="All watches">
       <Icon name={icons.arrow_left}/>
     </a>
     <hgroup>
@@ -46,7 +48,7 @@ view Heading(watch: Watch, on.adjust) {
       </h1>
       <LimitsLine limits={watch.job.round.limits}/>
     </hgroup>
-    <div class="tools">
+    <div class="tools screen-only">
       <button on.click={@is_editing = true}><Icon name={icons.sliders_horizontal}/>"Limits"</button>
       <button on.click={on.adjust()}><Icon name={icons.wrench}/>"Record an adjustment"</button>
     </div>

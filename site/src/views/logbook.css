@@ -1,0 +1,2 @@
+/* The table takes its background from this. */
+.logbook { --background: var(--card) }

@@ -1,0 +1,66 @@
+// Every round's numbers, including the amplitudes that the pale dots leave out.
+import fields
+import icons { Icon }
+import locale
+import extra/data_table { Column, column }
+import ../rules/job { Job }
+import ../rules/positions { Position }
+import ../rules/round { Round }
+import ../rules/verdict { judge }
+import ./advice { VerdictBadge }
+import ./figures { Figures }
+
+data Entry { number: Int }
+pub Entry is fields.Fields
+
+fn columns_for(rounds: [Round]) -> List<Column> {
+  var columns: List<Column> = [column("number", "Round")]
+  for position in Position.all {
+    if rounds.any(round => round.positions().has(position)) {
+      columns.push(column(position.name, position.label, numeric: true, has_data: false))
+    }
+  }
+
+  columns.push(column("time", "Last reading", cell_class: "wrap", has_data: false))
+  columns.push(column("verdict", "Verdict", cell_class: "card-top", has_data: false))
+  columns
+}
+
+pub view Logbook(job: Job) {
+  live rounds = job.rounds()
+  live entries = List.filled_by(@rounds.size, index => Entry { number: index + 1 })
+  live columns = columns_for(@rounds)
+  live table =
+    data_table.table(@entries, entry => "{entry.number}", @columns, default_sort: "-number")
+
+  <section class="panel stack logbook">
+    <div class="row">
+      <h2>"Logbook"</h2>
+      <button class="end screen-only" on.click={Window.print()}>
+        <Icon name={icons.printer}/>"Print"
+      </button>
+    </div>
+    <data_table.Table table={@table} label="Logbook">
+      view cell(entry, field) {
+        round = @rounds.get(entry.number - 1) else return
+        match field {
+          "number" => "Round {entry.number}"
+          "time" => if round.last_reading_at() is some(moment) { "{locale.date_time(moment)}" }
+          "verdict" => <VerdictBadge verdict={judge(round)}/>
+          else => if Position.from_name(field) is some(position) {
+            <ReadingCell round={round} position={position}/>
+          }
+        }
+      }
+    </data_table.Table>
+    if @table.page_count > 1 { <data_table.Footer table={@table}/> }
+  </section>
+}
+
+view ReadingCell(round: Round, position: Position) {
+  if round.readings.get(position) is some(reading) {
+    <Figures round={round} reading={reading}/>
+  } else {
+    "–"
+  }
+}

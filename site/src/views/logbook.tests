@@ -1,0 +1,39 @@
+import test_tabs { css, role }
+import ./steps { adjust, open_new_watch, time_position, time_round }
+
+with test_tabs
+
+test "each round is listed with the verdict of its own limits" {
+  tab = open_new_watch()
+  expect not tab.is_visible(role(:heading, "Logbook"))
+  time_round(tab, ["24", "22", "16", "18"])
+  time_position(tab, "9", "230")
+  adjust(tab)
+  tab.click("Limits")
+  tab.click("Vintage")
+  tab.type("Settling time (s)", "30")
+  tab.click("Save")
+  time_round(tab, ["14", "-3"])
+  time_position(tab, "6", "195")
+  expect tab.texts(css(".logbook th")) == [
+    "Round", "Dial up", "Dial down", "Crown down", "Crown left", "Crown up", "Last reading",
+    "Verdict",
+  ]
+  expect tab.texts(css(".logbook tbody tr", showing: "Round")) == [
+    "Round 2 +14.0 270° −3.0 270° +6.0 195° – – Mar 1, 2027, 9:04 AM Passed",
+    "Round 1 +24.0 270° +22.0 270° +16.0 270° +18.0 270° +9.0 230° Mar 1, 2027, 9:02 AM Regulate",
+  ]
+  expect tab.texts(css(".logbook .beyond")) == ["+24.0", "+22.0", "+16.0", "+18.0"]
+}
+
+test "the printed sheet has the results, and not the guide" {
+  set_time_limit(120s)
+  tab = open_new_watch()
+  time_round(tab, ["4"])
+  expect tab.is_visible(css(".guide"))
+  tab.resize(700, 1000)
+  tab.set_printing(true)
+  expect not tab.is_visible(css(".guide"))
+  expect tab.is_visible(css(".chart")) and tab.is_visible(css(".logbook table"))
+  expect not tab.overflows_horizontally(css("html"))
+}
