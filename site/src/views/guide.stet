@@ -1,5 +1,6 @@
 // Shows how the watch should lie, and the one thing to do next.
 import ../bench { Watch }
+import ../chime
 import ../rules/job { Job, Rest }
 import ../rules/positions { Position }
 import ../rules/verdict { judge }
@@ -70,6 +71,7 @@ pub view Guide(watch: Watch, on.adjust) {
   fn lay(position: Position) {
     moment = Clock.now()
     @picked = none
+    chime.prepare()
 
     // It's refused only if another tab has begun a new round, which this one then shows.
     bench.change(watch.id, it => it.job.lay(position, moment)) catch _ { bench.refresh() }

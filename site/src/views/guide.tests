@@ -108,3 +108,25 @@ test "a longer settling time applies to the countdown in hand" {
   tab.click("Save")
   expect tab.texts(role(:timer)) == ["1:20"] and not tab.is_visible("Plot it")
 }
+
+test "the tab's title counts down, even while the tab is hidden" {
+  tab = open_new_watch()
+  wind(tab)
+  lay(tab)
+  tab.hide()
+  wait(10_500ms)
+  expect tab.title() == "0:20 · Seamaster"
+  wait(20s)
+  expect tab.title() == "Ready · Seamaster"
+  tab.show()
+  plot(tab, "4")
+  expect tab.title() == "Regulating a Watch"
+}
+
+test "the chime stays off once it's turned off" {
+  tab = open_new_watch()
+  expect tab.attribute("Chime when settled", "aria-pressed") == "true"
+  tab.click("Chime when settled")
+  tab.reload()
+  expect tab.attribute("Chime when settled", "aria-pressed") == "false"
+}

@@ -1,6 +1,7 @@
 // The steps that lead to a reading.
 import widgets/relative_time { RelativeTime }
 import ../bench { Watch }
+import ../chime
 import ../rules/job { Job, Rest }
 import ../rules/positions { Position }
 import ../rules/units { countdown, signed }
@@ -43,10 +44,23 @@ pub view Place(position: Position, on.done) {
 }
 
 pub view Settle(watch: Watch, rest: Rest, time_left: Duration, on.restart) {
+  var was_waiting = false
+
+  live is_waiting = time_left > 0s
+
+  // Coming back to a watch that had already settled makes no sound.
+  task announce {
+    restart on @is_waiting
+
+    if @was_waiting and not @is_waiting { chime.ring() }
+    @was_waiting = @is_waiting
+  }
+
   name = rest.position.label.lower_ascii()
 
+  <title>"{if @is_waiting { countdown(time_left) } else { "Ready" }} · {watch.name}"</title>
   <h2 aria-live="polite">
-    if time_left > 0s {
+    if @is_waiting {
       "Let it settle, {name}"
     } else if watch.job.reading_from(rest) is none {
       "Read the machine, {name}"
@@ -56,7 +70,7 @@ pub view Settle(watch: Watch, rest: Rest, time_left: Duration, on.restart) {
   </h2>
 
   // There are no fields until the watch has settled, so an early number can't wait in them.
-  if time_left > 0s {
+  if @is_waiting {
     <div role="timer">{countdown(time_left)}</div>
   } else {
     <ReadingForm watch={watch} rest={rest}/>

@@ -1,6 +1,7 @@
 // The screen for one watch.
 import icons { Icon }
 import ../bench { Watch }
+import ../chime
 import ../rules/limits { Limits }
 import ../rules/units { signed }
 import ./adjustment_dialog { AdjustmentDialog }
@@ -49,6 +50,7 @@ view Heading(watch: Watch, on.adjust) {
       <LimitsLine limits={watch.job.round.limits}/>
     </hgroup>
     <div class="tools screen-only">
+      <ChimeSwitch/>
       <button on.click={@is_editing = true}><Icon name={icons.sliders_horizontal}/>"Limits"</button>
       <button on.click={on.adjust()}><Icon name={icons.wrench}/>"Record an adjustment"</button>
     </div>
@@ -63,6 +65,18 @@ view Heading(watch: Watch, on.adjust) {
       on.close={@is_editing = false}
     />
   }
+}
+
+view ChimeSwitch() {
+  <button
+    class="ghost icon"
+    aria-label="Chime when settled"
+    data-tip="Chime when settled"
+    aria-pressed={chime.is_on}
+    on.click={chime.toggle()}
+  >
+    <Icon name={if chime.is_on { icons.bell } else { icons.bell_off }}/>
+  </button>
 }
 
 view LimitsLine(limits: Limits) {
