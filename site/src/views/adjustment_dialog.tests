@@ -1,5 +1,5 @@
 import test_tabs { css, open_tab, role, wait }
-import ./steps { adjust, advice, lay, open_new_watch, plot, time_round, wind }
+import ./steps { adjust, advice, lay, open_new_watch, open_quiet_tab, plot, time_round, wind }
 
 with test_tabs
 
@@ -52,8 +52,9 @@ test "a tab that missed an adjustment can't put its old numbers in the new round
 
   // A second browser stands in for a tab whose saves this one doesn't hear of.
   key = "regulating-a-watch"
-  other = open_tab(tab.address(), browser: "other")
+  other = open_quiet_tab(browser: "other")
   other.store(:unsent, key, tab.stored(:unsent, key))
+  other.visit(tab.address())
   adjust(other)
   wind(other)
   lay(other)

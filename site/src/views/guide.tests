@@ -1,4 +1,4 @@
-import test_tabs { css, role, wait }
+import test_tabs { css, open_tab, role, wait }
 import ./steps { lay, open_new_watch, plot, time_position, time_round, wind }
 
 with test_tabs
@@ -123,9 +123,15 @@ test "the tab's title counts down, even while the tab is hidden" {
   expect tab.title() == "Regulating a Watch"
 }
 
-test "the chime stays off once it's turned off" {
-  tab = open_new_watch()
+test "a countdown ends normally with the chime on, and the chime stays off once it's turned off" {
+  set_time_limit(120s)
+  tab = open_tab("/")
+  tab.click("Practice on Hasty Harriet")
   expect tab.attribute("Chime when settled", "aria-pressed") == "true"
+  wind(tab)
+  lay(tab)
+  wait(4s)
+  expect tab.is_visible("Plot it")
   tab.click("Chime when settled")
   tab.reload()
   expect tab.attribute("Chime when settled", "aria-pressed") == "false"

@@ -1,5 +1,5 @@
-import test_tabs { BrowserTab, css, open_tab, wait }
-import ./steps { advice, lay, open_new_watch, wind }
+import test_tabs { BrowserTab, css, wait }
+import ./steps { advice, lay, open_new_watch, open_quiet_tab, wind }
 
 with test_tabs
 
@@ -14,7 +14,7 @@ fn copy_readings(tab: BrowserTab, count: Int) {
 }
 
 test "the practice machine wanders until the watch has settled" {
-  tab = open_tab("/")
+  tab = open_quiet_tab()
   tab.click("Practice on Hasty Harriet")
   wind(tab)
   lay(tab)
@@ -24,7 +24,7 @@ test "the practice machine wanders until the watch has settled" {
 }
 
 test "Harriet passes after one good nudge" {
-  tab = open_tab("/")
+  tab = open_quiet_tab()
   tab.click("Practice on Hasty Harriet")
   copy_readings(tab, 5)
   expect advice(tab)[1] == "Slow it by 21.2 s/day"
@@ -40,7 +40,7 @@ test "Harriet passes after one good nudge" {
 }
 
 test "Sam is sent for inspection, and then needs regulating" {
-  tab = open_tab("/")
+  tab = open_quiet_tab()
   tab.click("Practice on Sleepy Sam")
   copy_readings(tab, 3)
   tab.click("Record the repair")
@@ -62,7 +62,7 @@ test "starting a lesson again replaces only that lesson's watch" {
 }
 
 test "a practice watch's limits can't be made the default" {
-  tab = open_tab("/")
+  tab = open_quiet_tab()
   tab.click("Practice on Hasty Harriet")
   tab.click("Limits")
   expect tab.value("Settling time (s)") == "3"

@@ -1,9 +1,17 @@
 // What a repairer does on the page, for the page tests to share.
-import test_tabs { BrowserTab, css, open_tab, role, wait }
+import test_tabs { BrowserTab, css, open_blank_tab, role, wait }
+
+// Sound would move a test to Chromium, where waiting out the countdowns is far slower.
+pub fn open_quiet_tab(browser: Str = "tab") -> BrowserTab {
+  tab = open_blank_tab(browser: browser)
+  tab.store(:local, "regulating-a-watch-chime", "false")
+  tab.visit("/")
+  tab
+}
 
 // The watch has the everyday limits: −5.0 to +10.0, 220°, 30 seconds and five positions.
 pub fn open_new_watch(name: Str = "Seamaster") -> BrowserTab {
-  tab = open_tab("/")
+  tab = open_quiet_tab()
   tab.click("Time a watch")
   tab.type("Name or ticket number", name)
   tab.click("Put it on the bench")
