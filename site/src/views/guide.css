@@ -1,5 +1,4 @@
 .guide { display: flex; flex-direction: column; gap: 0.9rem }
-.picture { position: relative; align-self: center; width: min(100%, clamp(14rem, 100svh - 29.5rem, 27rem)) }
 
 /* The steps differ in height, and the page shouldn't jump between them. */
 .step { display: grid; align-content: start; justify-items: center; gap: 0.6rem; min-height: 10.5rem; text-align: center }
