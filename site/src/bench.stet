@@ -13,6 +13,7 @@ data Bench is Json { watches: List<Watch> = [], next_id: Int = 1, defaults: Limi
 live saved = storage.slot("regulating-a-watch", Bench {}, area: :unsent)
 
 pub live watches = @saved.value.watches
+pub live is_unreadable = @saved.is_unreadable
 pub live defaults = @saved.value.defaults
 
 pub fn find(id: Int) -> Watch? { @watches.first_where(watch => watch.id == id) }

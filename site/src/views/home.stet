@@ -15,6 +15,11 @@ pub view Home() {
   var is_adding = false
 
   <main>
+    if bench.is_unreadable {
+      <p class="alert warning" role="alert">
+        "The watches that were saved in this browser couldn’t be read."
+      </p>
+    }
     <section class="hero">
       <div class="pitch">
         <h1>"Regulating a Watch"</h1>

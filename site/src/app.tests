@@ -1,0 +1,55 @@
+// The page on a bad day: a wrong clock, damaged or full storage, a small screen and a careless
+// hand.
+import test_tabs { css, role, wait }
+import ./views/steps { adjust, advice, lay, open_new_watch, open_quiet_tab, time_round, wind }
+
+with test_tabs
+
+const key = "regulating-a-watch"
+
+test "if the clock is set back, the countdown starts again instead of stalling" {
+  tab = open_new_watch()
+  wind(tab)
+  lay(tab)
+  tab.store(:unsent, key, tab.stored(:unsent, key)?.replace("2027-03-01", "2027-03-02"))
+  wait(10_500ms)
+  expect tab.texts(role(:timer)) == ["0:20"]
+}
+
+test "saved watches that can't be read are reported, and the page still works" {
+  warning = "The watches that were saved in this browser couldn’t be read."
+  tab = open_new_watch()
+  tab.store(:unsent, key, "[")
+  tab.reload()
+  expect tab.is_visible(warning)
+  tab.click("Practice on Sleepy Sam")
+  expect tab.is_visible("Wind it fully")
+}
+
+test "an adjustment still closes the round when it can't be saved" {
+  tab = open_new_watch()
+  time_round(tab, ["4"])
+  tab.set_storage_full(true)
+  adjust(tab)
+  expect tab.has_text(css("body"), "saved")
+  time_round(tab, ["5", "6"])
+  expect advice(tab)[..2] == ["Round 2", "2 of 5 timed"]
+}
+
+test "the wildest readings and a long name fit a small phone" {
+  set_time_limit(120s)
+  tab = open_new_watch("W".repeat(60))
+  tab.resize(340, 700)
+  time_round(tab, ["999.9", "-999.9"])
+  expect not tab.overflows_horizontally(css("html, .panel, .strip button"))
+  tab.click("All watches")
+  expect not tab.overflows_horizontally(css("html, .panel"))
+}
+
+test "clicking and typing at random breaks nothing" {
+  set_time_limit(120s)
+  tab = open_quiet_tab()
+  tab.click("Practice on Wobbly Walter")
+  time_round(tab, ["20", "-3"])
+  tab.run_random_steps(60)
+}
