@@ -12,7 +12,8 @@ test "a fast cluster is to be slowed" {
     "Slow it by 17.5 s/day",
     "Anything from 14.0 to 21.0 s/day slower brings every dot into the band.",
   ]
-  expect tab.is_visible("Nudge the regulator slower") and tab.has_text(css(".step"), "−, S or R")
+  expect tab.is_visible("Nudge the regulator slower")
+    and tab.has_text(css(".step"), "−, S or R mark, for a change of −17.5 s/day")
   expect tab.is_visible(role(:img, "A regulator with its lever toward minus"))
 }
 
@@ -23,7 +24,8 @@ test "a slow cluster is to be speeded up" {
     "Speed it up by 9.5 s/day",
     "Anything from 7.0 to 12.0 s/day faster brings every dot into the band.",
   ]
-  expect tab.is_visible("Nudge the regulator faster") and tab.has_text(css(".step"), "+, F or A")
+  expect tab.is_visible("Nudge the regulator faster")
+    and tab.has_text(css(".step"), "+, F or A mark, for a change of +9.5 s/day")
   expect tab.is_visible(role(:img, "A regulator with its lever toward plus"))
 }
 

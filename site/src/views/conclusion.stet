@@ -1,4 +1,5 @@
 // The guide's last step in a round, which says what to do about the verdict.
+import ../rules/units { signed }
 import ../rules/verdict { Faults, Verdict }
 
 pub view Conclusion(verdict: Verdict, on.adjust) {
@@ -6,7 +7,10 @@ pub view Conclusion(verdict: Verdict, on.adjust) {
     :regulate(slide) => {
       (way, marks) = if slide.best < 0 { ("slower", "−, S or R") } else { ("faster", "+, F or A") }
       <h2>"Nudge the regulator {way}"</h2>
-      <p>"Ease it toward the {marks} mark. A move that you can barely see is often enough."</p>
+      <p>
+        "Ease it toward the {marks} mark, for a change of {signed(slide.best)} s/day. "
+        "A tiny move goes a long way."
+      </p>
       <button class="primary big" on.click={on.adjust()}>"Record the nudge"</button>
     }
     :inspect(faults) => {

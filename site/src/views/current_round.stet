@@ -56,6 +56,8 @@ view PositionLine(scale: Scale, round: Round, position: Position, shift: Tenths)
 }
 
 view ClusterLine(scale: Scale, round: Round) {
+  if round.readings.size < 2 { return }
+
   cluster = round.cluster() else return
   is_too_wide = cluster.width() > round.limits.band.width()
 

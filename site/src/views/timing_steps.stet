@@ -97,7 +97,7 @@ pub view Winding(job: Job, on.wind) {
   wound_at = job.wound_at else return
 
   <div>
-    "Wound " <RelativeTime at={wound_at} is_past={true}/> ". "
+    "Last wound: " <RelativeTime at={wound_at} is_past={true}/> ". "
     <button class="link" on.click={on.wind()}>"I’ve wound it again"</button>
   </div>
 }
