@@ -49,6 +49,13 @@ pub fn judge(round: Round) -> Verdict {
     }
   }
 
+  claim if result is :regulate(slide) {
+    -1 <= (slide.best - slide.least) - (slide.most - slide.best) <= 1
+  }
+
+  // A watch never passes untimed, whatever the limits are.
+  claim if result is :pass { not round.readings.is_empty() }
+
   // She's never told to make a nudge that would leave a dot outside the band, or change nothing.
   claim if result is :regulate(slide) { fits_after(round, slide.best) and slide.best != 0 }
 
