@@ -56,6 +56,7 @@ test "a pass lasts only while the round is complete and within her limits" {
   tab = open_new_watch()
   time_round(tab, ["10", "4", "-5", "0", "1"])
   expect advice(tab)[1] == "It passes!"
+  expect tab.attribute(css(".scene"), "data-mood") == "delighted"
   tab.click("All watches")
   expect tab.texts(css(".watches .badge")) == ["Passed"]
   tab.back()

@@ -40,6 +40,10 @@ test "earlier rounds stay in pale colors, newest first" {
   expect drawn_rates(tab, ".dot:not(.pale)") == [4.0]
   expect drawn_rates(tab, ".pale") == [-20.0, 40.0, 36.0]
   expect tab.texts(css(".earlier > span")) == ["Round 2", "0.0 wide", "Round 1", "4.0 wide"]
+  expect tab.texts(css(".divider")) == [
+    "Nudged faster at 9:01 AM · the dots moved +24.0 s/day on average",
+    "Nudged slower at 9:01 AM · the dots moved −60.0 s/day on average",
+  ]
 
   tab.click("Zoom in on this round")
   expect drawn_rates(tab, ".dot") == [4.0, -10.0, 15.0, 15.0]
