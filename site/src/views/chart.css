@@ -16,6 +16,7 @@
 .divider { margin: 0; padding: 0.45rem 0; border-block: 1px dashed var(--input); font-size: 0.85rem; text-align: center; overflow-wrap: anywhere }
 .earlier { height: 4rem }
 .earlier :global(.band) { opacity: 0.45 }
+.no-history { margin: 0; padding: 1.2rem; border: 1px dashed var(--input); border-radius: 14px; color: var(--muted-foreground); font-size: 0.9rem; text-align: center }
 .zoom { font-size: 0.9rem }
 
 @media (width < 36rem) {

@@ -25,6 +25,11 @@ pub view Chart(job: Job) {
       <EarlierRound scale={@scale} round={rounds[index]} number={index + 1}/>
     }
   </div>
+  if job.earlier.is_empty() {
+    <p class="no-history screen-only">
+      "After an adjustment, this round’s dots will move down here and turn pale."
+    </p>
+  }
   if @close_scale != @whole_scale {
     <label class="zoom screen-only">
       <input type="checkbox" role="switch" checked={edit @is_zoomed}/>

@@ -1,2 +1,0 @@
-/* The table takes its background from this. */
-.logbook { --background: var(--card) }
