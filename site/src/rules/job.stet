@@ -23,10 +23,26 @@ pub type Job {
 }
   // Nothing is timed in a round until the watch has been wound for it.
   claim if @wound_at is none { @stage is :in_hand and @round.readings.is_empty() }
+  // "Last wound" is when she last wound it. An adjustment clears it, and nothing else touches it.
+  claim every method except [wind, adjust] { @wound_at == old @wound_at }
+  // Only an adjustment ends a round, and only `record` puts a reading in one.
+  claim every method except [adjust] {
+    identical(@earlier, old @earlier) and @round.opened_by == old @round.opened_by
+  }
+  claim every method except [record, adjust] { identical(@round.readings, old @round.readings) }
+  claim every method except [set_limits] { @round.limits == old @round.limits }
+  // Only laying the watch down says when a countdown began.
+  claim every method except [lay] {
+    if @stage is :resting(rest) | :timed(rest) {
+      old @stage == :resting(rest) or old @stage == :timed(rest)
+    }
+  }
 
 pub Job is Json
 
 pub fn Job.new(limits: Limits) -> Job {
+  claim result.earlier.is_empty() and result.wound_at is none and result.round.limits == limits
+
   Job { earlier: [], round: Round { opened_by: none, limits }, wound_at: none, stage: :in_hand }
 }
 
@@ -47,7 +63,7 @@ pub fn Job.wind(edit self, now: Moment) {
 pub fn Job.lay(edit self, position: Position, now: Moment) {
   claim fails == (old @wound_at is none)
   claim if succeeds { @stage == :resting(Rest { position, since: now }) }
-  claim identical(@round, old @round) and identical(@earlier, old @earlier)
+  claim identical(self, Job { ..old self, stage: @stage })
 
   if @wound_at is none { fail Refusal.not_wound }
   @stage = :resting(Rest { position, since: now })
@@ -62,6 +78,10 @@ pub fn Job.pick_up(edit self) {
 pub fn Job.settling_time(self) -> Duration { Duration.from_seconds(@round.limits.settling_seconds) }
 
 pub fn Job.time_left(self, rest: Rest, now: Moment) -> Duration {
+  // The countdown that she sees ends just when `record` starts to accept a reading.
+  spec waited = now.micros() - rest.since.micros()
+  claim (result == 0s) == (waited >= @round.limits.settling_seconds * 1_000_000)
+
   max(0s, @settling_time() - (now - rest.since))
 }
 
@@ -76,6 +96,10 @@ pub fn Job.record(edit self, rest: Rest, rate: Rate, amplitude: Amplitude, now: 
     @round.readings.get(rest.position) is some(reading)
       and reading.rate == rate
       and reading.amplitude == amplitude
+      and reading.laid_at == rest.since
+      and reading.settling_seconds == @round.limits.settling_seconds
+      and reading.taken_at == now
+      and @stage == :timed(rest)
   }
 
   claim every other: Position {
@@ -106,7 +130,7 @@ pub fn Job.reading_from(self, rest: Rest) -> Reading? {
 // Lets the latest reading be typed again, so long as the watch hasn't been moved.
 pub fn Job.reopen(edit self) {
   claim @stage == if old @stage is :timed(rest) { :resting(rest) } else { old @stage }
-  claim identical(@round, old @round) and identical(@earlier, old @earlier)
+  claim identical(self, Job { ..old self, stage: @stage })
 
   if @stage is :timed(rest) { @stage = :resting(rest) }
 }

@@ -1,7 +1,9 @@
-import test_tabs { css, open_tab, role, wait }
-import ./steps { lay, open_new_watch, plot, time_position, time_round, wind }
+import test_tabs { BrowserTab, css, open_tab, role, wait }
+import ./steps { adjust, lay, open_new_watch, plot, time_position, time_round, wind }
 
 with test_tabs
+
+fn last_wound(tab: BrowserTab) -> List<Text> { tab.texts(css(".guide footer time")) }
 
 test "the guide goes from winding through each position, and the drawing follows" {
   tab = open_new_watch()
@@ -51,6 +53,27 @@ test "turning or winding the watch ends its countdown" {
   tab.click(each("Time crown up", "I’ve wound it again"))
   lay(tab)
   expect tab.texts(role(:timer)) == ["0:30"]
+}
+
+test "Last wound counts from the winding, whatever she has done since" {
+  tab = open_new_watch()
+  wait(10m)
+  wind(tab)
+  wait(20m)
+  lay(tab)
+  expect last_wound(tab) == ["20 minutes ago"]
+  wait(5m)
+  plot(tab, "4")
+  expect last_wound(tab) == ["25 minutes ago"]
+  tab.click("Fix a typo")
+  tab.click("Time crown up")
+  tab.reload()
+  expect last_wound(tab) == ["25 minutes ago"]
+  tab.click("I’ve wound it again")
+  wait(121s)
+  expect last_wound(tab) == ["2 minutes ago"]
+  adjust(tab)
+  expect last_wound(tab).is_empty()
 }
 
 test "Enter does each step, but pressing it twice doesn't start the next countdown" {
