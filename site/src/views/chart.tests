@@ -29,7 +29,8 @@ test "dots, labels and the bracket are drawn at their rates" {
   expect tab.texts(css(".spread")) == ["14.0 wide"]
 }
 
-test "earlier rounds stay in pale colors, newest first" {
+// site/test/pale_dots.mjs checks their colors.
+test "earlier rounds stay as smaller dots, newest first" {
   set_time_limit(120s)
   tab = open_new_watch()
   time_round(tab, ["40", "36"])
@@ -39,6 +40,11 @@ test "earlier rounds stay in pale colors, newest first" {
   time_round(tab, ["4"])
   expect drawn_rates(tab, ".dot:not(.pale)") == [4.0]
   expect drawn_rates(tab, ".pale") == [-20.0, 40.0, 36.0]
+  current = tab.bounding_box(css(".current .dot"))
+  for pale in tab.bounding_boxes(css(".earlier .dot")) {
+    expect 0.4 < pale.width / current.width < 0.75 and 0.4 < pale.height / current.height < 0.75
+  }
+
   expect tab.texts(css(".earlier > span")) == ["Round 2", "0.0 wide", "Round 1", "4.0 wide"]
   expect tab.texts(css(".divider")) == [
     "Nudged faster at 9:01 AM · the dots moved +24.0 s/day on average",

@@ -1,0 +1,110 @@
+#!/usr/bin/env node
+// Times a practice watch, adjusts it, and checks by the pixels on the screen that its dots turn pale.
+import assert from "node:assert/strict";
+import { withPage } from "./support/chromium.mjs";
+
+const looks = {
+  light: { media: "screen", scheme: "light" },
+  dark: { media: "screen", scheme: "dark" },
+  print: { media: "print", scheme: "light" },
+};
+
+function click(page, name) {
+  return page.run(async (name) => {
+    for (let tries = 0; tries < 600; tries++) {
+      const button = [...document.querySelectorAll("button:enabled")].find(
+        (it) => (it.ariaLabel ?? it.textContent.trim()) === name,
+      );
+      if (button) return button.click();
+      await new Promise((resolve) => setTimeout(resolve, 50));
+    }
+    throw new Error(`there's no button named "${name}"`);
+  }, name);
+}
+
+async function timePositions(page, count) {
+  await click(page, "It’s fully wound");
+  for (let done = 0; done < count; done++) {
+    for (const name of ["It’s in place", "Type them for me", "Plot it"]) await click(page, name);
+  }
+}
+
+// The fine limits have all six positions. A second's wait in each keeps this quick.
+async function startWatch(page) {
+  for (const name of ["Practice on Hasty Harriet", "Limits", "Fine"]) await click(page, name);
+  await page.run(() => {
+    const labels = [...document.querySelectorAll("label")];
+    const field = labels.find((it) => it.textContent.startsWith("Settling time")).control;
+    field.value = "1";
+    field.dispatchEvent(new Event("input", { bubbles: true }));
+  });
+  await click(page, "Save");
+}
+
+// A dot's ink is how far the red, green and blue at its middle are from the panel's.
+async function readDots(page, { media, scheme }) {
+  const features = [
+    { name: "prefers-color-scheme", value: scheme },
+    { name: "prefers-reduced-motion", value: "reduce" },
+  ];
+  await page.send("Emulation.setEmulatedMedia", { media, features });
+  const { data } = await page.send("Page.captureScreenshot");
+  return page.run(async (png) => {
+    const bytes = Uint8Array.from(atob(png), (it) => it.charCodeAt(0));
+    const picture = await createImageBitmap(new Blob([bytes]));
+    const pen = new OffscreenCanvas(picture.width, picture.height).getContext("2d");
+    pen.drawImage(picture, 0, 0);
+    const colorAt = (x, y) => [...pen.getImageData(x, y, 1, 1).data].slice(0, 3);
+    const panel = document.querySelector('[aria-label="Results"]').getBoundingClientRect();
+    const blank = colorAt(panel.x + panel.width / 2, panel.y + 6);
+    return [...document.querySelectorAll(".chart .dot")].map((dot) => {
+      const box = dot.getBoundingClientRect();
+      const color = colorAt(box.x + box.width / 2, box.y + box.height / 2);
+      return { position: dot.dataset.position, ink: color.map((part, i) => part - blank[i]) };
+    });
+  }, data);
+}
+
+const strength = (ink) => Math.hypot(...ink);
+const distance = (one, other) => strength(one.map((part, i) => part - other[i]));
+
+function checkColored(look, dots) {
+  assert.equal(dots.length, 6);
+  for (const [index, { position, ink }] of dots.entries()) {
+    assert.ok(strength(ink) > 150, `${look}: the current ${position} dot is faint`);
+    for (const other of dots.slice(0, index)) {
+      assert.ok(distance(ink, other.ink) > 50, `${look}: ${position} looks like ${other.position}`);
+    }
+  }
+}
+
+function checkPale(look, before, [fresh, ...earlier]) {
+  assert.deepEqual(fresh, before[0], `${look}: the new round's dot isn't in full color`);
+  assert.deepEqual(earlier.map((it) => it.position), before.map((it) => it.position));
+  for (const [index, { position, ink }] of earlier.entries()) {
+    const share = strength(ink) / strength(before[index].ink);
+    const dot = `${look}: the earlier ${position} dot`;
+    assert.ok(0.2 < share && share < 0.5, `${dot} has ${Math.round(share * 100)}% of its color`);
+
+    // Brought back to full strength, it's nearer to its own position's color than to any other.
+    const restored = ink.map((part) => part / share);
+    const [nearest] = before.toSorted((a, b) => distance(a.ink, restored) - distance(b.ink, restored));
+    assert.equal(nearest.position, position, `${dot} has the hue of ${nearest.position}`);
+  }
+}
+
+await withPage(async (page) => {
+  await startWatch(page);
+  await timePositions(page, 6);
+  const before = {};
+  for (const look in looks) {
+    before[look] = await readDots(page, looks[look]);
+    checkColored(look, before[look]);
+  }
+
+  await click(page, "Record an adjustment");
+  await page.run(() => document.querySelector('dialog [type="checkbox"]').click());
+  await click(page, "Start round 2");
+  await timePositions(page, 1);
+  for (const look in looks) checkPale(look, before[look], await readDots(page, looks[look]));
+});
