@@ -3,7 +3,8 @@ import site
 import widgets/dialog
 import widgets/toasts
 import widgets/tooltips
-import ./bench { Watch }
+import ./bench
+import ./rules/watch { Watch }
 import ./views/home { Home }
 import ./views/workbench { Workbench }
 

@@ -6,6 +6,7 @@ import ./views/steps { adjust, advice, lay, open_new_watch, open_quiet_tab, time
 with test_tabs
 
 const key = "regulating-a-watch"
+const first_bench: Str = embed "golden/first_bench.json"
 
 test "if the clock is set back, the countdown starts again instead of stalling" {
   tab = open_new_watch()
@@ -24,6 +25,15 @@ test "saved watches that can't be read are reported, and the page still works" {
   expect tab.is_visible(warning)
   tab.click("Practice on Sleepy Sam")
   expect tab.is_visible("Wind it fully")
+}
+
+test "watches that the page's first version saved are still there" {
+  tab = open_quiet_tab()
+  tab.store(:unsent, key, first_bench)
+  tab.reload()
+  expect tab.texts(css(".watches a")) == ["Sleepy Sam", "Seamaster"]
+  tab.click("Seamaster")
+  expect tab.texts(css(".logbook .figures")) == ["+4.0 270°", "+24.0 270°"]
 }
 
 test "an adjustment still closes the round when it can't be saved" {

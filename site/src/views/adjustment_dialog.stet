@@ -1,8 +1,9 @@
 // Records what she did to the watch, which closes the round.
 import widgets/dialog
-import ../bench { Watch }
-import ../rules/round { Adjustment, Work }
+import ../bench
+import ../rules/round { Work }
 import ../rules/verdict { Verdict, judge }
+import ../rules/watch { Watch }
 
 fn advised_work(verdict: Verdict) -> Work? {
   match verdict {
@@ -21,8 +22,7 @@ pub view AdjustmentDialog(watch: Watch, on.close) {
 
   fn record() {
     done = @work else return
-    adjustment = Adjustment { work: done, note: @note.trim(), made_at: Clock.now() }
-    bench.change(watch.id, it => it.job.adjust(adjustment))
+    bench.perform(watch.id, :adjust(work: done, note: @note.trim()))
     on.close()
   }
 

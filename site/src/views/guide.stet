@@ -1,5 +1,6 @@
 // Shows how the watch should lie, and the one thing to do next.
-import ../bench { Watch }
+import ../bench
+import ../rules/watch { Watch }
 import ../chime
 import ../rules/positions { Position }
 import ../rules/step { next_step }
@@ -35,23 +36,19 @@ pub view Guide(watch: Watch, on.adjust) {
     }
   }
 
-  fn wind() {
-    moment = Clock.now()
-    bench.change(watch.id, it => it.job.wind(moment))
-  }
+  fn wind() { bench.perform(watch.id, :wind) }
 
   fn lay(position: Position) {
-    moment = Clock.now()
     @picked = none
     chime.prepare()
 
     // It's refused only if another tab has begun a new round, which this one then shows.
-    bench.change(watch.id, it => it.job.lay(position, moment)) catch _ { bench.refresh() }
+    bench.perform(watch.id, :lay(position))
   }
 
   fn pick(position: Position) {
     if @step.position() == position { return }
-    if @step is :settle(_) { bench.change(watch.id, it => it.job.pick_up()) }
+    if @step is :settle(_) { bench.perform(watch.id, :pick_up) }
     @picked = position
   }
 

@@ -2,10 +2,11 @@
 import icons { Icon }
 import router
 import widgets/dialog
-import ../bench { Watch }
+import ../bench
 import ../rules/positions { Position }
 import ../rules/practice { Lesson }
 import ../rules/verdict { judge }
+import ../rules/watch { Watch }
 import ./advice { VerdictBadge }
 import ./lesson_card { LessonCard }
 import ./limits_dialog { Details, LimitsDialog }

@@ -1,6 +1,6 @@
 // The guide's big drawing for each step.
-import ../bench { Watch }
 import ../rules/step { Step }
+import ../rules/watch { Watch }
 import ./practice_machine { PracticeMachine }
 import ./regulator { Regulator }
 import ./watch_drawing { WatchDrawing }

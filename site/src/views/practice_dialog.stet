@@ -1,8 +1,9 @@
 // Adjusts a practice watch. Here the page holds the tweezers too, so doing it is recording it.
 import widgets/dialog
-import ../bench { Watch }
+import ../bench
 import ../rules/practice { Lever, Practice, describe_move }
 import ../rules/verdict { judge }
+import ../rules/watch { Watch }
 import ../rules/wording
 import ./regulator { Regulator }
 
@@ -15,7 +16,7 @@ pub view PracticeDialog(watch: Watch, practice: Practice, on.close) {
   live notches = @lever - practice.lever
 
   fn record() {
-    bench.adjust_practice(watch.id, @lever, @looks_inside)
+    bench.perform(watch.id, :adjust_practice(@lever, @looks_inside))
     on.close()
   }
 

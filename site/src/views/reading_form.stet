@@ -1,9 +1,10 @@
 // Where she types what the timing machine shows.
 import widgets/toasts
-import ../bench { Watch }
+import ../bench
 import ../rules/job { Refusal, Rest }
 import ../rules/practice { Display }
-import ../rules/units { Amplitude, Rate, flip_sign, read_amplitude, read_rate, signed }
+import ../rules/units { flip_sign, read_amplitude, read_rate, signed }
+import ../rules/watch { Watch }
 
 table Field | hint: Str {
   rate      | "Type the rate in seconds a day, such as +4 or −12.5."
@@ -28,7 +29,9 @@ pub view ReadingForm(watch: Watch, rest: Rest) {
   fn submit() {
     rate = read_rate(@typed_rate) else return point_out(:rate)
     amplitude = read_amplitude(@typed_amplitude) else return point_out(:amplitude)
-    record(watch.id, rest, rate, amplitude)
+    if bench.perform(watch.id, :record(rest, rate, amplitude)) is some(refusal) {
+      toasts.show(explain(refusal), kind: :error)
+    }
   }
 
   fn copy_from(display: Display) {
@@ -76,13 +79,5 @@ pub view ReadingForm(watch: Watch, rest: Rest) {
     <button class="small" on.click={copy_from(practice.display(rest.position))}>
       "Type them for me"
     </button>
-  }
-}
-
-fn record(id: Int, rest: Rest, rate: Rate, amplitude: Amplitude) {
-  now = Clock.now()
-  bench.change(id, watch => watch.job.record(rest, rate, amplitude, now)) catch refusal {
-    bench.refresh()
-    toasts.show(explain(refusal), kind: :error)
   }
 }

@@ -1,6 +1,7 @@
 // The steps that lead to a reading.
 import widgets/relative_time { RelativeTime }
-import ../bench { Watch }
+import ../bench
+import ../rules/watch { Watch }
 import ../chime
 import ../rules/job { Job, Rest }
 import ../rules/positions { Position }
@@ -86,9 +87,7 @@ pub view LastReading(watch: Watch) {
     <span class="last-reading">
       "{rest.position.label} read {signed(reading.rate)} s/day at {reading.amplitude}°. "
     </span>
-    <button class="link" on.click={bench.change(watch.id, it => it.job.reopen())}>
-      "Fix a typo"
-    </button>
+    <button class="link" on.click={bench.perform(watch.id, :reopen)}>"Fix a typo"</button>
   </div>
 }
 

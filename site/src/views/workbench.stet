@@ -1,6 +1,7 @@
 // The screen for one watch.
 import icons { Icon }
-import ../bench { Watch }
+import ../bench
+import ../rules/watch { Watch }
 import ../chime
 import ../rules/limits { Limits }
 import ../rules/units { signed }
@@ -61,7 +62,7 @@ view Heading(watch: Watch, on.adjust) {
       accept="Save"
       first={Details { name: watch.name, limits: watch.job.round.limits }}
       is_practice={watch.practice is not none}
-      on.save={bench.revise(watch.id, value.name, value.limits)}
+      on.save={bench.perform(watch.id, :revise(value.name, value.limits))}
       on.close={@is_editing = false}
     />
   }
