@@ -24,7 +24,7 @@ pub fn start_practice(lesson: Lesson) -> Int {
 
 pub fn remove(id: Int) { @saved.change(bench => bench.remove(id)) }
 
-pub fn set_defaults(limits: Limits) { @saved.change(bench => bench.defaults = copy limits) }
+pub fn set_defaults(limits: Limits) { @saved.change(bench => bench.set_defaults(limits)) }
 
 // Does the deed at the clock's time. If it's refused, this returns why.
 pub fn perform(id: Int, deed: Deed) -> ignorable Refusal? {

@@ -24,14 +24,85 @@ pub type Watch {
   pub readonly job: Job,
   pub readonly practice: Practice?,
 }
+  claim every method { keeps_history(old self, self) }
+  // A practice watch never changes pace within a round.
+  claim every method {
+    @practice == old @practice or starts_fresh_round(old @job, @job)
+  }
 
 pub Watch is Json
 
+spec fn starts_fresh_round(was: Job, job: Job) -> Bool {
+  identical(job.earlier, was.earlier + [was.round])
+    and job.round.readings.is_empty()
+    and job.stage is :in_hand
+}
+
+spec fn stays_in_round(was: Job, job: Job) -> Bool {
+  identical(job.earlier, was.earlier)
+    and every position, _ in was.round.readings { job.round.readings.has(position) }
+}
+
+// It's the same watch, and it has lost no round, nor any position that was timed.
+pub spec fn keeps_history(was: Watch, watch: Watch) -> Bool {
+  watch.id == was.id
+    and watch.practice?.lesson == was.practice?.lesson
+    and (stays_in_round(was.job, watch.job) or starts_fresh_round(was.job, watch.job))
+}
+
+spec fn has_settled(job: Job, position: Position, now: Moment) -> Bool {
+  job.stage is :resting(rest)
+    and rest.position == position
+    and now.micros() - rest.since.micros() >= job.round.limits.settling_seconds * 1_000_000
+}
+
 pub fn Watch.new(id: Int, name: Str, limits: Limits, practice: Practice?) -> Watch {
+  claim result.id == id and result.job == Job(limits) and result.practice == practice
+
   Watch { id, name: name_or_number(name, id), job: Job(limits), practice }
 }
 
 pub fn Watch.perform(edit self, deed: Deed, now: Moment) {
+  claim if fails { identical(self, old self) }
+  claim succeeds == match deed {
+    :lay(_) => old @job.wound_at is not none
+    :record(rest, _, _) =>
+      old @job.stage == :resting(rest) and has_settled(old @job, rest.position, now)
+    else => true
+  }
+
+  // Each deed does what it says, and any time that it notes is `now`.
+  claim if succeeds {
+    match deed {
+      :wind => @job.wound_at == now and @job.stage is :in_hand
+      :lay(position) => @job.stage == :resting(Rest { position, since: now })
+      :pick_up => @job.stage is :in_hand
+      :record(rest, rate, amplitude) => @job.round.readings.get(rest.position) is some(reading)
+        and (reading.rate, reading.amplitude, reading.taken_at) == (rate, amplitude, now)
+      :reopen => @job.stage is not :timed(_)
+      :adjust(work, note) => starts_fresh_round(old @job, @job)
+        and @job.round.opened_by == Adjustment { work, note, made_at: now }
+      :adjust_practice(lever, _) => @practice is none or @practice?.lever == lever
+      :revise(_, limits) => @job.round.limits == limits
+    }
+  }
+
+  // And it does no other deed's work.
+  claim if deed is not :revise(_, _) { @job.round.limits == old @job.round.limits }
+  claim if deed is not :adjust(_, _) | :adjust_practice(_, _) {
+    stays_in_round(old @job, @job) and (deed is :wind or @job.wound_at == old @job.wound_at)
+  }
+
+  // Whatever the deed, no countdown is backdated, and no number gets into a round too soon.
+  claim if @job.stage is :resting(rest) | :timed(rest) {
+    rest.since == now or old @job.stage == :resting(rest) or old @job.stage == :timed(rest)
+  }
+
+  claim every position, reading in @job.round.readings {
+    (old @job).round.readings.get(position) == reading
+      or (deed is :record(_, _, _) and has_settled(old @job, position, now))
+  }
+
   match deed {
     :wind => @job.wind(now)
     :lay(position) => @job.lay(position, now)

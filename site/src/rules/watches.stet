@@ -2,20 +2,35 @@
 import json { Json }
 import ./limits { Limits, everyday }
 import ./practice { Lesson, Practice, practice_limits }
-import ./watch { Deed, Watch }
+import ./watch { Deed, Watch, keeps_history }
 
 pub type Bench {
   pub readonly watches: List<Watch> = [],
   next_id: Int = 1,
-  pub defaults: Limits = everyday,
+  pub readonly defaults: Limits = everyday,
 }
+  // Ids fall along the list, so no two are the same. Nor does a new watch get one that was used
+  // before, which a tab may still have in its address.
+  claim every at in 1..@watches.size { @watches[at].id < @watches[at - 1].id }
+  claim every watch in @watches { watch.id < @next_id }
+  claim every method { @next_id >= old @next_id }
+  claim every method except [remove, start_practice] {
+    every was in old @watches { @still_has(was) }
+  }
 
 pub Bench is Json
+
+pub spec fn Bench.still_has(self, was: Watch) -> Bool {
+  any watch in @watches { keeps_history(was, watch) }
+}
 
 pub fn Bench.new() -> Bench { Bench {} }
 
 // Returns the new watch's id.
 pub fn Bench.add(edit self, name: Str, limits: Limits, practice: Practice? = none) -> Int {
+  claim @watches == [Watch(result, name, limits, practice)] + old @watches
+  claim result == old @next_id
+
   id = @next_id
   @next_id += 1
   @watches.insert(0, Watch(id, name, limits, practice))
@@ -24,14 +39,34 @@ pub fn Bench.add(edit self, name: Str, limits: Limits, practice: Practice? = non
 
 // Starts a lesson over, in place of any earlier try at it, and returns the new watch's id.
 pub fn Bench.start_practice(edit self, lesson: Lesson) -> Int {
+  claim every was in old @watches { was.practice?.lesson == lesson or @watches.has(was) }
+
   @watches.retain(watch => watch.practice?.lesson != lesson)
   @add(lesson.title, practice_limits, practice: Practice { lesson })
 }
 
-pub fn Bench.remove(edit self, id: Int) { @watches.retain(watch => watch.id != id) }
+pub fn Bench.remove(edit self, id: Int) {
+  claim @watches == (old @watches).filter(watch => watch.id != id)
+
+  @watches.retain(watch => watch.id != id)
+}
+
+pub fn Bench.set_defaults(edit self, limits: Limits) { @defaults = limits }
+
+pub spec fn after_deed(was: Watch, deed: Deed, now: Moment) -> Watch {
+  var watch = was
+  watch.perform(deed, now) catch _ { return was }
+  watch
+}
 
 // Nothing happens if the watch has gone, as it has if another tab removed it.
 pub fn Bench.perform(edit self, id: Int, deed: Deed, now: Moment) {
+  claim if fails { identical(self, old self) }
+  claim @watches.size == old @watches.size
+  claim every at, was in old @watches {
+    identical(@watches[at], if was.id == id { after_deed(was, deed, now) } else { was })
+  }
+
   index = @watches.find_where(watch => watch.id == id) else return
   @watches[index].perform(deed, now)
 }
