@@ -4,12 +4,49 @@ import widgets/dialog
 import widgets/toasts
 import widgets/tooltips
 import ./bench
+import ./chime
+import ./rules/job { Job }
+import ./rules/units { read_amplitude, read_rate }
 import ./rules/watch { Watch }
+import ./rules/watches { Bench }
 import ./views/home { Home }
 import ./views/workbench { Workbench }
 
 // The built page then works from any folder.
 const config = site.Config { base: "./" }
+
+// These claims cover every handler and task on the page, including any that's added later.
+
+// Only these can save. Each of bench's calls one method of Bench, whose claims say what it keeps.
+claim never uses Storage.set except [
+  bench.add,
+  bench.start_practice,
+  bench.remove,
+  bench.set_defaults,
+  bench.perform,
+  chime.toggle,
+]
+
+// The bench is never started over, a job begins only with a new watch, and removing one takes a
+// yes.
+claim never uses Bench.new except [bench.saved]
+claim never uses Job.new except [Bench.add]
+claim before Bench.remove(_, _) { dialog.confirm returned true }
+
+// Every time that a job notes is the clock's.
+claim never uses Watch.perform except [bench.perform]
+claim before Job.wind(_, now) { Clock.now returned now }
+claim before Job.lay(_, _, now) { Clock.now returned now }
+claim before Job.record(_, _, _, _, now) { Clock.now returned now }
+
+claim before Job.adjust(_, adjustment) {
+  any Clock.now returned now { adjustment.made_at == now }
+}
+
+// A reading's numbers come straight from the text that was read, each as its own kind.
+claim before Job.record(_, _, rate, amplitude, _) {
+  read_rate returned some(rate) and read_amplitude returned some(amplitude)
+}
 
 // The open watch is in the address, so Back works and each tab can have a watch of its own.
 fn open_watch() -> Watch? { bench.find(try (try router.query("watch")).to_int()) }
