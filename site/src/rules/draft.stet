@@ -34,6 +34,23 @@ pub fn Draft.choose(edit self, position: Position, is_chosen: Bool) {
 }
 
 pub fn Draft.limits(self) -> Limits {
+  // The limits are the ones that she typed, and any that make sense are accepted.
+  claim if succeeds {
+    read_rate(@low) == result.band.low
+      and read_rate(@high) == result.band.high
+      and read_amplitude(@min_amplitude) == result.min_amplitude
+      and @settling_seconds.trim().to_int() == result.settling_seconds
+      and @positions == result.positions
+  }
+
+  claim succeeds
+    == (read_rate(@low) is some(slowest)
+      and read_rate(@high) is some(fastest)
+      and slowest < fastest
+      and read_amplitude(@min_amplitude) is not none
+      and @settling_seconds.trim().to_int() is some(1..=3600)
+      and not @positions.is_empty())
+
   low = read_rate(@low) else fail Mistake.rate
   high = read_rate(@high) else fail Mistake.rate
   if low >= high { fail Mistake.order }

@@ -41,3 +41,11 @@ test "a nudge is measured from where the lever was" {
   expect practice.work_on(-8, false, start)
     == Adjustment { work: :quickened, note: "1 notch toward +", made_at: start }
 }
+
+test "leaving a watch alone is no adjustment, and it's mended only once" {
+  var practice = Practice { lesson: :sleepy, lever: 4 }
+  expect practice.work_on(4, false, start) is none
+  expect practice.work_on(4, true, start)?.note == "Oiled the dry pallet stones"
+  expect practice.work_on(4, true, start)?.note == "Found nothing more"
+  expect practice.work_on(2, false, start)?.work == :slowed
+}

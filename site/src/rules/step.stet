@@ -10,6 +10,23 @@ pub fn next_step(job: Job, picked: Position?) -> Step {
   // The guide never stops without a verdict to act on.
   claim if result is :conclude(shown) { shown == judge(job.round) and shown != :unfinished }
 
+  claim (result is :wind) == (job.wound_at is none)
+  claim every rest: Rest { (result == :settle(rest)) == (job.stage == :resting(rest)) }
+
+  // Unless she asks, she's never sent to time a position twice, or once there's a verdict.
+  claim if result is :place(position) {
+    if picked is none {
+      judge(job.round) is :unfinished
+        and job.round.limits.positions.has(position)
+        and not job.round.readings.has(position)
+    } else {
+      picked == position
+    }
+  }
+
+  claim if picked is not none { result is not :conclude(_) }
+  claim never panics
+
   if job.wound_at is none { return :wind }
   if job.stage is :resting(rest) { return :settle(rest) }
   if picked is some(position) { return :place(position) }

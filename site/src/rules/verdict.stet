@@ -59,6 +59,16 @@ pub fn judge(round: Round) -> Verdict {
   // She's never told to make a nudge that would leave a dot outside the band, or change nothing.
   claim if result is :regulate(slide) { fits_after(round, slide.best) and slide.best != 0 }
 
+  // She's told to slow only a watch that has a dot too fast, and to quicken only one that has a dot
+  // too slow. The whole range that she's given lies that way.
+  claim if result is :regulate(slide) {
+    if slide.best < 0 {
+      slide.most < 0 and any _, reading in round.readings { reading.rate > round.limits.band.high }
+    } else {
+      slide.least > 0 and any _, reading in round.readings { reading.rate < round.limits.band.low }
+    }
+  }
+
   // She's never sent into a lively movement that the regulator alone could have brought in.
   claim if result is :inspect(_) and swings_enough(round) {
     every shift: Int { not fits_after(round, shift) }
