@@ -1,7 +1,7 @@
 // The page on a bad day: a wrong clock, damaged or full storage, a small screen and a careless
 // hand.
 import test_tabs { css, role, wait }
-import ./views/steps { adjust, advice, lay, open_new_watch, open_quiet_tab, time_round, wind }
+import ./views/steps { adjust, advice, lay, open_new_watch, open_quiet_tab, plot, time_round, wind }
 
 with test_tabs
 
@@ -15,6 +15,37 @@ test "if the clock is set back, the countdown starts again instead of stalling" 
   tab.store(:unsent, key, tab.stored(:unsent, key)?.replace("2027-03-01", "2027-03-02"))
   wait(10_500ms)
   expect tab.texts(role(:timer)) == ["0:20"]
+}
+
+test "a tab that missed a longer settling time can't record early" {
+  tab = open_new_watch()
+  wind(tab)
+  lay(tab)
+  wait(40_200ms)
+  longer = tab.stored(:unsent, key)?.replace(`"settling_seconds":30`, `"settling_seconds":60`)
+  tab.store(:unsent, key, longer, is_heard: false)
+  plot(tab, "4")
+  expect tab.is_visible("That wasn’t recorded, because the watch hasn’t settled yet.")
+  expect tab.texts(role(:timer)) == ["0:20"] and advice(tab)[1] == "0 of 5 timed"
+}
+
+test "two watches that are timed at once, in two tabs, keep their own rounds" {
+  one = open_new_watch("Seamaster")
+  other = open_new_watch("Tank")
+  for tab in [one, other] {
+    wind(tab)
+    lay(tab)
+  }
+
+  wait(31s)
+  plot(one, "24")
+  adjust(one)
+  plot(other, "-3")
+  time_round(one, ["4"])
+  for tab in [one, other] { tab.reload() }
+  expect one.texts(css(".logbook .figures")) == ["+4.0 270°", "+24.0 270°"]
+  expect other.texts(css(".logbook .figures")) == ["−3.0 270°"]
+  expect (advice(one)[0], advice(other)[0]) == ("Round 2", "Round 1")
 }
 
 test "saved watches that can't be read are reported, and the page still works" {

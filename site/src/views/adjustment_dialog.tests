@@ -16,6 +16,16 @@ test "the advised nudge is offered, and starts a fresh round unless she cancels"
   expect tab.is_visible("Top it up for round 2")
 }
 
+test "a slow watch is offered a faster nudge, and an unfinished round nothing" {
+  tab = open_new_watch()
+  time_round(tab, ["-20"; 5])
+  tab.click("Record the nudge")
+  expect tab.is_checked("Nudged faster")
+  tab.click("Start round 2")
+  tab.click("Record an adjustment")
+  expect tab.is_disabled("Start round 3")
+}
+
 test "an adjustment takes away a pass" {
   tab = open_new_watch()
   time_round(tab, ["1", "1", "1", "1", "1"])

@@ -88,3 +88,26 @@ test "trying a slide changes no verdict, and a new reading brings back the advis
   time_position(tab, "26")
   expect tab.is_visible("A slide of −18.5 s/day puts 5 of 5 in the band.")
 }
+
+test "a cluster is marked once it's wider than the band, and she can see that it won't fit" {
+  tab = open_new_watch()
+  time_round(tab, ["10", "-5"])
+  expect tab.count(css(".too-wide")) == 0 and not tab.is_visible("Try a slide")
+  time_position(tab, "-5.1")
+  expect tab.texts(css(".too-wide .spread")) == ["15.1 wide"]
+  expect tab.is_visible("A slide of 0.0 s/day puts 2 of 3 in the band.")
+}
+
+test "an earlier round is drawn against the band that it had" {
+  set_time_limit(120s)
+  tab = open_new_watch()
+  tab.click("Limits")
+  tab.click("Vintage")
+  tab.click("Save")
+  adjust(tab)
+  tab.click("Limits")
+  tab.click("Everyday")
+  tab.click("Save")
+  band = tab.bounding_box(css(".earlier .band"))
+  expect (rate_at(tab, band.x), rate_at(tab, band.x + band.width)) == (-10.0, 30.0)
+}

@@ -17,6 +17,28 @@ test "the guide goes from winding through each position, and the drawing follows
   expect tab.texts(css(".strip b")) == ["−1.0", "0.0", "+1.0", "+2.0", "+3.0"]
 }
 
+test "she can ask how to lay it in any position, and then think better of it" {
+  tab = open_new_watch()
+  tab.click("Limits")
+  tab.click("Fine")
+  tab.click("Save")
+  wind(tab)
+  for (name, words) in [
+    ("dial down", "on its face, with the case back toward the ceiling"),
+    ("dial up", "on its back, with the dial looking at the ceiling"),
+    ("crown down", "crown pointing at the bench and the 9 on top"),
+    ("crown left", "crown to your left and the 6 on top"),
+    ("crown up", "crown pointing at the ceiling and the 3 on top"),
+    ("crown right", "crown to your right and the 12 on top"),
+  ] {
+    tab.click("Time {name}")
+    expect tab.is_visible("Lay it {name}") and tab.has_text(css(".step"), words)
+  }
+
+  tab.click("Never mind")
+  expect tab.is_visible("Lay it dial up")
+}
+
 test "the fields appear only when the countdown ends, even across a reload" {
   tab = open_new_watch()
   wind(tab)

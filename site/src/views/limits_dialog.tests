@@ -1,5 +1,5 @@
 import test_tabs { css, open_tab, role }
-import ./steps { open_new_watch }
+import ./steps { adjust, open_new_watch, time_round }
 
 with test_tabs
 
@@ -17,6 +17,18 @@ test "her own limits are saved for this watch alone" {
   tab.reload()
   expect tab.is_visible("−2.5 to +8.0 s/day · at least 250° · 6 positions · 20 s to settle")
   expect open_new_watch().is_visible(everyday_line)
+}
+
+test "a watch can be renamed, and keeps its rounds" {
+  tab = open_new_watch()
+  time_round(tab, ["24"])
+  adjust(tab)
+  time_round(tab, ["4"])
+  tab.click("Limits")
+  tab.type("Name or ticket number", "Ticket 88")
+  tab.click("Save")
+  expect tab.texts(css("h1")) == ["Ticket 88"]
+  expect tab.texts(css(".logbook .figures")) == ["+4.0 270°", "+24.0 270°"]
 }
 
 test "new defaults are for later watches, and leave the others alone" {

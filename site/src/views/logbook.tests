@@ -26,6 +26,16 @@ test "each round is listed with the verdict of its own limits" {
   expect tab.texts(css(".logbook .beyond")) == ["+24.0", "+22.0", "+16.0", "+18.0"]
 }
 
+test "the first round can still be reached after a long afternoon" {
+  set_time_limit(120s)
+  tab = open_new_watch()
+  time_round(tab, ["24"])
+  for _ in 0..25 { adjust(tab) }
+  expect tab.count(css(".earlier")) == 25
+  tab.click("Next page")
+  expect tab.texts(css(".logbook .figures")) == ["+24.0 270°"]
+}
+
 test "the printed sheet has the results, and not the guide" {
   set_time_limit(120s)
   tab = open_new_watch()

@@ -37,6 +37,8 @@ test "Harriet passes after one good nudge" {
   copy_readings(tab, 5)
   expect tab.texts(css(".strip b")) == ["+7.2", "+5.8", "+2.6", "+2.4", "+0.3"]
   expect advice(tab)[1] == "It passes!"
+  tab.click("Record an adjustment")
+  expect tab.value("Regulator") == "-10"
 }
 
 test "Sam is sent for inspection, and then needs regulating" {
