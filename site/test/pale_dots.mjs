@@ -2,44 +2,13 @@
 // Times a practice watch, adjusts it, and checks by the pixels on the screen that its dots turn pale.
 import assert from "node:assert/strict";
 import { withPage } from "./support/chromium.mjs";
+import { click, startWatch, timePositions } from "./support/steps.mjs";
 
 const looks = {
   light: { media: "screen", scheme: "light" },
   dark: { media: "screen", scheme: "dark" },
   print: { media: "print", scheme: "light" },
 };
-
-function click(page, name) {
-  return page.run(async (name) => {
-    for (let tries = 0; tries < 600; tries++) {
-      const button = [...document.querySelectorAll("button:enabled")].find(
-        (it) => (it.ariaLabel ?? it.textContent.trim()) === name,
-      );
-      if (button) return button.click();
-      await new Promise((resolve) => setTimeout(resolve, 50));
-    }
-    throw new Error(`there's no button named "${name}"`);
-  }, name);
-}
-
-async function timePositions(page, count) {
-  await click(page, "It’s fully wound");
-  for (let done = 0; done < count; done++) {
-    for (const name of ["It’s in place", "Type them for me", "Plot it"]) await click(page, name);
-  }
-}
-
-// The fine limits have all six positions. A second's wait in each keeps this quick.
-async function startWatch(page) {
-  for (const name of ["Practice on Hasty Harriet", "Limits", "Fine"]) await click(page, name);
-  await page.run(() => {
-    const labels = [...document.querySelectorAll("label")];
-    const field = labels.find((it) => it.textContent.startsWith("Settling time")).control;
-    field.value = "1";
-    field.dispatchEvent(new Event("input", { bubbles: true }));
-  });
-  await click(page, "Save");
-}
 
 // A dot's ink is how far the red, green and blue at its middle are from the panel's.
 async function readDots(page, { media, scheme }) {
@@ -105,6 +74,7 @@ await withPage(async (page) => {
   await click(page, "Record an adjustment");
   await page.run(() => document.querySelector('dialog [type="checkbox"]').click());
   await click(page, "Start round 2");
+  await click(page, "It’s fully wound");
   await timePositions(page, 1);
   for (const look in looks) checkPale(look, before[look], await readDots(page, looks[look]));
 });

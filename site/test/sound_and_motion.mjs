@@ -1,0 +1,56 @@
+#!/usr/bin/env node
+// Checks two things that a page test can't: when the chime sounds, and which way the lever moves.
+import assert from "node:assert/strict";
+import { withPage } from "./support/chromium.mjs";
+import { click, startWatch, timePositions } from "./support/steps.mjs";
+
+// For each tone, this notes how many milliseconds had passed since the watch was laid down.
+function listenForTones() {
+  let laidAt = NaN;
+  const noteLaying = (event) => {
+    if (event.target.textContent === "It’s in place") laidAt = Date.now();
+  };
+  document.addEventListener("click", noteLaying, { capture: true });
+
+  window.tones = [];
+  const { start } = OscillatorNode.prototype;
+  OscillatorNode.prototype.start = function (when) {
+    window.tones.push(Date.now() - laidAt);
+    start.call(this, when);
+  };
+}
+
+// How far the lever is from the minus mark as its movement starts, and as it ends.
+function leverGapsToMinus() {
+  const middle = (part) => {
+    const box = part.getBoundingClientRect();
+    return box.x + box.width / 2;
+  };
+  const minus = [...document.querySelectorAll(".picture text")].find((it) => it.textContent === "−");
+  const lever = document.querySelector(".picture .lever");
+  const [movement] = lever.getAnimations();
+  return [0, 0.99].map((share) => {
+    movement.currentTime = share * movement.effect.getTiming().duration;
+    return Math.abs(middle(lever.querySelector("path")) - middle(minus));
+  });
+}
+
+await withPage(async (page) => {
+  const features = [{ name: "prefers-reduced-motion", value: "no-preference" }];
+  await page.send("Emulation.setEmulatedMedia", { features });
+  await startWatch(page);
+  await page.run(listenForTones);
+
+  await timePositions(page, 3);
+  const tones = await page.run(() => window.tones);
+  assert.equal(tones.length, 6, "three countdowns should end in two gongs each");
+  assert.ok(tones.every((waited) => waited >= 1000), `it rang too soon: ${tones}`);
+
+  await click(page, "Chime when settled");
+  await timePositions(page, 3);
+  assert.deepEqual(await page.run(() => window.tones), tones, "it rang with the chime off");
+
+  // Harriet gains, so the advice is to slow her.
+  const [first, last] = await page.run(leverGapsToMinus);
+  assert.ok(last < first - 3, "the lever should move toward the minus");
+});

@@ -1,0 +1,33 @@
+// What a repairer does on the page, for the scripts to share.
+
+// Waits for the button to be there and enabled.
+export function click(page, name) {
+  return page.run(async (name) => {
+    for (let tries = 0; tries < 600; tries++) {
+      const button = [...document.querySelectorAll("button:enabled")].find(
+        (it) => (it.ariaLabel ?? it.textContent.trim()) === name,
+      );
+      if (button) return button.click();
+      await new Promise((resolve) => setTimeout(resolve, 50));
+    }
+    throw new Error(`there's no button named "${name}"`);
+  }, name);
+}
+
+export async function timePositions(page, count) {
+  for (let done = 0; done < count; done++) {
+    for (const name of ["It’s in place", "Type them for me", "Plot it"]) await click(page, name);
+  }
+}
+
+// Winds a practice watch that has all six positions, and a second's wait in each.
+export async function startWatch(page) {
+  for (const name of ["Practice on Hasty Harriet", "Limits", "Fine"]) await click(page, name);
+  await page.run(() => {
+    const labels = [...document.querySelectorAll("label")];
+    const field = labels.find((it) => it.textContent.startsWith("Settling time")).control;
+    field.value = "1";
+    field.dispatchEvent(new Event("input", { bubbles: true }));
+  });
+  for (const name of ["Save", "It’s fully wound"]) await click(page, name);
+}
