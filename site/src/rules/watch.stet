@@ -36,6 +36,7 @@ spec fn starts_fresh_round(was: Job, job: Job) -> Bool {
   identical(job.earlier, was.earlier + [was.round])
     and job.round.readings.is_empty()
     and job.stage is :in_hand
+    and job.wound_at is none
 }
 
 spec fn stays_in_round(was: Job, job: Job) -> Bool {
@@ -82,7 +83,13 @@ pub fn Watch.perform(edit self, deed: Deed, now: Moment) {
       :reopen => @job.stage is not :timed(_)
       :adjust(work, note) => starts_fresh_round(old @job, @job)
         and @job.round.opened_by == Adjustment { work, note, made_at: now }
-      :adjust_practice(lever, _) => @practice is none or @practice?.lever == lever
+      :adjust_practice(lever, looks_inside) => {
+        if old @practice is some(was) and (looks_inside or lever != was.lever) {
+          starts_fresh_round(old @job, @job) and @practice?.lever == lever
+        } else {
+          identical(self, old self)
+        }
+      }
       :revise(_, limits) => @job.round.limits == limits
     }
   }
