@@ -11,22 +11,48 @@ A bench guide that times a serviced watch in each position, and shows whether mo
 
 Watches are kept in this browser only. The logbook has every round's numbers, and prints with the chart.
 
-    stet run --watch    # serves the page, and needs Node 22.15 or later
-    stet test           # runs the tests, some of which need Chromium
-    stet prove          # proves the claims
-    stet release        # writes the site to site/dist
+    stet run --watch      # serves the page, and needs Node 22.15 or later
+    stet test --scripts   # runs the tests, some of which need `chromium` on the PATH
+    stet prove            # proves the claims
+    stet release          # writes the site to site/dist
 
 ## The rules, and how they're checked
 
-These are **proved**, in `job.stet` and `verdict.stet` under site/src/rules.
+These are **proved**, in site/src/rules.
 
 - A reading is accepted exactly when it's for the countdown in hand, and that countdown has run out. A refused one changes nothing. Laying the watch down again starts the countdown over, and nothing is timed in a round until the watch has been wound for it.
-- An adjustment starts a round with no readings and no countdown, and keeps the earlier rounds as they were.
+- An adjustment starts a round with no readings and no countdown, and keeps the earlier rounds as they were. Nothing else ends a round, and nothing that you do to a watch changes an earlier round or another watch.
+- A watch leaves the bench only when it's removed, or when it's a practice watch whose lesson is started over.
+- The time of the last winding is set by winding, and cleared by an adjustment. Nothing else changes it.
 - A round passes exactly when it has every position that you ask for, every rate is in the band, and no amplitude is below your minimum.
 - The verdict is to inspect exactly when two rates are further apart than the band is wide, or an amplitude is too low. If the amplitudes are fine, that never happens when some slide would have fitted.
 - A slide is advised only for a complete round. It centers the dots in the band to within a tenth of a second, and the range given with it is exactly the slides that fit. This takes the regulator to move every position equally. A real one does so only roughly, which is why the next round decides.
+- The advised slide is slower only if a dot is too fast, and faster only if one is too slow.
+- The next step is to wind exactly when the round has had no winding, and to wait or read exactly when there's a countdown in hand. Unless you pick a position, you're sent only to one that the round still lacks.
+- Limits are accepted exactly when they make sense, and are the numbers that were read from the form.
 
-These are **only tested**: that the page hands those rules the right time, numbers and round; reading what you type; the words, the chart, the drawings and the logbook; the practice watches; and saving, reloading and working in two tabs. Nothing checks that the chime can be heard.
+A view can't touch a saved watch. It names a deed, such as `:lay(position)`, and `bench.perform` carries that out. So these are **proved of every handler and task**, including any that's added later, by the claims in `app.stet`.
+
+- Nothing saves but the chime's switch and five functions in `bench.stet`. A fresh job is made only for a new watch.
+- The time of a winding, a laying down, a reading or an adjustment is one that the clock gave.
+- A reading's rate and amplitude are the numbers that were read from text, unchanged.
+- **Remove** takes a watch away only after a yes.
+
+### Where the proofs stop
+
+- Each of those five functions calls one proved method on the saved bench. That it does just that, and that the browser keeps the result, is only tested. If two tabs save within a few milliseconds of each other, one change can be lost.
+- No claim says that a button asks for the right deed on the right watch, or that a view shows what the rules gave it.
+- The claims on handlers rest on Stet's experimental model of a page, and none says that the device's clock is right.
+- The claims on the rules are about calls that return. Only the choice of the next step is proved never to panic.
+
+### Checked at run time
+
+Saved watches are checked as they load. A reading that was taken too soon, a round that was timed unwound, or two watches with one id make the save unreadable, and the page says so.
+
+### Only tested
+
+- By Stet's tests: what each button does; reading what you type; the words, the chart and the logbook; which way the watch, the regulator's lever and its arrow point; the practice watches; and saving, reloading and working in two tabs.
+- By the scripts in site/test, on the built page: that each position has its own color, and that earlier dots are pale, in light, dark and print; that the lever moves the advised way; and that the chime's tones start only as a countdown ends. Nothing checks that they can be heard.
 
 ## Where the brief was silent
 
@@ -34,11 +60,11 @@ These are **only tested**: that the page hands those rules the right time, numbe
 - A fault is reported as soon as it shows, even partway through a round. You can still time the rest.
 - An adjustment can be recorded at any time, even against advice, since an unrecorded nudge would mix two rounds. It can't be undone.
 - New limits apply at once to the current round and its countdown. Readings already taken stand, and earlier rounds keep their own limits. Dropping a position doesn't drop a reading that it already has.
-- **Fix a typo** reopens the latest reading with no new wait, until you lay the watch down, wind it or adjust it.
+- **Fix a typo** reopens the latest reading with no new wait, until you lay the watch down, wind it or adjust it. If you have lengthened the settling time since, the rest of that comes first.
 - The countdown goes by the device's clock, so that it outlasts a reload or a locked phone. Setting that clock forward shortens it.
 
 ## The code
 
-site/src/rules has the rules, with no state or views. `bench.stet` keeps the saved watches, and site/src/views draws the page, with each view's styles and tests beside it.
+site/src/rules has the rules, with no state or views. A new thing to do to a watch is a case of `Deed`, in `watch.stet` there. `bench.stet` keeps the saved watches, and site/src/views draws the page, with each view's styles and tests beside it.
 
 The page uses Stet's look, icons, dialogs, toasts, tooltips, relative times and data table. It leaves out the two-thumb slider, because a band's edges are typed to a tenth of a second; tabs, because the position tiles are actions and not panels; shortcuts, because the focus follows the timing steps, so Enter does each; and undo, because undoing an adjustment would bring stale readings back.
