@@ -52,7 +52,7 @@ Saved watches are checked as they load. A reading that was taken too soon, a rou
 ### Only tested
 
 - By Stet's tests: what each button does; reading what you type; the words, the chart and the logbook; which way the watch, the regulator's lever and its arrow point; the practice watches; and saving, reloading and working in two tabs.
-- By the scripts in site/test, on the built page: that each position has its own color, and that earlier dots are pale, in light, dark and print; that the lever moves the advised way; and that the chime's tones start only as a countdown ends. Nothing checks that they can be heard.
+- By the scripts in site/test, on the built page: that each position has its own color, and that earlier dots are pale, in light, dark and print; that the lever moves the advised way; that changing the clock under a countdown doesn't cut it short; and that the chime's tones start only as a countdown ends. Nothing checks that they can be heard.
 
 ## Where the brief was silent
 
@@ -61,7 +61,7 @@ Saved watches are checked as they load. A reading that was taken too soon, a rou
 - An adjustment can be recorded at any time, even against advice, since an unrecorded nudge would mix two rounds. It can't be undone.
 - New limits apply at once to the current round and its countdown. Readings already taken stand, and earlier rounds keep their own limits. Dropping a position doesn't drop a reading that it already has.
 - **Fix a typo** reopens the latest reading with no new wait, until you lay the watch down, wind it or adjust it. If you have lengthened the settling time since, the rest of that comes first.
-- The countdown goes by the device's clock, so that it outlasts a reload or a locked phone. Setting that clock forward shortens it.
+- The countdown goes by the device's clock, so that it outlasts a reload or a locked phone. It starts over if that clock leaps forward by over half a second while the page is showing, or goes back to before it began. A leap while the page is hidden or closed does shorten it, since that looks just like time passing.
 
 ## The code
 

@@ -19,6 +19,27 @@ async function timeCountdown({ afterMs, jumpMs }) {
   return performance.now() - start;
 }
 
+// Moves the clock on by an hour, and returns whether the page kept the countdown that it had. While
+// a phone is locked, its page is hidden, and that clock is the only one that runs.
+async function keepsCountdown({ isLocked }) {
+  const pause = (ms) => new Promise((resolve) => setTimeout(resolve, ms));
+  const laidAt = () => Object.values(localStorage).join().match(/"since":"(.*?)"/)[1];
+  function setVisibility(state) {
+    Object.defineProperty(document, "visibilityState", { value: state, configurable: true });
+    Object.defineProperty(document, "hidden", { value: state === "hidden", configurable: true });
+    document.dispatchEvent(new Event("visibilitychange", { bubbles: true }));
+  }
+
+  const before = laidAt();
+  if (isLocked) setVisibility("hidden");
+  await pause(200);
+  const { now } = Date;
+  Date.now = () => now() + 3_600_000;
+  if (isLocked) setVisibility("visible");
+  await pause(1500);
+  return laidAt() === before && document.querySelector("#rate") !== null;
+}
+
 await withPage(async (page) => {
   const steps = ["Practice on Hasty Harriet", "It’s fully wound", "It’s in place", "Type them for me"];
   for (const name of steps) await click(page, name);
@@ -31,4 +52,8 @@ await withPage(async (page) => {
     }
   }
   assert.deepEqual(cutShort, [], "it asked for a reading before the watch had settled");
+
+  assert.ok(await page.run(keepsCountdown, { isLocked: false }), "a settled watch stays settled");
+  await click(page, "Bumped it? Restart the countdown");
+  assert.ok(await page.run(keepsCountdown, { isLocked: true }), "time passes on a locked phone");
 });

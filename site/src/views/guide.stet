@@ -1,4 +1,5 @@
 // Shows how the watch should lie, and the one thing to do next.
+import tab
 import ../bench
 import ../rules/watch { Watch }
 import ../chime
@@ -8,6 +9,9 @@ import ./conclusion { Conclusion }
 import ./picture { Picture }
 import ./position_strip { PositionStrip }
 import ./timing_steps { LastReading, Place, Settle, Wind, Winding }
+
+// Browsers blur their clocks, so two of them can differ by a little with neither having been set.
+const clock_blur = 500ms
 
 pub view Guide(watch: Watch, on.adjust) {
   var picked: Position? = none
@@ -23,16 +27,23 @@ pub view Guide(watch: Watch, on.adjust) {
   }
 
   task count_down {
-    restart on @step
+    restart on @step, tab.visible
 
     :settle(rest) = @step else return
+    @now = Clock.now()
     loop {
-      @now = Clock.now()
-
       // If the clock is set back, the countdown would otherwise stall until it had caught up.
       if @now < rest.since { lay(rest.position) }
       waited = @now - rest.since
+      tick_start = Clock.monotonic()
       await sleep(waited.round_down(1s) + 1s - waited)
+      expected = @now + (Clock.monotonic() - tick_start)
+      @now = Clock.now()
+
+      // If it's set forward, the countdown would end too soon. A device that has slept shows the
+      // same leap, though that time has really passed, so a hidden page trusts the clock.
+      has_leapt = tab.visible and @now - expected > clock_blur
+      if has_leapt and waited < @whole_wait { lay(rest.position) }
     }
   }
 
