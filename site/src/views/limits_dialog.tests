@@ -1,5 +1,5 @@
 import test_tabs { css, open_tab, role }
-import ./steps { adjust, open_new_watch, time_round }
+import ./steps { adjust, advice, open_new_watch, time_round }
 
 with test_tabs
 
@@ -66,4 +66,15 @@ test "a round needs a position" {
   for position in everyday.positions { tab.click(role(:checkbox, position.label)) }
   tab.click("Save")
   expect tab.is_visible("Choose at least one position.")
+}
+
+test "renaming a watch doesn't bring back limits that another tab has tightened" {
+  tab = open_new_watch()
+  time_round(tab, ["9"; 5])
+  tab.click("Limits")
+  other = open_tab(tab.address())
+  for name in ["Limits", "Fine", "Save"] { other.click(name) }
+  tab.type("Name or ticket number", "Ticket 88")
+  tab.click("Save")
+  expect advice(other)[1] == "5 of 6 timed"
 }
