@@ -1,4 +1,4 @@
-import test_tabs { css, open_tab, role }
+import test_tabs { BrowserTab, css, open_tab, role }
 import ./steps { adjust, advice, open_new_watch, time_round }
 
 with test_tabs
@@ -77,4 +77,36 @@ test "renaming a watch doesn't bring back limits that another tab has tightened"
   tab.type("Name or ticket number", "Ticket 88")
   tab.click("Save")
   expect advice(other)[1] == "5 of 6 timed"
+}
+
+// Each thing that the form can change, and what the heading says once `change` has changed it.
+table Setting | changed: Str {
+  ticket      | "Ticket 88"
+  band        | "−5.0 to +8.0 s/day"
+  amplitude   | "at least 250°"
+  settling    | "45 s to settle"
+  positions   | "6 positions"
+}
+
+fn change(tab: BrowserTab, setting: Setting) {
+  match setting {
+    :ticket => tab.type("Name or ticket number", "Ticket 88")
+    :band => tab.type("Fastest rate (s/day)", "8")
+    :amplitude => tab.type("Minimum amplitude (°)", "250")
+    :settling => tab.type("Settling time (s)", "45")
+    :positions => tab.click(role(:checkbox, "Crown right"))
+  }
+}
+
+test "whichever settings two tabs change at once, both changes are kept" {
+  (first, second) = (Setting.all[each(0..5)], Setting.all[each(0..5)])
+  one = open_new_watch()
+  other = open_tab(one.address())
+  for tab in [one, other] { tab.click("Limits") }
+  change(one, first)
+  change(other, second)
+  for tab in [one, other] { tab.click("Save") }
+  for setting in Setting.all {
+    expect one.has_text(css("hgroup"), setting.changed) == [first, second].has(setting)
+  }
 }
