@@ -60,6 +60,7 @@ Saved watches are checked as they load. A reading that was taken too soon, a rou
 - A fault is reported as soon as it shows, even partway through a round. You can still time the rest.
 - An adjustment can be recorded at any time, even against advice, since an unrecorded nudge would mix two rounds. It can't be undone.
 - New limits apply at once to the current round and its countdown. Readings already taken stand, and earlier rounds keep their own limits. Dropping a position doesn't drop a reading that it already has.
+- Saving the limits changes only what you changed in the form, so another tab's changes stand. The band counts as one setting, and so do the positions.
 - **Fix a typo** reopens the latest reading with no new wait, until you lay the watch down, wind it or adjust it. If you have lengthened the settling time since, the rest of that comes first.
 - The countdown goes by the device's clock, so that it outlasts a reload or a locked phone. It starts over if that clock leaps forward by over half a second while the page is showing, or goes back to before it began. A leap while the page is hidden or closed does shorten it, since that looks just like time passing.
 

@@ -19,6 +19,23 @@ pub data Limits is Json {
   positions: List<Position>,
 } where positions.size > 0
 
+// Makes the changes that she made to a form, which opened with `shown`. Another tab may have
+// changed these limits since, so whatever she left alone stays as it is now.
+pub fn Limits.revised(self, shown: Limits, chosen: Limits) -> Limits {
+  claim if shown == self { result == chosen }
+  claim if chosen == shown { result == self }
+
+  var limits = self
+  if chosen.band != shown.band { limits.band = chosen.band }
+  if chosen.min_amplitude != shown.min_amplitude { limits.min_amplitude = chosen.min_amplitude }
+  if chosen.positions != shown.positions { limits.positions = chosen.positions }
+  if chosen.settling_seconds != shown.settling_seconds {
+    limits.settling_seconds = chosen.settling_seconds
+  }
+
+  limits
+}
+
 // These suit an everyday mechanical wristwatch, which seldom rests with its crown to the right.
 pub const everyday = Limits {
   band: Band { low: -50, high: 100 },

@@ -7,6 +7,8 @@ import ./practice { Lever, Practice }
 import ./round { Adjustment, Work }
 import ./units { Amplitude, Rate }
 
+pub data Details { name: Text, limits: Limits }
+
 // What a view may ask for. None holds a job or the present time, so a view can't supply its own.
 pub type Deed =
   | wind
@@ -16,7 +18,7 @@ pub type Deed =
   | reopen
   | adjust(work: Work, note: Text)
   | adjust_practice(lever: Lever, looks_inside: Bool)
-  | revise(name: Text, limits: Limits)
+  | revise(shown: Details, chosen: Details)
 
 pub type Watch {
   pub readonly key id: Int,
@@ -90,7 +92,8 @@ pub fn Watch.perform(edit self, deed: Deed, now: Moment) {
           identical(self, old self)
         }
       }
-      :revise(_, limits) => @job.round.limits == limits
+      :revise(shown, chosen) =>
+        @job.round.limits == (old @job).round.limits.revised(shown.limits, chosen.limits)
     }
   }
 
@@ -120,9 +123,9 @@ pub fn Watch.perform(edit self, deed: Deed, now: Moment) {
     :adjust_practice(lever, looks_inside) => if edit @practice is some(practice) {
       @job.adjust(practice.work_on(lever, looks_inside, now) else return)
     }
-    :revise(name, limits) => {
-      @name = name_or_number(name, @id)
-      @job.set_limits(limits)
+    :revise(shown, chosen) => {
+      if chosen.name != shown.name { @name = name_or_number(chosen.name, @id) }
+      @job.set_limits(@job.round.limits.revised(shown.limits, chosen.limits))
     }
   }
 }

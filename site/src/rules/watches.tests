@@ -1,4 +1,5 @@
 import json
+import ./watch { Details }
 
 const start = Moment.epoch()
 
@@ -10,7 +11,8 @@ fn bench_of(names: [Str]) -> Bench {
 
 test "a deed is done to the one watch that it's for" {
   var bench = bench_of(["Seamaster", "Tank", "Reverso"])
-  bench.perform(2, :revise(" Tank Solo ", everyday), start)
+  shown = Details { name: "Tank", limits: everyday }
+  bench.perform(2, :revise(shown, Details { ..shown, name: " Tank Solo " }), start)
   bench.perform(2, :adjust(work: :slowed, note: ""), start)
   expect bench.watches.map(watch => "{watch.name}, round {watch.job.round_number()}")
     == ["Reverso, round 1", "Tank Solo, round 2", "Seamaster, round 1"]

@@ -6,10 +6,10 @@ import ../bench
 import ../rules/positions { Position }
 import ../rules/practice { Lesson }
 import ../rules/verdict { judge }
-import ../rules/watch { Watch }
+import ../rules/watch { Details, Watch }
 import ./advice { VerdictBadge }
 import ./lesson_card { LessonCard }
-import ./limits_dialog { Details, LimitsDialog }
+import ./limits_dialog { LimitsDialog }
 import ./watch_drawing { WatchDrawing }
 
 pub view Home() {

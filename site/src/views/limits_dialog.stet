@@ -2,10 +2,9 @@
 import widgets/dialog
 import ../bench
 import ../rules/draft { Draft, Mistake }
-import ../rules/limits { Limits, everyday, fine, vintage }
+import ../rules/limits { everyday, fine, vintage }
 import ../rules/positions { Position }
-
-pub data Details { name: Text, limits: Limits }
+import ../rules/watch { Details }
 
 pub view LimitsDialog(
   title: Str,

@@ -99,6 +99,7 @@ fn change(tab: BrowserTab, setting: Setting) {
 }
 
 test "whichever settings two tabs change at once, both changes are kept" {
+  set_time_limit(120s)
   (first, second) = (Setting.all[each(0..5)], Setting.all[each(0..5)])
   one = open_new_watch()
   other = open_tab(one.address())

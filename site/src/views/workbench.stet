@@ -1,7 +1,7 @@
 // The screen for one watch.
 import icons { Icon }
 import ../bench
-import ../rules/watch { Watch }
+import ../rules/watch { Details, Watch }
 import ../chime
 import ../rules/limits { Limits }
 import ../rules/units { signed }
@@ -9,7 +9,7 @@ import ./adjustment_dialog { AdjustmentDialog }
 import ./advice { Advice }
 import ./chart { Chart }
 import ./guide { Guide }
-import ./limits_dialog { Details, LimitsDialog }
+import ./limits_dialog { LimitsDialog }
 import ./logbook { Logbook }
 import ./practice_dialog { PracticeDialog }
 
@@ -37,7 +37,10 @@ pub view Workbench(watch: Watch) {
 }
 
 view Heading(watch: Watch, on.adjust) {
-  var is_editing = false
+  // While the form is open, this is what it opened with.
+  var shown: Details? = none
+
+  fn open_form() { @shown = Details { name: watch.name, limits: watch.job.round.limits } }
 
   <header>
     <a class="button ghost icon screen-only" href="./" aria-label="All watches">
@@ -52,18 +55,18 @@ view Heading(watch: Watch, on.adjust) {
     </hgroup>
     <div class="tools screen-only">
       <ChimeSwitch/>
-      <button on.click={@is_editing = true}><Icon name={icons.sliders_horizontal}/>"Limits"</button>
+      <button on.click={open_form()}><Icon name={icons.sliders_horizontal}/>"Limits"</button>
       <button on.click={on.adjust()}><Icon name={icons.wrench}/>"Record an adjustment"</button>
     </div>
   </header>
-  if @is_editing {
+  if @shown is some(shown) {
     <LimitsDialog
       title="Limits for this watch"
       accept="Save"
-      first={Details { name: watch.name, limits: watch.job.round.limits }}
+      first={shown}
       is_practice={watch.practice is not none}
-      on.save={bench.perform(watch.id, :revise(value.name, value.limits))}
-      on.close={@is_editing = false}
+      on.save={bench.perform(watch.id, :revise(shown, value))}
+      on.close={@shown = none}
     />
   }
 }
