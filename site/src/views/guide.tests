@@ -113,6 +113,15 @@ test "Enter does each step, but pressing it twice doesn't start the next countdo
   expect tab.is_visible("Lay it dial down")
 }
 
+test "pressing Enter twice on an adjustment doesn't skip the winding" {
+  tab = open_new_watch()
+  time_round(tab, ["20"; 5])
+  tab.click("Record the nudge")
+  tab.press_in("Note (optional)", "enter")
+  tab.press("enter")
+  expect tab.texts(css(".step h2")) == ["Top it up for round 2"]
+}
+
 test "a number that can't be a reading is pointed out" {
   tab = open_new_watch()
   wind(tab)
