@@ -1,5 +1,7 @@
 import test_tabs { BrowserTab, css, open_tab, role, wait }
-import ./steps { adjust, lay, open_new_watch, plot, time_position, time_round, wind }
+import ./steps {
+  adjust, lay, open_new_watch, open_quiet_tab, plot, time_position, time_round, wind,
+}
 
 with test_tabs
 
@@ -120,6 +122,32 @@ test "pressing Enter twice on an adjustment doesn't skip the winding" {
   tab.press_in("Note (optional)", "enter")
   tab.press("enter")
   expect tab.texts(css(".step h2")) == ["Top it up for round 2"]
+}
+
+// Presses Enter twice on a control, and returns the step that the guide then shows.
+fn step_after_double_press(tab: BrowserTab, control: Str) -> Text {
+  tab.press_in(control, "enter")
+  tab.press("enter")
+  wait(1s)
+  tab.texts(css(".step h2"))[0]
+}
+
+test "a double press moves the guide on by one step, wherever it comes" {
+  tab = open_quiet_tab()
+  expect step_after_double_press(tab, "Practice on Sleepy Sam") == "Wind it fully"
+  tab.click("All watches")
+  expect step_after_double_press(tab, role(:link, "Sleepy Sam")) == "Wind it fully"
+  tab.click("All watches")
+  tab.click("Time a watch")
+  expect step_after_double_press(tab, "Put it on the bench") == "Wind it fully"
+  expect step_after_double_press(tab, "It’s fully wound") == "Lay it dial up"
+  expect step_after_double_press(tab, "Time crown up") == "Lay it crown up"
+  expect step_after_double_press(tab, "Never mind") == "Lay it dial up"
+  expect step_after_double_press(tab, "It’s in place") == "Let it settle, dial up"
+  wait(30s)
+  tab.type("Rate (s/day)", "4")
+  tab.type("Amplitude (°)", "270")
+  expect step_after_double_press(tab, "Plot it") == "Lay it dial down"
 }
 
 test "a number that can't be a reading is pointed out" {
