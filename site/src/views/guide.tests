@@ -102,6 +102,7 @@ test "Last wound counts from the winding, whatever she has done since" {
 
 test "Enter does each step, but pressing it twice doesn't start the next countdown" {
   tab = open_new_watch()
+  wait(1s)
   tab.press("enter")
   tab.press("enter")
   wait(1s)

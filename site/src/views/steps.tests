@@ -18,7 +18,10 @@ pub fn open_new_watch(name: Str = "Seamaster") -> BrowserTab {
   tab
 }
 
-pub fn wind(tab: BrowserTab) { tab.click("It’s fully wound") }
+pub fn wind(tab: BrowserTab) {
+  wait(1s)
+  tab.click("It’s fully wound")
+}
 
 pub fn lay(tab: BrowserTab) {
   wait(1s)

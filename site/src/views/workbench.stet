@@ -40,7 +40,9 @@ view Heading(watch: Watch, on.adjust) {
   // While the form is open, this is what it opened with.
   var shown: Details? = none
 
-  fn open_form() { @shown = Details { name: watch.name, limits: watch.job.round.limits } }
+  fn open_form() {
+    @shown = Details { name: watch.name, limits: watch.job.round.limits }
+  }
 
   <header>
     <a class="button ghost icon screen-only" href="./" aria-label="All watches">
