@@ -77,6 +77,18 @@ test "an adjustment still closes the round when it can't be saved" {
   expect advice(tab)[..2] == ["Round 2", "2 of 5 timed"]
 }
 
+test "the browser asks before a reload just while something is unsaved" {
+  tab = open_new_watch()
+  tab.set_storage_full(true)
+  adjust(tab)
+  has_room_again = each(false, true)
+  tab.set_storage_full(not has_room_again)
+  wind(tab)
+  tab.reload()
+  expect tab.browser_messages().has("Leave site?") != has_room_again
+  expect (advice(tab)[0] == "Round 2") == has_room_again
+}
+
 test "the wildest readings and a long name fit a small phone" {
   set_time_limit(120s)
   tab = open_new_watch("W".repeat(60))
