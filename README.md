@@ -9,7 +9,7 @@ A bench guide that times a serviced watch in each position, and shows whether mo
 3. The round ends in one of three ways: it **passes**, you're shown how far to **slide** the dots with the regulator, or you're sent to **inspect** the movement.
 4. Record whatever you do to the watch. That starts a fresh round, and the earlier dots turn pale.
 
-Watches are kept in this browser only. The logbook has every round's numbers, and prints with the chart.
+Watches are kept in this browser only. If a save fails, the page says so, and the browser asks before the tab is closed or reloaded. The logbook has every round's numbers, and prints with the chart.
 
     stet run --watch      # serves the page, and needs Node 22.15 or later
     stet test --scripts   # runs the tests, some of which need `chromium` on the PATH

@@ -1,4 +1,5 @@
 // Keeps the bench saved in the browser. Each change is made to the newest saved copy.
+import browser
 import storage
 import ./rules/job { Refusal }
 import ./rules/limits { Limits }
@@ -12,6 +13,14 @@ live saved = storage.slot("regulating-a-watch", Bench(), area: :unsent)
 pub live watches = @saved.value.watches
 pub live is_unreadable = @saved.is_unreadable
 pub live defaults = @saved.value.defaults
+
+// After a failed save, only this tab has her work. Links within the page stay free, since removing
+// an old watch is how she makes room.
+task ask_before_closing {
+  run while @saved.has_failed
+
+  window.on_beforeunload(event => event.prevent_default())
+}
 
 pub fn find(id: Int) -> Watch? { @watches.first_where(watch => watch.id == id) }
 
