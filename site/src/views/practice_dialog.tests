@@ -52,6 +52,18 @@ test "Sam is sent for inspection, and then needs regulating" {
   expect advice(tab)[1] == "Speed it up by 11.7 s/day"
 }
 
+test "a click on a lesson's card doesn't erase her try at it" {
+  tab = open_quiet_tab()
+  tab.click("Practice on Hasty Harriet")
+  copy_readings(tab, 1)
+  address = tab.address()
+  tab.click("All watches")
+  tab.click("Practice on Hasty Harriet")
+  tab.press("escape")
+  tab.visit(address)
+  expect tab.texts(css(".logbook .figures")) == ["+27.2 288°"]
+}
+
 test "starting a lesson again replaces only that lesson's watch" {
   tab = open_new_watch("Sleepy Sam")
   for name in ["Sleepy Sam", "Wobbly Walter", "Sleepy Sam"] {
