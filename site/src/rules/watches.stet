@@ -14,7 +14,7 @@ pub type Bench {
   claim every at in 1..@watches.size { @watches[at].id < @watches[at - 1].id }
   claim every watch in @watches { watch.id < @next_id }
   claim every method { @next_id >= old @next_id }
-  claim every method except [remove, start_practice] {
+  claim every method except [remove] {
     every was in old @watches { @still_has(was) }
   }
 
