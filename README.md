@@ -22,7 +22,7 @@ These are **proved**, in site/src/rules.
 
 - A reading is accepted exactly when it's for the countdown in hand, and that countdown has run out. A refused one changes nothing. Laying the watch down again starts the countdown over, and nothing is timed in a round until the watch has been wound for it.
 - An adjustment starts a round with no readings and no countdown, and keeps the earlier rounds as they were. Nothing else ends a round, and nothing that you do to a watch changes an earlier round or another watch.
-- A watch leaves the bench only when it's removed, or when it's a practice watch whose lesson is started over.
+- A watch leaves the bench only when it's removed.
 - The time of the last winding is set by winding, and cleared by an adjustment. Nothing else changes it.
 - A round passes exactly when it has every position that you ask for, every rate is in the band, and no amplitude is below your minimum.
 - The verdict is to inspect exactly when two rates are further apart than the band is wide, or an amplitude is too low. If the amplitudes are fine, that never happens when some slide would have fitted.
@@ -36,7 +36,7 @@ A view can't touch a saved watch. It names a deed, such as `:lay(position)`, and
 - Nothing saves but the chime's switch and five functions in `bench.stet`. A fresh job is made only for a new watch.
 - The time of a winding, a laying down, a reading or an adjustment is one that the clock gave.
 - A reading's rate and amplitude are the numbers that were read from text, unchanged.
-- **Remove** takes a watch away only after a yes.
+- A watch is removed only after a yes. That includes a practice watch whose lesson is started over.
 
 ### Where the proofs stop
 

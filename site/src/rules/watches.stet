@@ -26,7 +26,7 @@ pub spec fn Bench.still_has(self, was: Watch) -> Bool {
 
 pub fn Bench.new() -> Bench { Bench {} }
 
-// Returns the new watch's id.
+// These two return the new watch's id.
 pub fn Bench.add(edit self, name: Str, limits: Limits, practice: Practice? = none) -> Int {
   claim @watches == [Watch(result, name, limits, practice)] + old @watches
   claim result == old @next_id
@@ -37,11 +37,9 @@ pub fn Bench.add(edit self, name: Str, limits: Limits, practice: Practice? = non
   id
 }
 
-// Starts a lesson over, in place of any earlier try at it, and returns the new watch's id.
 pub fn Bench.start_practice(edit self, lesson: Lesson) -> Int {
-  claim every was in old @watches { was.practice?.lesson == lesson or @watches.has(was) }
+  claim @watches[1..] == old @watches
 
-  @watches.retain(watch => watch.practice?.lesson != lesson)
   @add(lesson.title, practice_limits, practice: Practice { lesson })
 }
 

@@ -15,6 +15,24 @@ import ./watch_drawing { WatchDrawing }
 pub view Home() {
   var is_adding = false
 
+  action start(lesson: Lesson) {
+    skip if running
+
+    if bench.watches.first_where(watch => watch.practice?.lesson == lesson) is some(earlier) {
+      id = earlier.id
+      is_sure = await dialog.confirm(
+        "Start {earlier.name} over?",
+        detail: "It’s already on your bench, and all of its readings will be erased.",
+        accept: "Start over",
+        is_destructive: true,
+      )
+      if not is_sure { return }
+      bench.remove(id)
+    }
+
+    open(bench.start_practice(lesson))
+  }
+
   <main>
     if bench.is_unreadable {
       <p class="alert warning" role="alert">
@@ -47,7 +65,7 @@ pub view Home() {
       </hgroup>
       <div class="lessons">
         for lesson in Lesson.all {
-          <LessonCard lesson={lesson} on.choose={open(bench.start_practice(lesson))}/>
+          <LessonCard lesson={lesson} on.choose={start(lesson)}/>
         }
       </div>
     </section>

@@ -71,6 +71,7 @@ test "starting a lesson again replaces only that lesson's watch" {
     tab.click("Practice on {name}")
   }
 
+  tab.click("Start over")
   tab.click("All watches")
   expect tab.texts(css(".watches a")) == ["Sleepy Sam", "Wobbly Walter", "Sleepy Sam"]
 }
