@@ -99,6 +99,28 @@ test "the wildest readings and a long name fit a small phone" {
   expect not tab.overflows_horizontally(css("html, .panel"))
 }
 
+test "a stray click beside a form doesn't throw away what she has entered" {
+  set_time_limit(120s)
+  tab = open_quiet_tab()
+  for (way_there, field, entry) in [
+    (["Time a watch"][..], "Name or ticket number", "Ticket 88"),
+    (["Put it on the bench", "Limits"][..], "Settling time (s)", "45"),
+    (["Save", "Record an adjustment"][..], "Note (optional)", "a hair"),
+    (
+      ["Cancel", "All watches", "Practice on Sleepy Sam", "Record an adjustment"][..],
+      "Regulator",
+      "3",
+    ),
+  ] {
+    for control in way_there { tab.click(control) }
+    tab.type(field, entry)
+    tab.point_at(css("dialog[open]"), -20.0, 20.0)
+    tab.pointer_down()
+    tab.pointer_up()
+    expect tab.is_visible(field) and tab.value(field) == entry
+  }
+}
+
 test "clicking and typing at random breaks nothing" {
   set_time_limit(120s)
   tab = open_quiet_tab()
