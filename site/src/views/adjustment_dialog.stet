@@ -26,7 +26,7 @@ pub view AdjustmentDialog(watch: Watch, on.close) {
     on.close()
   }
 
-  <dialog.Dialog aria-label="Adjustment" on.close={on.close()}>
+  <dialog.AlertDialog aria-label="Adjustment" on.close={on.close()}>
     <form autocomplete="off" on.submit={record()}>
       <h2>"Record an adjustment"</h2>
       <fieldset>
@@ -52,5 +52,5 @@ pub view AdjustmentDialog(watch: Watch, on.close) {
         <button class="primary" disabled={@work is none}>"Start round {@number + 1}"</button>
       </footer>
     </form>
-  </dialog.Dialog>
+  </dialog.AlertDialog>
 }

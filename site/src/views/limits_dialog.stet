@@ -30,7 +30,7 @@ pub view LimitsDialog(
     on.close()
   }
 
-  <dialog.Dialog aria-label={title} on.close={on.close()}>
+  <dialog.AlertDialog aria-label={title} on.close={on.close()}>
     <form autocomplete="off" on.submit={save()} on.input={@mistake = none}>
       <h2>{title}</h2>
       <label>
@@ -54,7 +54,7 @@ pub view LimitsDialog(
         <button class="primary">{accept}</button>
       </footer>
     </form>
-  </dialog.Dialog>
+  </dialog.AlertDialog>
 }
 
 view Presets(edit draft: Draft) {

@@ -20,7 +20,7 @@ pub view PracticeDialog(watch: Watch, practice: Practice, on.close) {
     on.close()
   }
 
-  <dialog.Dialog aria-label="Adjustment" on.close={on.close()}>
+  <dialog.AlertDialog aria-label="Adjustment" on.close={on.close()}>
     <form on.submit={record()}>
       <hgroup>
         <h2>"Pick up the tweezers"</h2>
@@ -43,5 +43,5 @@ pub view PracticeDialog(watch: Watch, practice: Practice, on.close) {
         </button>
       </footer>
     </form>
-  </dialog.Dialog>
+  </dialog.AlertDialog>
 }
