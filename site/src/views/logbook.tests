@@ -1,5 +1,8 @@
+import json
 import test_tabs { css, role }
-import ./steps { adjust, open_new_watch, time_position, time_round }
+import ../rules/limits { everyday }
+import ../rules/watches { Bench }
+import ./steps { adjust, open_new_watch, open_quiet_tab, time_position, time_round }
 
 with test_tabs
 
@@ -46,4 +49,22 @@ test "the printed sheet has the results, and not the guide" {
   expect not tab.is_visible(css(".guide"))
   expect tab.is_visible(css(".chart")) and tab.is_visible(css(".logbook table"))
   expect not tab.overflows_horizontally(css("html"))
+}
+
+test "the printed logbook has every round" {
+  set_time_limit(120s)
+  count = 26
+  var bench = Bench()
+  id = bench.add("Seamaster", everyday)
+  for _ in 1..count {
+    bench.perform(id, :adjust(work: :slowed, note: ""), Moment.epoch())
+  }
+
+  tab = open_quiet_tab()
+  tab.store(:unsent, "regulating-a-watch", json.encode(bench))
+  tab.click("Seamaster")
+  time_round(tab, ["4"])
+  tab.set_printing(true)
+  expect tab.texts(css(".logbook td", showing: "Round"))
+    == List.filled_by(count, index => "Round {count - index}")
 }
