@@ -53,7 +53,7 @@ test "the printed sheet has the results, and not the guide" {
 
 test "the printed logbook has every round" {
   set_time_limit(120s)
-  count = 26
+  count = each(1, 26, 101)
   var bench = Bench()
   id = bench.add("Seamaster", everyday)
   for _ in 1..count {
