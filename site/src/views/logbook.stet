@@ -2,7 +2,7 @@
 import fields
 import icons { Icon }
 import locale
-import extra/data_table { Column, column }
+import extra/data_table { Column, Query, column }
 import ../rules/job { Job }
 import ../rules/positions { Position }
 import ../rules/round { Round }
@@ -27,11 +27,20 @@ fn columns_for(rounds: [Round]) -> List<Column> {
 }
 
 pub view Logbook(job: Job) {
+  // All the rounds are on one page, since only the page that's showing gets printed.
+  var query = Query { page_size: u32.max_value() }
+
   live rounds = job.rounds()
   live entries = List.filled_by(@rounds.size, index => Entry { number: index + 1 })
   live columns = columns_for(@rounds)
-  live table =
-    data_table.table(@entries, entry => "{entry.number}", @columns, default_sort: "-number")
+  live table = data_table.table(
+    @entries,
+    entry => "{entry.number}",
+    @columns,
+    query: @query,
+    default_sort: "-number",
+    on.query: @query = value,
+  )
 
   <section class="panel stack logbook">
     <div class="row">
@@ -53,7 +62,6 @@ pub view Logbook(job: Job) {
         }
       }
     </data_table.Table>
-    if @table.page_count > 1 { <data_table.Footer table={@table}/> }
   </section>
 }
 

@@ -35,8 +35,10 @@ test "the first round can still be reached after a long afternoon" {
   time_round(tab, ["24"])
   for _ in 0..25 { adjust(tab) }
   expect tab.count(css(".earlier")) == 25
-  tab.click("Next page")
   expect tab.texts(css(".logbook .figures")) == ["+24.0 270°"]
+  tab.click(css(".logbook th button"))
+  expect tab.texts(css(".logbook td", showing: "Round"))
+    == List.filled_by(26, index => "Round {index + 1}")
 }
 
 test "the printed sheet has the results, and not the guide" {
