@@ -89,6 +89,15 @@ test "trying a slide changes no verdict, and a new reading brings back the advis
   expect tab.is_visible("A slide of −18.5 s/day puts 5 of 5 in the band.")
 }
 
+test "a slide that she was only trying isn't printed" {
+  set_time_limit(120s)
+  tab = open_new_watch()
+  time_round(tab, ["25", "22", "16", "18", "20"])
+  tab.type("Try a slide", "280")
+  tab.set_printing(true)
+  expect not tab.is_visible(css(".landing, .trail"))
+}
+
 test "a cluster is marked once it's wider than the band, and she can see that it won't fit" {
   tab = open_new_watch()
   time_round(tab, ["10", "-5"])
