@@ -89,13 +89,20 @@ test "trying a slide changes no verdict, and a new reading brings back the advis
   expect tab.is_visible("A slide of −18.5 s/day puts 5 of 5 in the band.")
 }
 
-test "a slide that she was only trying isn't printed" {
+test "the advised slide is printed, and never one that she was only trying" {
   set_time_limit(120s)
   tab = open_new_watch()
-  time_round(tab, ["25", "22", "16", "18", "20"])
-  tab.type("Try a slide", "280")
+  is_slide_advised = each(true, false)
+  time_round(tab, ["25", "22", "16", "18", if is_slide_advised { "20" } else { "0" }])
   tab.set_printing(true)
-  expect not tab.is_visible(css(".landing, .trail"))
+  expect tab.is_visible(css(".landing")) == is_slide_advised
+  for thumb in ["-80", "30", "280"] {
+    tab.set_printing(false)
+    tab.type("Try a slide", thumb)
+    expect tab.is_visible(css(".landing"))
+    tab.set_printing(true)
+    expect tab.is_visible(css(".dot")) and not tab.is_visible(css(".landing, .trail"))
+  }
 }
 
 test "a cluster is marked once it's wider than the band, and she can see that it won't fit" {
