@@ -15,3 +15,8 @@
   .current .position { height: 2.9rem }
   .position > :first-child { white-space: nowrap }
 }
+
+/* With no slider beside them, the rings of a slide that she's only trying would pass for advice. */
+@media print {
+  .trying :global(:is(.landing, .trail)) { display: none }
+}

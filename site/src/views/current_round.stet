@@ -25,7 +25,7 @@ pub view CurrentRound(scale: Scale, round: Round) {
     @tried = none
   }
 
-  <div class="current">
+  <div class="current" class.trying={@shift != @first_shift}>
     for position in round.positions() {
       <PositionLine scale={scale} round={round} position={position} shift={@shift else 0}/>
     }
