@@ -41,6 +41,13 @@ test "she can ask how to lay it in any position, and then think better of it" {
   expect tab.is_visible("Lay it dial up")
 }
 
+test "a position that she picks and then drops from the limits isn't asked for" {
+  tab = open_new_watch()
+  wind(tab)
+  for name in ["Time crown up", "Limits", "Vintage", "Save"] { tab.click(name) }
+  expect tab.texts(css(".step h2")) == ["Lay it dial up"] and not tab.is_visible("Never mind")
+}
+
 test "the fields appear only when the countdown ends, even across a reload" {
   tab = open_new_watch()
   wind(tab)
