@@ -5,6 +5,10 @@ import ./verdict { Verdict, judge }
 
 pub type Step = wind | place(Position) | settle(Rest) | conclude(Verdict)
 
+spec fn belongs_to_round(job: Job, position: Position) -> Bool {
+  job.round.limits.positions.has(position) or job.round.readings.has(position)
+}
+
 // `picked` is a position that she has asked for out of turn.
 pub fn next_step(job: Job, picked: Position?) -> Step {
   // The guide never stops without a verdict to act on.
@@ -12,6 +16,9 @@ pub fn next_step(job: Job, picked: Position?) -> Step {
 
   claim (result is :wind) == (job.wound_at is none)
   claim every rest: Rest { (result == :settle(rest)) == (job.stage == :resting(rest)) }
+
+  // She's never sent to a position that's no part of the round.
+  claim if result is :place(position) { belongs_to_round(job, position) }
 
   // Unless she asks, she's never sent to time a position twice, or once there's a verdict.
   claim if result is :place(position) {
