@@ -28,7 +28,7 @@ These are **proved**, in site/src/rules.
 - The verdict is to inspect exactly when two rates are further apart than the band is wide, or an amplitude is too low. If the amplitudes are fine, that never happens when some slide would have fitted.
 - A slide is advised only for a complete round. It centers the dots in the band to within a tenth of a second, and the range given with it is exactly the slides that fit. This takes the regulator to move every position equally. A real one does so only roughly, which is why the next round decides.
 - The advised slide is slower only if a dot is too fast, and faster only if one is too slow.
-- The next step is to wind exactly when the round has had no winding, and to wait or read exactly when there's a countdown in hand. Unless you pick a position, you're sent only to one that the round still lacks.
+- The next step is to wind exactly when the round has had no winding, and to wait or read exactly when there's a countdown in hand. You're sent only to a position that's part of the round, and unless you pick it, only to one that the round still lacks.
 - Limits are accepted exactly when they make sense, and are the numbers that were read from the form.
 
 A view can't touch a saved watch. It names a deed, such as `:lay(position)`, and `bench.perform` carries that out. So these are **proved of every handler and task**, including any that's added later, by the claims in `app.stet`.

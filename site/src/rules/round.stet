@@ -36,9 +36,13 @@ pub fn Round.missing(self) -> List<Position> {
   @limits.positions.filter(position => not @readings.has(position))
 }
 
-// The positions to show. One that's dropped from the limits stays for as long as it has a reading.
+// A position that's dropped from the limits stays for as long as it has a reading.
+pub fn Round.includes(self, position: Position) -> Bool {
+  @limits.positions.has(position) or @readings.has(position)
+}
+
 pub fn Round.positions(self) -> List<Position> {
-  Position.all.filter(position => @limits.positions.has(position) or @readings.has(position))
+  Position.all.filter(position => @includes(position))
 }
 
 // The stretch of rates that a round's dots cover.

@@ -9,7 +9,7 @@ spec fn belongs_to_round(job: Job, position: Position) -> Bool {
   job.round.limits.positions.has(position) or job.round.readings.has(position)
 }
 
-// `picked` is a position that she has asked for out of turn.
+// `picked` is a position that she has asked for out of turn. She may have dropped it since.
 pub fn next_step(job: Job, picked: Position?) -> Step {
   // The guide never stops without a verdict to act on.
   claim if result is :conclude(shown) { shown == judge(job.round) and shown != :unfinished }
@@ -20,9 +20,11 @@ pub fn next_step(job: Job, picked: Position?) -> Step {
   // She's never sent to a position that's no part of the round.
   claim if result is :place(position) { belongs_to_round(job, position) }
 
+  spec is_asking = picked is some(wanted) and belongs_to_round(job, wanted)
+
   // Unless she asks, she's never sent to time a position twice, or once there's a verdict.
   claim if result is :place(position) {
-    if picked is none {
+    if not is_asking {
       judge(job.round) is :unfinished
         and job.round.limits.positions.has(position)
         and not job.round.readings.has(position)
@@ -31,12 +33,12 @@ pub fn next_step(job: Job, picked: Position?) -> Step {
     }
   }
 
-  claim if picked is not none { result is not :conclude(_) }
+  claim if is_asking { result is not :conclude(_) }
   claim never panics
 
   if job.wound_at is none { return :wind }
   if job.stage is :resting(rest) { return :settle(rest) }
-  if picked is some(position) { return :place(position) }
+  if picked is some(position) and job.round.includes(position) { return :place(position) }
   verdict = judge(job.round)
   if verdict is :unfinished { :place(job.round.missing()[0]) } else { :conclude(verdict) }
 }

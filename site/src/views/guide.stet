@@ -79,7 +79,7 @@ pub view Guide(watch: Watch, on.adjust) {
         />
         :conclude(verdict) => <Conclusion verdict={verdict} on.adjust={on.adjust()}/>
       }
-      if @step is :place(_) and @picked is not none {
+      if @step is :place(position) and @picked == position {
         <button class="link" on.click={@picked = none}>"Never mind"</button>
       }
     </div>
