@@ -60,6 +60,16 @@ test "limits that make no sense are explained, and aren't saved" {
   }
 }
 
+test "a mistake's message goes once she has mended it" {
+  tab = open_new_watch()
+  tab.click("Limits")
+  tab.type("Settling time (s)", "0")
+  tab.click("Save")
+  expect tab.is_visible(Mistake.settling.message)
+  tab.click("Vintage")
+  expect not tab.is_visible(Mistake.settling.message)
+}
+
 test "a round needs a position" {
   tab = open_new_watch()
   tab.click("Limits")
