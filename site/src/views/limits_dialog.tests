@@ -60,13 +60,14 @@ test "limits that make no sense are explained, and aren't saved" {
   }
 }
 
-test "a mistake's message goes once she has mended it" {
+test "a mistake's message goes however she mends it" {
   tab = open_new_watch()
   tab.click("Limits")
   tab.type("Settling time (s)", "0")
   tab.click("Save")
   expect tab.is_visible(Mistake.settling.message)
-  tab.click("Vintage")
+  control = each("Settling time (s)", "Vintage", "Everyday", "Fine")
+  if control == "Settling time (s)" { tab.type(control, "20") } else { tab.click(control) }
   expect not tab.is_visible(Mistake.settling.message)
 }
 
