@@ -19,6 +19,12 @@ pub view LimitsDialog(
   var is_default = false
   var mistake: Mistake? = none
 
+  task forget_mistake {
+    restart on @draft
+
+    @mistake = none
+  }
+
   fn save() {
     chosen = @draft.limits() catch found {
       @mistake = found
@@ -31,7 +37,7 @@ pub view LimitsDialog(
   }
 
   <dialog.AlertDialog aria-label={title} on.close={on.close()}>
-    <form autocomplete="off" on.submit={save()} on.input={@mistake = none}>
+    <form autocomplete="off" on.submit={save()}>
       <h2>{title}</h2>
       <label>
         "Name or ticket number"
