@@ -20,7 +20,7 @@ Watches are kept in this browser only. If a save fails, the page says so, and th
 
 These are **proved**, in site/src/rules.
 
-- A reading is accepted exactly when it's for the countdown in hand, and that countdown has run out. A refused one changes nothing. Laying the watch down again starts the countdown over, and nothing is timed in a round until the watch has been wound for it.
+- A reading is accepted exactly when it's for the countdown in hand, and that countdown has run out. A refused one changes nothing, and the bench reports the refusal. Laying the watch down again starts the countdown over, and nothing is timed in a round until the watch has been wound for it.
 - An adjustment starts a round with no readings and no countdown, and keeps the earlier rounds as they were. Nothing else ends a round, and nothing that you do to a watch changes an earlier round or another watch.
 - A watch leaves the bench only when it's removed.
 - The time of the last winding is set by winding, and cleared by an adjustment. Nothing else changes it.
@@ -29,7 +29,8 @@ These are **proved**, in site/src/rules.
 - A slide is advised only for a complete round. It centers the dots in the band to within a tenth of a second, and the range given with it is exactly the slides that fit. This takes the regulator to move every position equally. A real one does so only roughly, which is why the next round decides.
 - The advised slide is slower only if a dot is too fast, and faster only if one is too slow.
 - The next step is to wind exactly when the round has had no winding, and to wait or read exactly when there's a countdown in hand. You're sent only to a position that's part of the round, and unless you pick it, only to one that the round still lacks.
-- Limits are accepted exactly when they make sense, and are the numbers that were read from the form.
+- Limits are accepted exactly when they make sense, and are the numbers that were read from the form. They become the watch's limits, unless another tab has changed those since the form opened. How two tabs' changes combine is only tested.
+- Nothing else that you do to a watch changes its name or its limits, and the defaults change only when they're set.
 
 A view can't touch a saved watch. It names a deed, such as `:lay(position)`, and `bench.perform` carries that out. So these are **proved of every handler and task**, including any that's added later, by the claims in `app.stet`.
 

@@ -98,7 +98,10 @@ pub fn Watch.perform(edit self, deed: Deed, now: Moment) {
   }
 
   // And it does no other deed's work.
-  claim if deed is not :revise(_, _) { @job.round.limits == old @job.round.limits }
+  claim if deed is not :revise(_, _) {
+    @job.round.limits == old @job.round.limits and @name == old @name
+  }
+
   claim if deed is not :adjust(_, _) | :adjust_practice(_, _) {
     stays_in_round(old @job, @job) and (deed is :wind or @job.wound_at == old @job.wound_at)
   }

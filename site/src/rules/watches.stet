@@ -17,6 +17,8 @@ pub type Bench {
   claim every method except [remove] {
     every was in old @watches { @still_has(was) }
   }
+  // Only she changes the defaults, so a practice watch's short wait can't slip into them.
+  claim every method except [set_defaults] { @defaults == old @defaults }
 
 pub Bench is Json
 
@@ -49,7 +51,11 @@ pub fn Bench.remove(edit self, id: Int) {
   @watches.retain(watch => watch.id != id)
 }
 
-pub fn Bench.set_defaults(edit self, limits: Limits) { @defaults = limits }
+pub fn Bench.set_defaults(edit self, limits: Limits) {
+  claim @defaults == limits
+
+  @defaults = limits
+}
 
 pub spec fn after_deed(was: Watch, deed: Deed, now: Moment) -> Watch {
   var watch = was
@@ -57,8 +63,17 @@ pub spec fn after_deed(was: Watch, deed: Deed, now: Moment) -> Watch {
   watch
 }
 
+pub spec fn is_refused(was: Watch, deed: Deed, now: Moment) -> Bool {
+  var watch = was
+  watch.perform(deed, now) catch _ { return true }
+  false
+}
+
 // Nothing happens if the watch has gone, as it has if another tab removed it.
 pub fn Bench.perform(edit self, id: Int, deed: Deed, now: Moment) {
+  // A refusal always reaches the caller, who has to tell her.
+  claim fails == any was in old @watches { was.id == id and is_refused(was, deed, now) }
+
   claim if fails { identical(self, old self) }
   claim @watches.size == old @watches.size
   claim every at, was in old @watches {
