@@ -1,6 +1,7 @@
 // The page on a bad day: a wrong clock, damaged or full storage, a small screen and a careless
 // hand.
-import test_tabs { css, role, wait }
+import json
+import test_tabs { BrowserTab, css, role, wait }
 import ./views/steps { adjust, advice, lay, open_new_watch, open_quiet_tab, plot, time_round, wind }
 
 with test_tabs
@@ -46,6 +47,49 @@ test "two watches that are timed at once, in two tabs, keep their own rounds" {
   expect one.texts(css(".logbook .figures")) == ["+4.0 270°", "+24.0 270°"]
   expect other.texts(css(".logbook .figures")) == ["−3.0 270°"]
   expect (advice(one)[0], advice(other)[0]) == ("Round 2", "Round 1")
+}
+
+fn saved_watches(tab: BrowserTab) -> List<Watch> {
+  json.decode<Bench>(tab.stored(:unsent, key) else "").watches
+}
+
+// Clicks a control, and returns the ids of the watches that changed.
+fn changed_by(tab: BrowserTab, control: Str) -> List<Int> {
+  wait(1s)
+  before = saved_watches(tab)
+  tab.click(control)
+  saved_watches(tab).filter(watch => not before.has(watch)).map(watch => watch.id)
+}
+
+test "each button changes the open watch, and neither of its neighbors" {
+  open_new_watch("Seamaster").close()
+  tab = open_quiet_tab()
+  if each(false, true) {
+    tab.click("Practice on Sleepy Sam")
+  } else {
+    for control in ["Time a watch", "Put it on the bench"] { tab.click(control) }
+  }
+
+  open_new_watch("Tank").close()
+  for control in [
+    "It’s fully wound",
+    "I’ve wound it again",
+    "It’s in place",
+    "Time crown up",
+    "It’s in place",
+    "Bumped it? Restart the countdown",
+  ] {
+    expect changed_by(tab, control) == [2]
+  }
+
+  wait(31s)
+  tab.type("Rate (s/day)", "4")
+  tab.type("Amplitude (°)", "150")
+  for control in ["Plot it", "Fix a typo"] { expect changed_by(tab, control) == [2] }
+  for control in ["Limits", "Fine"] { tab.click(control) }
+  expect changed_by(tab, "Save") == [2]
+  tab.click("Record an adjustment")
+  expect changed_by(tab, "Start round 2") == [2]
 }
 
 test "saved watches that can't be read are reported, and the page still works" {
