@@ -2,6 +2,16 @@
 
 A bench guide that times a serviced watch in each position, and shows whether moving the regulator can bring it within target. It's one web page with no server, written in Stet. Stet's pages are experimental, and this one has only been tried in Chromium.
 
+## Questions for the owner
+
+The brief doesn't settle these, and each can mislead her or lose her work.
+
+1. **Should a longer settling time undo a pass?** Today, readings that waited 30 seconds still pass after she asks for 600, and the sheet is headed "600 s to settle". They could be sent back to be timed again.
+2. **May she time a position again within a round?** Today the new reading replaces the old with no trace, so she can retry a bad one until the round passes. The old one could be kept in the logbook, or a retry could take a fresh round.
+3. **Should a countdown run on while the page is hidden or closed?** Today it does, by the device's clock, so a clock that leaps forward just then shortens it. Trusting only time that the page has measured would make her wait again after a reload or a locked phone.
+4. **Should she be able to rescue a damaged save?** Today one bad value hides every watch, and the warning goes at her next save. The old text is kept in the browser, but the page has no way to get it, and no export. Saving each watch apart would limit the harm, and would stop two tabs that save different watches within milliseconds from losing a change.
+5. **Should Fix a typo keep the reading's time?** Today the logbook gives the time of the correction, even if that's hours later.
+
 ## Using it
 
 1. Choose **Time a watch**, and set its target band, minimum amplitude, settling time and positions. Or try one of the three practice watches, which settle in three seconds.
@@ -62,6 +72,8 @@ Saved watches are checked as they load. A reading that was taken too soon, a rou
 - An adjustment can be recorded at any time, even against advice, since an unrecorded nudge would mix two rounds. It can't be undone.
 - New limits apply at once to the current round and its countdown. Readings already taken stand, and earlier rounds keep their own limits. Dropping a position doesn't drop a reading that it already has.
 - Saving the limits changes only what you changed in the form, so another tab's changes stand. The band counts as one setting, and so do the positions.
+- A click beside a form doesn't close it. What's typed isn't kept across a reload until it's been saved or plotted.
+- The printed sheet has every round, and has rings only for the advised slide.
 - **Fix a typo** reopens the latest reading with no new wait, until you lay the watch down, wind it or adjust it. If you have lengthened the settling time since, the rest of that comes first.
 - The countdown goes by the device's clock, so that it outlasts a reload or a locked phone. It starts over if that clock leaps forward by over half a second while the page is showing, or goes back to before it began. A leap while the page is hidden or closed does shorten it, since that looks just like time passing.
 
