@@ -2,16 +2,6 @@
 
 A bench guide that times a serviced watch in each position, and shows whether moving the regulator can bring it within target. It's one web page with no server, written in Stet. Stet's pages are experimental, and this one has only been tried in Chromium.
 
-## Questions for the owner
-
-The brief doesn't settle these, and each can mislead her or lose her work.
-
-1. **Should a longer settling time undo a pass?** Today, readings that waited 30 seconds still pass after she asks for 600, and the sheet is headed "600 s to settle". They could be sent back to be timed again.
-2. **May she time a position again within a round?** Today the new reading replaces the old with no trace, so she can retry a bad one until the round passes. The old one could be kept in the logbook, or a retry could take a fresh round.
-3. **Should a countdown run on while the page is hidden or closed?** Today it does, by the device's clock, so a clock that leaps forward just then shortens it. Trusting only time that the page has measured would make her wait again after a reload or a locked phone.
-4. **Should she be able to rescue a damaged save?** Today one bad value hides every watch, and the warning goes at her next save. The old text is kept in the browser, but the page has no way to get it, and no export. Saving each watch apart would limit the harm, and would stop two tabs that save different watches within milliseconds from losing a change.
-5. **Should Fix a typo keep the reading's time?** Today the logbook gives the time of the correction, even if that's hours later.
-
 ## Using it
 
 1. Choose **Time a watch**, and set its target band, minimum amplitude, settling time and positions. Or try one of the three practice watches, which settle in three seconds.
@@ -26,7 +16,32 @@ Watches are kept in this browser only. If a save fails, the page says so, and th
     stet prove            # proves the claims
     stet release          # writes the site to site/dist
 
-## The rules, and how they're checked
+## The rules
+
+Three things must always hold.
+
+- A round passes only if every reading that it's judged on waited at least the settling time that its sheet shows.
+- No plotted reading leaves the logbook or changes its time, unless you remove the watch. Only Fix a typo changes its numbers.
+- A saved watch that's sound is never hidden or lost because another is damaged, so long as the save can be split into watches.
+
+### Readings
+
+- A reading's wait runs from laying the watch down to first plotting it. It's **short** while that's less than its round's settling time. It then stays on its tile and in the logbook, marked "needs to settle longer", with no dot and no part in any verdict or advice. Its position is still to be timed, even if you've dropped it. Lower the settling time enough, and it counts again. Earlier rounds go by their own limits.
+- **Fix a typo** changes only the rate and the amplitude, and leaves no trace. It isn't offered for a short reading, and never makes one count.
+- Dropping a position that has no reading in this round ends its countdown.
+- You may time a position again as often as you like, and only the newest reading is judged or drawn. The logbook keeps the others, short or not, on screen and in print: oldest first, struck through and marked "replaced". They never count again.
+
+### A damaged save
+
+- A saved watch that can't be read is set aside, with no guess at a repair, and the others work as usual. A save that can't be split into watches is set aside whole. Damaged defaults go back to the everyday ones.
+- The first screen then says so, and offers to download the text, or to discard it after a yes. Until then, the notice and the text outlast saves, reloads and further damage.
+
+### Two limits
+
+- A countdown goes on running while the page is hidden or closed, so a clock that leaps forward just then shortens it.
+- If two tabs save within a few milliseconds of each other, one change can be lost.
+
+## How the rules are checked
 
 These are **proved**, in site/src/rules.
 
@@ -51,7 +66,7 @@ A view can't touch a saved watch. It names a deed, such as `:lay(position)`, and
 
 ### Where the proofs stop
 
-- Each of those five functions calls one proved method on the saved bench. That it does just that, and that the browser keeps the result, is only tested. If two tabs save within a few milliseconds of each other, one change can be lost.
+- Each of those five functions calls one proved method on the saved bench. That it does just that, and that the browser keeps the result, is only tested.
 - No claim says that a button asks for the right deed on the right watch, or that a view shows what the rules gave it.
 - The claims on handlers rest on Stet's experimental model of a page, and none says that the device's clock is right.
 - The claims on the rules are about calls that return. Only the choice of the next step is proved never to panic.
@@ -70,12 +85,12 @@ Saved watches are checked as they load. A reading that was taken too soon, a rou
 - A value on the edge of a limit is within it. One minimum amplitude serves for every position.
 - A fault is reported as soon as it shows, even partway through a round. You can still time the rest.
 - An adjustment can be recorded at any time, even against advice, since an unrecorded nudge would mix two rounds. It can't be undone.
-- New limits apply at once to the current round and its countdown. Readings already taken stand, and earlier rounds keep their own limits. Dropping a position doesn't drop a reading that it already has.
+- New limits apply at once to the current round and its countdown. Dropping a position doesn't drop a reading that it already has.
 - Saving the limits changes only what you changed in the form, so another tab's changes stand. The band counts as one setting, and so do the positions.
 - A click beside a form doesn't close it. What's typed isn't kept across a reload until it's been saved or plotted.
 - The printed sheet has every round, and has rings only for the advised slide.
-- **Fix a typo** reopens the latest reading with no new wait, until you lay the watch down, wind it or adjust it. If you have lengthened the settling time since, the rest of that comes first.
-- The countdown goes by the device's clock, so that it outlasts a reload or a locked phone. It starts over if that clock leaps forward by over half a second while the page is showing, or goes back to before it began. A leap while the page is hidden or closed does shorten it, since that looks just like time passing.
+- **Fix a typo** reopens the latest reading with no new wait, until you lay the watch down, wind it or adjust it.
+- The countdown goes by the device's clock, so that it outlasts a reload or a locked phone. It starts over if that clock leaps forward by over half a second while the page is showing, or goes back to before it began.
 
 ## The code
 
