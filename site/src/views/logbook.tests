@@ -1,8 +1,8 @@
 import json
-import test_tabs { css, role }
+import test_tabs { css, role, wait }
 import ../rules/limits { everyday }
 import ../rules/watches { Bench }
-import ./steps { adjust, open_new_watch, open_quiet_tab, time_position, time_round }
+import ./steps { adjust, advice, open_new_watch, open_quiet_tab, plot, time_position, time_round }
 
 with test_tabs
 
@@ -69,4 +69,15 @@ test "the printed logbook has every round" {
   tab.set_printing(true)
   expect tab.texts(css(".logbook td", showing: "Round"))
     == List.filled_by(count, index => "Round {count - index}")
+}
+
+test "a typo that's fixed two hours later keeps its time, and leaves no trace" {
+  tab = open_new_watch()
+  time_round(tab, ["1", "2", "3", "4", "30"])
+  wait(2h)
+  tab.click("Fix a typo")
+  plot(tab, "3")
+  expect advice(tab)[1] == "It passes!" and not tab.screen().contains("+30.0")
+  expect tab.texts(css(".logbook tbody tr", showing: "Round"))
+    == ["Round 1 +1.0 270° +2.0 270° +3.0 270° +4.0 270° +3.0 270° Mar 1, 2027, 9:02 AM Passed"]
 }
