@@ -30,6 +30,14 @@ pub type Job {
     identical(@earlier, old @earlier) and @round.opened_by == old @round.opened_by
   }
   claim every method except [record, adjust] { identical(@round.readings, old @round.readings) }
+  // A rest gives one reading, and only that reading's numbers can be changed afterward.
+  claim every method {
+    every position, was in (old @round).readings {
+      if @round.readings.get(position) is some(reading) and reading.laid_at == was.laid_at {
+        reading.taken_at == was.taken_at and reading.settling_seconds == was.settling_seconds
+      }
+    }
+  }
   claim every method except [set_limits] { @round.limits == old @round.limits }
   // Only laying the watch down says when a countdown began.
   claim every method except [lay] {
