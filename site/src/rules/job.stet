@@ -48,6 +48,10 @@ pub type Job {
 
 pub Job is Json
 
+pub spec fn Job.has_plotted(self, rest: Rest) -> Bool {
+  @round.readings.get(rest.position) is some(reading) and reading.laid_at == rest.since
+}
+
 pub fn Job.new(limits: Limits) -> Job {
   claim result.earlier.is_empty() and result.wound_at is none and result.round.limits == limits
 
@@ -105,9 +109,10 @@ pub fn Job.record(edit self, rest: Rest, rate: Rate, amplitude: Amplitude, now: 
       and reading.rate == rate
       and reading.amplitude == amplitude
       and reading.laid_at == rest.since
-      and reading.settling_seconds == @round.limits.settling_seconds
-      and reading.taken_at == now
       and @stage == :timed(rest)
+      and if not (old self).has_plotted(rest) {
+        reading.taken_at == now and reading.settling_seconds == @round.limits.settling_seconds
+      }
   }
 
   claim every other: Position {
@@ -118,12 +123,16 @@ pub fn Job.record(edit self, rest: Rest, rate: Rate, amplitude: Amplitude, now: 
 
   if @stage != :resting(rest) { fail Refusal.moved }
   if @time_left(rest, now) > 0s { fail Refusal.not_settled }
-  @round.readings[rest.position] = Reading {
-    rate,
-    amplitude,
-    laid_at: rest.since,
-    settling_seconds: @round.limits.settling_seconds,
-    taken_at: now,
+  if @reading_from(rest) is some(mistyped) {
+    @round.readings[rest.position] = Reading { ..mistyped, rate, amplitude }
+  } else {
+    @round.readings[rest.position] = Reading {
+      rate,
+      amplitude,
+      laid_at: rest.since,
+      settling_seconds: @round.limits.settling_seconds,
+      taken_at: now,
+    }
   }
 
   @stage = :timed(rest)

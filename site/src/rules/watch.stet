@@ -81,7 +81,8 @@ pub fn Watch.perform(edit self, deed: Deed, now: Moment) {
       :lay(position) => @job.stage == :resting(Rest { position, since: now })
       :pick_up => @job.stage is :in_hand
       :record(rest, rate, amplitude) => @job.round.readings.get(rest.position) is some(reading)
-        and (reading.rate, reading.amplitude, reading.taken_at) == (rate, amplitude, now)
+        and (reading.rate, reading.amplitude) == (rate, amplitude)
+        and (reading.taken_at == now or (old @job).has_plotted(rest))
       :reopen => @job.stage is not :timed(_)
       :adjust(work, note) => starts_fresh_round(old @job, @job)
         and @job.round.opened_by == Adjustment { work, note, made_at: now }
