@@ -1,5 +1,5 @@
 import test_tabs { css, role }
-import ./steps { advice, open_new_watch, time_position, time_round }
+import ./steps { advice, open_new_watch, set_settling_time, time_position, time_round }
 
 with test_tabs
 
@@ -75,4 +75,23 @@ test "dropping a position from the limits doesn't hide its bad reading" {
   tab.click("Crown up")
   tab.click("Save")
   expect tab.has_text(css(".limits"), "4 positions") and advice(tab)[1] == "Slow it by 6.0 s/day"
+}
+
+test "a longer settling time takes a pass away, until she lowers it again" {
+  tab = open_new_watch()
+  time_round(tab, ["1", "2", "3", "4", "5"])
+  expect advice(tab)[1] == "It passes!"
+  set_settling_time(tab, 600)
+  if each(false, true) { tab.reload() }
+  expect advice(tab)[1] == "0 of 5 timed"
+  expect tab.count(css(".dot")) == 0 and tab.texts(css(".step h2")) == ["Lay it dial up"]
+  expect tab.texts(css(".strip b")) == ["+1.0", "+2.0", "+3.0", "+4.0", "+5.0"]
+  expect tab.texts(css(".logbook .figures b")) == ["+1.0", "+2.0", "+3.0", "+4.0", "+5.0"]
+  for marks in [".strip small", ".logbook small"] {
+    expect tab.texts(css(marks)) == ["needs to settle longer"; 5]
+  }
+
+  set_settling_time(tab, 30)
+  expect advice(tab)[1] == "It passes!" and tab.count(css(".dot")) == 5
+  expect not tab.screen().contains("needs to settle longer")
 }

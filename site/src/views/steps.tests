@@ -52,4 +52,10 @@ pub fn adjust(tab: BrowserTab, work: Str = "Nudged slower", note: Str = "") {
   tab.click(css("dialog .primary"))
 }
 
+pub fn set_settling_time(tab: BrowserTab, seconds: Int) {
+  tab.click("Limits")
+  tab.type("Settling time (s)", "{seconds}")
+  tab.click("Save")
+}
+
 pub fn advice(tab: BrowserTab) -> List<Text> { tab.texts(css(".advice > *")) }
