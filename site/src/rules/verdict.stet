@@ -1,6 +1,6 @@
 // Decides what a round means. It sees one round, so readings from two can never be mixed.
 import ./limits { Band }
-import ./round { Cluster, Round }
+import ./round { Cluster, Reading, Round }
 import ./units { Tenths }
 
 // Any change of rate from `least` to `most` brings every dot into the band, and `best` centers
@@ -11,6 +11,10 @@ pub data Slide { least: Tenths, best: Tenths, most: Tenths }
 pub data Faults { is_too_wide: Bool, is_weak: Bool }
 
 pub type Verdict = unfinished | inspect(Faults) | regulate(Slide) | pass
+
+pub spec fn waited_enough(round: Round, reading: Reading) -> Bool {
+  reading.taken_at.micros() - reading.laid_at.micros() >= round.limits.settling_seconds * 1_000_000
+}
 
 spec fn is_complete(round: Round) -> Bool {
   every position in round.limits.positions { round.readings.has(position) }
@@ -55,6 +59,11 @@ pub fn judge(round: Round) -> Verdict {
 
   // A watch never passes untimed, whatever the limits are.
   claim if result is :pass { not round.readings.is_empty() }
+
+  // Nor does it pass, or get nudged, while any of its readings was taken too soon for these limits.
+  claim if result is :pass | :regulate(_) {
+    every _, reading in round.readings { waited_enough(round, reading) }
+  }
 
   // She's never told to make a nudge that would leave a dot outside the band, or change nothing.
   claim if result is :regulate(slide) { fits_after(round, slide.best) and slide.best != 0 }

@@ -1,5 +1,5 @@
 import test_tabs { BrowserTab, css, role, wait }
-import ./steps { adjust, open_new_watch, time_position, time_round, wind }
+import ./steps { adjust, open_new_watch, set_settling_time, time_position, time_round, wind }
 
 with test_tabs
 
@@ -126,4 +126,26 @@ test "an earlier round is drawn against the band that it had" {
   tab.click("Save")
   band = tab.bounding_box(css(".earlier .band"))
   expect (rate_at(tab, band.x), rate_at(tab, band.x + band.width)) == (-10.0, 30.0)
+}
+
+// The advice and the chart after two rounds. In each, crown up is too hasty for the settling time.
+fn results_with(crown_up: (Str, Str)?) -> (List<Text>, Int) {
+  tab = open_new_watch()
+  for round in 1..=2 {
+    if round == 2 { adjust(tab) }
+    set_settling_time(tab, 30)
+    time_round(tab, ["{round}", "3", "4", "5"], after: 41s)
+    if crown_up is some((rate, amplitude)) { time_position(tab, rate, amplitude) }
+    set_settling_time(tab, 40)
+  }
+
+  words = tab.texts(css(".advice, .step, .chart .line"))
+  moved = tab.texts(css(".divider")).map(line => "{line.cut_text("·").1 else ""}")
+  (words + moved, tab.count(css(".track > *")))
+}
+
+test "whatever a short reading says, the advice and the chart are as if it weren't there" {
+  set_time_limit(120s)
+  numbers = each(("2", "270"), ("12", "270"), ("-900", "270"), ("2", "100"))
+  expect results_with(numbers) == results_with(none)
 }

@@ -34,15 +34,15 @@ pub fn plot(tab: BrowserTab, rate: Str, amplitude: Str = "270") {
   tab.click("Plot it")
 }
 
-pub fn time_position(tab: BrowserTab, rate: Str, amplitude: Str = "270") {
+pub fn time_position(tab: BrowserTab, rate: Str, amplitude: Str = "270", after: Duration = 31s) {
   lay(tab)
-  wait(31s)
+  wait(after)
   plot(tab, rate, amplitude)
 }
 
-pub fn time_round(tab: BrowserTab, rates: [Str]) {
+pub fn time_round(tab: BrowserTab, rates: [Str], after: Duration = 31s) {
   wind(tab)
-  for rate in rates { time_position(tab, rate) }
+  for rate in rates { time_position(tab, rate, after: after) }
 }
 
 pub fn adjust(tab: BrowserTab, work: Str = "Nudged slower", note: Str = "") {
