@@ -82,7 +82,7 @@ test "each button changes the open watch, and neither of its neighbors" {
     expect changed_by(tab, control) == [2]
   }
 
-  wait(31s)
+  wait(61s)  // That's long enough for the Fine limits too.
   tab.type("Rate (s/day)", "4")
   tab.type("Amplitude (°)", "150")
   for control in ["Plot it", "Fix a typo"] { expect changed_by(tab, control) == [2] }

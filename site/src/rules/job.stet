@@ -2,7 +2,7 @@
 import json { Json }
 import ./limits { Limits }
 import ./positions { Position }
-import ./round { Adjustment, Reading, Round }
+import ./round { Adjustment, Reading, Round, is_timed }
 import ./units { Amplitude, Rate }
 
 // One spell of lying still in one position.
@@ -52,6 +52,13 @@ pub spec fn Job.has_plotted(self, rest: Rest) -> Bool {
   @round.readings.get(rest.position) is some(reading) and reading.laid_at == rest.since
 }
 
+// A short reading can't be corrected.
+spec fn Job.has_use_for(self, rest: Rest) -> Bool {
+  not @has_plotted(rest) or is_timed(@round, rest.position)
+}
+
+pub spec fn Job.awaits(self, rest: Rest) -> Bool { @stage == :resting(rest) and @has_use_for(rest) }
+
 pub fn Job.new(limits: Limits) -> Job {
   claim result.earlier.is_empty() and result.wound_at is none and result.round.limits == limits
 
@@ -87,6 +94,16 @@ pub fn Job.pick_up(edit self) {
   @stage = :in_hand
 }
 
+// The rest whose countdown or form she should see. An earlier version of the page may have saved
+// one that today's would have ended.
+pub fn Job.rest_in_hand(self) -> Rest? {
+  claim every rest: Rest { (result == rest) == @awaits(rest) }
+
+  :resting(rest) = @stage else return none
+  if @reading_from(rest) is some(reading) and @round.is_short(reading) { return none }
+  rest
+}
+
 pub fn Job.settling_time(self) -> Duration { Duration.from_seconds(@round.limits.settling_seconds) }
 
 pub fn Job.time_left(self, rest: Rest, now: Moment) -> Duration {
@@ -102,7 +119,7 @@ pub fn Job.time_left(self, rest: Rest, now: Moment) -> Duration {
 pub fn Job.record(edit self, rest: Rest, rate: Rate, amplitude: Amplitude, now: Moment) {
   spec waited = now.micros() - rest.since.micros()
   spec has_settled = waited >= old @round.limits.settling_seconds * 1_000_000
-  claim succeeds == (old @stage == :resting(rest) and has_settled)
+  claim succeeds == ((old self).awaits(rest) and has_settled)
   claim if fails { identical(self, old self) }
   claim if succeeds {
     @round.readings.get(rest.position) is some(reading)
@@ -121,7 +138,7 @@ pub fn Job.record(edit self, rest: Rest, rate: Rate, amplitude: Amplitude, now: 
 
   claim identical(@earlier, old @earlier) and @round.limits == old @round.limits
 
-  if @stage != :resting(rest) { fail Refusal.moved }
+  if @rest_in_hand() != rest { fail Refusal.moved }
   if @time_left(rest, now) > 0s { fail Refusal.not_settled }
   if @reading_from(rest) is some(mistyped) {
     @round.readings[rest.position] = Reading { ..mistyped, rate, amplitude }
@@ -144,12 +161,18 @@ pub fn Job.reading_from(self, rest: Rest) -> Reading? {
   if reading.laid_at == rest.since { reading } else { none }
 }
 
-// Lets the latest reading be typed again, so long as the watch hasn't been moved.
+// Lets the latest reading be typed again, so long as it counts and the watch hasn't been moved.
 pub fn Job.reopen(edit self) {
-  claim @stage == if old @stage is :timed(rest) { :resting(rest) } else { old @stage }
+  claim @stage
+    == if old @stage is :timed(rest) and is_timed(@round, rest.position) {
+      :resting(rest)
+    } else {
+      old @stage
+    }
+
   claim identical(self, Job { ..old self, stage: @stage })
 
-  if @stage is :timed(rest) { @stage = :resting(rest) }
+  if @stage is :timed(rest) and @round.counted().has(rest.position) { @stage = :resting(rest) }
 }
 
 pub fn Job.adjust(edit self, adjustment: Adjustment) {
@@ -166,7 +189,15 @@ pub fn Job.adjust(edit self, adjustment: Adjustment) {
 }
 
 pub fn Job.set_limits(edit self, limits: Limits) {
-  claim identical(self, Job { ..old self, round: Round { ..old @round, limits } })
+  claim identical(self, Job { ..old self, round: Round { ..old @round, limits }, stage: @stage })
+
+  // New limits end a countdown or a correction only if they leave no use for it.
+  claim if old @stage is :resting(rest) and not @has_use_for(rest) {
+    @stage is not :resting(_)
+  } else {
+    @stage == old @stage
+  }
 
   @round.limits = limits
+  if @stage is :resting(rest) and @rest_in_hand() is none { @stage = :timed(rest) }
 }

@@ -54,6 +54,23 @@ test "a typo can be mended until the watch is moved" {
   expect job.round.readings.get(:dial_up)?.rate == 40
 }
 
+test "a reading counts just while the settling time is no longer than its wait" {
+  var job = resting_job()
+  (waited, counts) = each((44_999ms, false), (45s, true))
+  job.record(dial_up, 40, 270, at(waited))
+  job.set_limits(Limits { ..limits.everyday, settling_seconds: 45 })
+  job.reopen()
+  expect job.round.counted().has(:dial_up) == counts and (job.stage is :resting(_)) == counts
+}
+
+test "a short reading can't be corrected, even if an earlier page saved it reopened" {
+  var job = resting_job()
+  job.record(dial_up, 400, 270, at(30s))
+  job.set_limits(Limits { ..limits.everyday, settling_seconds: 45 })
+  job = json.decode<Job>(json.encode(job).replace("timed", "resting"))
+  expect job.record(dial_up, 40, 270, at(1h)) fails :moved
+}
+
 test "good readings from either side of an adjustment don't add up to a pass" {
   var job = Job(limits.everyday)
   time_well(edit job, [:dial_up, :dial_down])

@@ -4,8 +4,8 @@ import ./limits { Limits, SettlingSeconds }
 import ./positions { Position }
 import ./units { Amplitude, Rate, Tenths }
 
-// A reading carries the evidence that the watch had settled, so no other kind can be made or
-// loaded.
+// A reading carries the evidence that the watch had settled for as long as was asked at the time,
+// so no other kind can be made or loaded.
 pub data Reading is Json {
   rate: Rate,
   amplitude: Amplitude,
@@ -31,9 +31,45 @@ pub data Round is Json {
   readings: Map<Position, Reading> = Map(),
 }
 
-// The positions that the limits ask for, and that have no reading yet.
+pub spec fn waited_enough(round: Round, reading: Reading) -> Bool {
+  reading.taken_at.micros() - reading.laid_at.micros() >= round.limits.settling_seconds * 1_000_000
+}
+
+pub spec fn is_timed(round: Round, position: Position) -> Bool {
+  round.readings.get(position) is some(reading) and waited_enough(round, reading)
+}
+
+pub spec fn is_complete(round: Round) -> Bool {
+  every position: Position {
+    if round.limits.positions.has(position) or round.readings.has(position) {
+      is_timed(round, position)
+    }
+  }
+}
+
+// A reading turns short when she asks for a longer settling time than it had.
+pub fn Round.is_short(self, reading: Reading) -> Bool {
+  claim result != waited_enough(self, reading)
+
+  reading.taken_at - reading.laid_at < Duration.from_seconds(@limits.settling_seconds)
+}
+
+// The readings that are judged and drawn.
+pub fn Round.counted(self) -> Map<Position, Reading> {
+  claim every position: Position {
+    result.get(position) == if is_timed(self, position) { @readings.get(position) } else { none }
+  }
+
+  @readings.filter((_, reading) => not @is_short(reading))
+}
+
+// The positions that are still to be timed.
 pub fn Round.missing(self) -> List<Position> {
-  @limits.positions.filter(position => not @readings.has(position))
+  claim every position in result { @includes(position) and not is_timed(self, position) }
+  claim result.is_empty() == is_complete(self)
+
+  counted = @counted()
+  @positions().filter(position => not counted.has(position))
 }
 
 // A position that's dropped from the limits stays for as long as it has a reading.
@@ -51,14 +87,14 @@ pub data Cluster { slowest: Rate, fastest: Rate }
 pub fn Cluster.width(self) -> Tenths { @fastest - @slowest }
 
 pub fn Round.cluster(self) -> Cluster? {
-  claim (result is none) == @readings.is_empty()
+  claim (result is none) == @counted().is_empty()
   claim if result is some(cluster) {
-    every _, reading in @readings { cluster.slowest <= reading.rate <= cluster.fastest }
-      and any _, reading in @readings { reading.rate == cluster.slowest }
-      and any _, reading in @readings { reading.rate == cluster.fastest }
+    every _, reading in @counted() { cluster.slowest <= reading.rate <= cluster.fastest }
+      and any _, reading in @counted() { reading.rate == cluster.slowest }
+      and any _, reading in @counted() { reading.rate == cluster.fastest }
   }
 
-  rates = @readings.values().map(reading => reading.rate)
+  rates = @counted().values().map(reading => reading.rate)
   Cluster { slowest: try rates.min(), fastest: try rates.max() }
 }
 
@@ -69,13 +105,14 @@ pub fn Round.last_reading_at(self) -> Moment? {
 }
 
 pub fn Round.count_in_band_after(self, shift: Tenths) -> Int {
-  @readings.count((_, reading) => @limits.band.holds(reading.rate + shift))
+  @counted().count((_, reading) => @limits.band.holds(reading.rate + shift))
 }
 
 // What an adjustment did to the rate. Only a position that both rounds timed can tell.
 pub fn Round.average_move_from(self, before: Round) -> Tenths? {
+  (later, earlier) = (@counted(), before.counted())
   moves = Position.all.filter_map(position => {
-    (try @readings.get(position)).rate - (try before.readings.get(position)).rate
+    (try later.get(position)).rate - (try earlier.get(position)).rate
   })
 
   if moves.is_empty() { return none }

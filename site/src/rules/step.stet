@@ -1,6 +1,7 @@
 // Works out the one thing that she should do next.
 import ./job { Job, Rest }
 import ./positions { Position }
+import ./round { is_timed }
 import ./verdict { Verdict, judge }
 
 pub type Step = wind | place(Position) | settle(Rest) | conclude(Verdict)
@@ -15,7 +16,7 @@ pub fn next_step(job: Job, picked: Position?) -> Step {
   claim if result is :conclude(shown) { shown == judge(job.round) and shown != :unfinished }
 
   claim (result is :wind) == (job.wound_at is none)
-  claim every rest: Rest { (result == :settle(rest)) == (job.stage == :resting(rest)) }
+  claim every rest: Rest { (result == :settle(rest)) == job.awaits(rest) }
 
   // She's never sent to a position that's no part of the round.
   claim if result is :place(position) { belongs_to_round(job, position) }
@@ -25,9 +26,7 @@ pub fn next_step(job: Job, picked: Position?) -> Step {
   // Unless she asks, she's never sent to time a position twice, or once there's a verdict.
   claim if result is :place(position) {
     if not is_asking {
-      judge(job.round) is :unfinished
-        and job.round.limits.positions.has(position)
-        and not job.round.readings.has(position)
+      judge(job.round) is :unfinished and not is_timed(job.round, position)
     } else {
       picked == position
     }
@@ -37,7 +36,7 @@ pub fn next_step(job: Job, picked: Position?) -> Step {
   claim never panics
 
   if job.wound_at is none { return :wind }
-  if job.stage is :resting(rest) { return :settle(rest) }
+  if job.rest_in_hand() is some(rest) { return :settle(rest) }
   if picked is some(position) and job.round.includes(position) { return :place(position) }
   verdict = judge(job.round)
   if verdict is :unfinished { :place(job.round.missing()[0]) } else { :conclude(verdict) }

@@ -1,6 +1,6 @@
 // Decides what a round means. It sees one round, so readings from two can never be mixed.
 import ./limits { Band }
-import ./round { Cluster, Reading, Round }
+import ./round { Cluster, Round, is_complete, waited_enough }
 import ./units { Tenths }
 
 // Any change of rate from `least` to `most` brings every dot into the band, and `best` centers
@@ -12,27 +12,19 @@ pub data Faults { is_too_wide: Bool, is_weak: Bool }
 
 pub type Verdict = unfinished | inspect(Faults) | regulate(Slide) | pass
 
-pub spec fn waited_enough(round: Round, reading: Reading) -> Bool {
-  reading.taken_at.micros() - reading.laid_at.micros() >= round.limits.settling_seconds * 1_000_000
-}
-
-spec fn is_complete(round: Round) -> Bool {
-  every position in round.limits.positions { round.readings.has(position) }
-}
-
 spec fn swings_enough(round: Round) -> Bool {
-  every _, reading in round.readings { reading.amplitude >= round.limits.min_amplitude }
+  every _, reading in round.counted() { reading.amplitude >= round.limits.min_amplitude }
 }
 
 spec fn fits_after(round: Round, shift: Int) -> Bool {
-  every _, reading in round.readings {
+  every _, reading in round.counted() {
     round.limits.band.low <= reading.rate + shift <= round.limits.band.high
   }
 }
 
 spec fn is_wider_than_band(round: Round) -> Bool {
-  any _, one in round.readings {
-    any _, other in round.readings {
+  any _, one in round.counted() {
+    any _, other in round.counted() {
       one.rate - other.rate > round.limits.band.high - round.limits.band.low
     }
   }
@@ -58,7 +50,7 @@ pub fn judge(round: Round) -> Verdict {
   }
 
   // A watch never passes untimed, whatever the limits are.
-  claim if result is :pass { not round.readings.is_empty() }
+  claim if result is :pass { not round.counted().is_empty() }
 
   // Nor does it pass, or get nudged, while any of its readings was taken too soon for these limits.
   claim if result is :pass | :regulate(_) {
@@ -72,9 +64,9 @@ pub fn judge(round: Round) -> Verdict {
   // too slow. The whole range that she's given lies that way.
   claim if result is :regulate(slide) {
     if slide.best < 0 {
-      slide.most < 0 and any _, reading in round.readings { reading.rate > round.limits.band.high }
+      slide.most < 0 and any _, reading in round.counted() { reading.rate > round.limits.band.high }
     } else {
-      slide.least > 0 and any _, reading in round.readings { reading.rate < round.limits.band.low }
+      slide.least > 0 and any _, reading in round.counted() { reading.rate < round.limits.band.low }
     }
   }
 
@@ -86,7 +78,7 @@ pub fn judge(round: Round) -> Verdict {
   band = round.limits.band
   cluster = round.cluster() else return :unfinished
   is_too_wide = cluster.width() > band.width()
-  is_weak = round.readings.any((_, reading) => round.is_weak(reading))
+  is_weak = round.counted().any((_, reading) => round.is_weak(reading))
   if is_too_wide or is_weak { return :inspect(Faults { is_too_wide, is_weak }) }
   if not round.missing().is_empty() { return :unfinished }
   if band.holds(cluster.slowest) and band.holds(cluster.fastest) { return :pass }

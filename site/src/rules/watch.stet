@@ -4,7 +4,7 @@ import ./job { Job, Rest }
 import ./limits { Limits }
 import ./positions { Position }
 import ./practice { Lever, Practice }
-import ./round { Adjustment, Work }
+import ./round { Adjustment, Work, is_timed }
 import ./units { Amplitude, Rate }
 
 pub data Details { name: Text, limits: Limits }
@@ -69,8 +69,7 @@ pub fn Watch.perform(edit self, deed: Deed, now: Moment) {
   claim if fails { identical(self, old self) }
   claim succeeds == match deed {
     :lay(_) => old @job.wound_at is not none
-    :record(rest, _, _) =>
-      old @job.stage == :resting(rest) and has_settled(old @job, rest.position, now)
+    :record(rest, _, _) => (old @job).awaits(rest) and has_settled(old @job, rest.position, now)
     else => true
   }
 
@@ -83,7 +82,7 @@ pub fn Watch.perform(edit self, deed: Deed, now: Moment) {
       :record(rest, rate, amplitude) => @job.round.readings.get(rest.position) is some(reading)
         and (reading.rate, reading.amplitude) == (rate, amplitude)
         and (reading.taken_at == now or (old @job).has_plotted(rest))
-      :reopen => @job.stage is not :timed(_)
+      :reopen => if @job.stage is :timed(rest) { not is_timed(@job.round, rest.position) }
       :adjust(work, note) => starts_fresh_round(old @job, @job)
         and @job.round.opened_by == Adjustment { work, note, made_at: now }
       :adjust_practice(lever, looks_inside) => {

@@ -4,9 +4,11 @@ import ./round { Round }
 import ./units { unsigned }
 import ./verdict { Slide, Verdict, judge }
 
+pub const short_mark = "needs to settle longer"
+
 pub fn headline(round: Round) -> Text {
   match judge(round) {
-    :unfinished => "{round.readings.size} of {round.positions().size} timed"
+    :unfinished => "{round.counted().size} of {round.positions().size} timed"
     :inspect(_) => "The regulator can’t fix this"
     :regulate(slide) if slide.best < 0 => "Slow it by {unsigned(slide.best)} s/day"
     :regulate(slide) => "Speed it up by {unsigned(slide.best)} s/day"
@@ -56,7 +58,7 @@ fn why_too_wide(round: Round) -> Text {
 
 fn why_weak(round: Round) -> Text {
   var weak = List<Text>()
-  for position, reading in round.readings {
+  for position, reading in round.counted() {
     if round.is_weak(reading) {
       weak.push("{reading.amplitude}° {position.label.lower_ascii()}")
     }

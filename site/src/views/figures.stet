@@ -9,3 +9,12 @@ pub view Figures(round: Round, reading: Reading) {
     <span class.beyond={round.is_weak(reading)}>"{reading.amplitude}°"</span>
   </span>
 }
+
+// A reading that isn't judged, and the reason why.
+pub view UncountedFigures(reading: Reading, reason: Str) {
+  <div class="uncounted">
+    <span class="figures"><b>{signed(reading.rate)}</b>" {reading.amplitude}°"</span>
+    " "
+    <small>{reason}</small>
+  </div>
+}

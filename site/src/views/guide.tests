@@ -1,6 +1,7 @@
 import test_tabs { BrowserTab, css, open_tab, role, wait }
 import ./steps {
-  adjust, lay, open_new_watch, open_quiet_tab, plot, time_position, time_round, wind,
+  adjust, advice, lay, open_new_watch, open_quiet_tab, plot, set_settling_time, time_position,
+  time_round, wind,
 }
 
 with test_tabs
@@ -197,6 +198,29 @@ test "a longer settling time applies to the countdown in hand" {
   tab.type("Settling time (s)", "120")
   tab.click("Save")
   expect tab.texts(role(:timer)) == ["1:20"] and not tab.is_visible("Plot it")
+}
+
+test "a short reading's position is asked for, even if she has dropped it" {
+  tab = open_new_watch()
+  time_round(tab, ["1", "2", "3", "4"], after: 61s)
+  time_position(tab, "5")
+  for name in ["Limits", "Crown up", "Save"] { tab.click(name) }
+  set_settling_time(tab, 60)
+  expect advice(tab)[1..] == ["4 of 5 timed", "Still to time: crown up."]
+  expect tab.is_visible("Lay it crown up")
+  time_position(tab, "5", after: 61s)
+  expect advice(tab)[1] == "It passes!"
+}
+
+test "a correction closes if its reading turns short, and is offered again once that counts" {
+  tab = open_new_watch()
+  time_round(tab, ["1"])
+  tab.click("Fix a typo")
+  set_settling_time(tab, 60)
+  wait(2m)
+  expect tab.texts(css(".step h2")) == ["Lay it dial up"] and not tab.is_visible("Fix a typo")
+  set_settling_time(tab, 30)
+  expect tab.texts(css(".step h2")) == ["Lay it dial down"] and tab.is_visible("Fix a typo")
 }
 
 test "the tab's title counts down, even while the tab is hidden" {

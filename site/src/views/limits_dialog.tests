@@ -81,7 +81,7 @@ test "a round needs a position" {
 
 test "renaming a watch doesn't bring back limits that another tab has tightened" {
   tab = open_new_watch()
-  time_round(tab, ["9"; 5])
+  time_round(tab, ["9"; 5], after: 61s)
   tab.click("Limits")
   other = open_tab(tab.address())
   for name in ["Limits", "Fine", "Save"] { other.click(name) }

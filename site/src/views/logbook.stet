@@ -7,8 +7,9 @@ import ../rules/job { Job }
 import ../rules/positions { Position }
 import ../rules/round { Round }
 import ../rules/verdict { judge }
+import ../rules/wording { short_mark }
 import ./advice { VerdictBadge }
-import ./figures { Figures }
+import ./figures { Figures, UncountedFigures }
 
 data Entry { number: Int }
 pub Entry is fields.Fields
@@ -67,7 +68,11 @@ pub view Logbook(job: Job) {
 
 view ReadingCell(round: Round, position: Position) {
   if round.readings.get(position) is some(reading) {
-    <Figures round={round} reading={reading}/>
+    if round.is_short(reading) {
+      <UncountedFigures reading={reading} reason={short_mark}/>
+    } else {
+      <Figures round={round} reading={reading}/>
+    }
   } else {
     "–"
   }

@@ -2,7 +2,10 @@ import json
 import test_tabs { css, role, wait }
 import ../rules/limits { everyday }
 import ../rules/watches { Bench }
-import ./steps { adjust, advice, open_new_watch, open_quiet_tab, plot, time_position, time_round }
+import ./steps {
+  adjust, advice, open_new_watch, open_quiet_tab, plot, set_settling_time, time_position,
+  time_round,
+}
 
 with test_tabs
 
@@ -80,4 +83,6 @@ test "a typo that's fixed two hours later keeps its time, and leaves no trace" {
   expect advice(tab)[1] == "It passes!" and not tab.screen().contains("+30.0")
   expect tab.texts(css(".logbook tbody tr", showing: "Round"))
     == ["Round 1 +1.0 270° +2.0 270° +3.0 270° +4.0 270° +3.0 270° Mar 1, 2027, 9:02 AM Passed"]
+  set_settling_time(tab, 60)
+  expect tab.texts(css(".logbook small")) == [short_mark; 5] and advice(tab)[1] == "0 of 5 timed"
 }

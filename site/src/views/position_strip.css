@@ -14,6 +14,7 @@ button {
 }
 
 span { font-size: 0.78rem }
+small { color: var(--muted-foreground); font-size: 0.7rem; line-height: 1.1 }
 b { font-variant-numeric: tabular-nums }
 .timed, button:enabled:hover { background: color-mix(in oklab, var(--hue) 15%, var(--card)) }
 button[aria-current] { border-color: var(--hue) }
