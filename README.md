@@ -26,7 +26,7 @@ Three things must always hold.
 
 ### Readings
 
-- A reading's wait runs from laying the watch down to first plotting it. It's **short** while that's less than its round's settling time. It then stays on its tile and in the logbook, marked "needs to settle longer", with no dot and no part in any verdict or advice. Its position is still to be timed, even if you've dropped it. Lower the settling time enough, and it counts again. Earlier rounds go by their own limits.
+- A reading's wait runs from laying the watch down to first plotting it. It's **short** while that's less than its round's settling time. It then stays on its tile and in the logbook, marked "needs to settle longer", with no dot and no part in any verdict or advice. Its position is still to be timed, even if you've dropped it. Lower the settling time enough, and it counts again. Earlier rounds go by their own limits, and the logbook gives a round's settling time where that isn't the heading's.
 - **Fix a typo** changes only the rate and the amplitude, and leaves no trace. It isn't offered for a short reading, and never makes one count.
 - Dropping a position that has no reading in this round ends its countdown.
 - You may time a position again as often as you like, and only the newest reading is judged or drawn. The logbook keeps the others, short or not, on screen and in print: oldest first, struck through and marked "replaced". They never count again.

@@ -4,6 +4,7 @@ import icons { Icon }
 import locale
 import extra/data_table { Column, Query, column }
 import ../rules/job { Job }
+import ../rules/limits { Limits }
 import ../rules/positions { Position }
 import ../rules/round { Round }
 import ../rules/verdict { judge }
@@ -56,7 +57,7 @@ pub view Logbook(job: Job) {
         match field {
           "number" => "Round {entry.number}"
           "time" => if round.last_reading_at() is some(moment) { "{locale.date_time(moment)}" }
-          "verdict" => <VerdictBadge verdict={judge(round)}/>
+          "verdict" => <VerdictCell round={round} current={job.round.limits}/>
           else => if Position.from_name(field) is some(position) {
             <ReadingCell round={round} position={position}/>
           }
@@ -64,6 +65,14 @@ pub view Logbook(job: Job) {
       }
     </data_table.Table>
   </section>
+}
+
+// The sheet's heading gives the current settling time, which an earlier round may not have had.
+view VerdictCell(round: Round, current: Limits) {
+  <VerdictBadge verdict={judge(round)}/>
+  if round.limits.settling_seconds != current.settling_seconds {
+    <div class="muted"><small>"{round.limits.settling_seconds} s to settle"</small></div>
+  }
 }
 
 view ReadingCell(round: Round, position: Position) {

@@ -86,3 +86,12 @@ test "a typo that's fixed two hours later keeps its time, and leaves no trace" {
   set_settling_time(tab, 60)
   expect tab.texts(css(".logbook small")) == [short_mark; 5] and advice(tab)[1] == "0 of 5 timed"
 }
+
+test "an earlier round keeps its pass, beside the settling time that it was judged by" {
+  tab = open_new_watch()
+  time_round(tab, ["1"; 5])
+  adjust(tab)
+  set_settling_time(tab, 600)
+  expect tab.texts(css(".logbook td.card-top")) == ["Unfinished", "Passed 30 s to settle"]
+  expect tab.count(css(".pale")) == 5
+}
