@@ -49,6 +49,20 @@ test "a position that she picks and then drops from the limits isn't asked for" 
   expect tab.texts(css(".step h2")) == ["Lay it dial up"] and not tab.is_visible("Never mind")
 }
 
+test "dropping a position while it settles ends its countdown" {
+  tab = open_new_watch()
+  time_round(tab, ["1", "2", "3", "4"])
+  lay(tab)
+  expect tab.is_visible("Let it settle, crown up") and tab.is_visible(role(:timer))
+  for name in ["Limits", "Crown up", "Save"] { tab.click(name) }
+  expect tab.texts(css(".step h2")) == ["Put the tweezers down"]
+    and not tab.is_visible(role(:timer))
+  wait(1m)
+  expect tab.texts(css(".step h2")) == ["Put the tweezers down"]
+  for name in ["Limits", "Crown up", "Save"] { tab.click(name) }
+  expect tab.texts(css(".step h2")) == ["Lay it crown up"]
+}
+
 test "the fields appear only when the countdown ends, even across a reload" {
   tab = open_new_watch()
   wind(tab)
