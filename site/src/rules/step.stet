@@ -18,8 +18,8 @@ pub fn next_step(job: Job, picked: Position?) -> Step {
   claim (result is :wind) == (job.wound_at is none)
   claim every rest: Rest { (result == :settle(rest)) == job.awaits(rest) }
 
-  // She's never sent to a position that's no part of the round.
-  claim if result is :place(position) { belongs_to_round(job, position) }
+  // No step is ever about a position that's no part of the round.
+  claim if result.position() is some(position) { belongs_to_round(job, position) }
 
   spec is_asking = picked is some(wanted) and belongs_to_round(job, wanted)
 
