@@ -52,9 +52,9 @@ pub spec fn Job.has_plotted(self, rest: Rest) -> Bool {
   @round.readings.get(rest.position) is some(reading) and reading.laid_at == rest.since
 }
 
-// A short reading can't be corrected.
+// A short reading can't be corrected, and a position that has left the round can't be timed.
 spec fn Job.has_use_for(self, rest: Rest) -> Bool {
-  not @has_plotted(rest) or is_timed(@round, rest.position)
+  if @has_plotted(rest) { is_timed(@round, rest.position) } else { @round.includes(rest.position) }
 }
 
 pub spec fn Job.awaits(self, rest: Rest) -> Bool { @stage == :resting(rest) and @has_use_for(rest) }
@@ -100,6 +100,7 @@ pub fn Job.rest_in_hand(self) -> Rest? {
   claim every rest: Rest { (result == rest) == @awaits(rest) }
 
   :resting(rest) = @stage else return none
+  if not @round.includes(rest.position) { return none }
   if @reading_from(rest) is some(reading) and @round.is_short(reading) { return none }
   rest
 }
@@ -199,5 +200,7 @@ pub fn Job.set_limits(edit self, limits: Limits) {
   }
 
   @round.limits = limits
-  if @stage is :resting(rest) and @rest_in_hand() is none { @stage = :timed(rest) }
+  if @stage is :resting(rest) and @rest_in_hand() is none {
+    @stage = if @reading_from(rest) is none { :in_hand } else { :timed(rest) }
+  }
 }

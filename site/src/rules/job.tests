@@ -71,6 +71,20 @@ test "a short reading can't be corrected, even if an earlier page saved it reope
   expect job.record(dial_up, 40, 270, at(1h)) fails :moved
 }
 
+test "dropping a position ends its countdown, unless it has a reading" {
+  var job = resting_job()
+  has_reading = each(false, true)
+  if has_reading { job.record(dial_up, 40, 270, at(30s)) }
+  job.lay(:dial_up, at(1m))
+  job.set_limits(Limits {
+    ..limits.everyday,
+    positions: [:crown_up],
+    settling_seconds: each(30, 60),
+  })
+
+  expect (job.stage == :in_hand) != has_reading
+}
+
 test "good readings from either side of an adjustment don't add up to a pass" {
   var job = Job(limits.everyday)
   time_well(edit job, [:dial_up, :dial_down])
