@@ -2,7 +2,7 @@
 import json { Json }
 import ./limits { Limits }
 import ./positions { Position }
-import ./round { Adjustment, Reading, Round, is_timed }
+import ./round { Adjustment, Reading, Round, is_timed, keeps_readings }
 import ./units { Amplitude, Rate }
 
 // One spell of lying still in one position.
@@ -29,15 +29,10 @@ pub type Job {
   claim every method except [adjust] {
     identical(@earlier, old @earlier) and @round.opened_by == old @round.opened_by
   }
-  claim every method except [record, adjust] { identical(@round.readings, old @round.readings) }
-  // A rest gives one reading, and only that reading's numbers can be changed afterward.
-  claim every method {
-    every position, was in (old @round).readings {
-      if @round.readings.get(position) is some(reading) and reading.laid_at == was.laid_at {
-        reading.taken_at == was.taken_at and reading.settling_seconds == was.settling_seconds
-      }
-    }
+  claim every method except [record, adjust] {
+    identical(@round.readings, old @round.readings) and identical(@round.replaced, old @round.replaced)
   }
+  claim every method except [adjust] { keeps_readings(old @round, @round) }
   claim every method except [set_limits] { @round.limits == old @round.limits }
   // Only laying the watch down says when a countdown began.
   claim every method except [lay] {
@@ -144,6 +139,10 @@ pub fn Job.record(edit self, rest: Rest, rate: Rate, amplitude: Amplitude, now: 
   if @reading_from(rest) is some(mistyped) {
     @round.readings[rest.position] = Reading { ..mistyped, rate, amplitude }
   } else {
+    if @round.readings.get(rest.position) is some(previous) {
+      @round.replaced.get_or_insert(rest.position, []).push(previous)
+    }
+
     @round.readings[rest.position] = Reading {
       rate,
       amplitude,
@@ -181,7 +180,8 @@ pub fn Job.adjust(edit self, adjustment: Adjustment) {
   claim @round.opened_by == adjustment and @round.limits == old @round.limits
 
   // Neither a reading nor a countdown from before the adjustment can count after it.
-  claim @round.readings.is_empty() and @stage == :in_hand and @wound_at is none
+  claim @round.readings.is_empty() and @round.replaced.is_empty()
+  claim @stage == :in_hand and @wound_at is none
 
   fresh = Round { opened_by: adjustment, limits: @round.limits }
   @earlier.push(replace(edit @round, fresh))

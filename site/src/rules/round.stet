@@ -24,12 +24,16 @@ pub Work is Json
 
 pub data Adjustment is Json { work: Work, note: Text, made_at: Moment }
 
-// A round keeps its own limits, so that changing them later doesn't rewrite the past.
+// A round keeps its own limits, so that changing them later doesn't rewrite the past. `readings`
+// has each position's newest, and `replaced` has those before it, oldest first.
 pub data Round is Json {
   opened_by: Adjustment?,
   limits: Limits,
   readings: Map<Position, Reading> = Map(),
+  replaced: Map<Position, List<Reading>> = Map(),
 }
+
+pub fn Round.replaced_in(self, position: Position) -> List<Reading> { @replaced.get(position) else [] }
 
 pub spec fn waited_enough(round: Round, reading: Reading) -> Bool {
   reading.taken_at.micros() - reading.laid_at.micros() >= round.limits.settling_seconds * 1_000_000
@@ -45,6 +49,22 @@ pub spec fn is_complete(round: Round) -> Bool {
       is_timed(round, position)
     }
   }
+}
+
+// No reading has been lost or re-dated. Each position's newest is either still there, with at most
+// its numbers changed, or has gone as it was to the end of the replaced ones.
+pub spec fn keeps_readings(was: Round, round: Round) -> Bool {
+  every position: Position { keeps_readings_in(was, round, position) }
+}
+
+spec fn keeps_readings_in(was: Round, round: Round, position: Position) -> Bool {
+  (had, has) = (was.replaced_in(position), round.replaced_in(position))
+  previous = was.readings.get(position) else return has == had
+  newest = round.readings.get(position) else return false
+  if newest.laid_at != previous.laid_at { return has == had + [previous] }
+  has == had
+    and newest.taken_at == previous.taken_at
+    and newest.settling_seconds == previous.settling_seconds
 }
 
 // A reading turns short when she asks for a longer settling time than it had.

@@ -4,7 +4,7 @@ import ./job { Job, Rest }
 import ./limits { Limits }
 import ./positions { Position }
 import ./practice { Lever, Practice }
-import ./round { Adjustment, Work, is_timed }
+import ./round { Adjustment, Work, is_timed, keeps_readings }
 import ./units { Amplitude, Rate }
 
 pub data Details { name: Text, limits: Limits }
@@ -42,11 +42,10 @@ spec fn starts_fresh_round(was: Job, job: Job) -> Bool {
 }
 
 spec fn stays_in_round(was: Job, job: Job) -> Bool {
-  identical(job.earlier, was.earlier)
-    and every position, _ in was.round.readings { job.round.readings.has(position) }
+  identical(job.earlier, was.earlier) and keeps_readings(was.round, job.round)
 }
 
-// It's the same watch, and it has lost no round, nor any position that was timed.
+// It's the same watch, and it has lost no round, nor any reading or its time.
 pub spec fn keeps_history(was: Watch, watch: Watch) -> Bool {
   watch.id == was.id
     and watch.practice?.lesson == was.practice?.lesson
@@ -114,6 +113,12 @@ pub fn Watch.perform(edit self, deed: Deed, now: Moment) {
   claim every position, reading in @job.round.readings {
     (old @job).round.readings.get(position) == reading
       or (deed is :record(_, _, _) and has_settled(old @job, position, now))
+  }
+
+  // A plotted reading's numbers can be typed again only by Fix a typo, or if the clock were to give
+  // a second rest the very instant of the first.
+  claim if @job.stage is :resting(rest) and @job.has_plotted(rest) {
+    deed is :reopen or old @job.stage == :resting(rest) or rest.since == now
   }
 
   match deed {

@@ -1,4 +1,5 @@
 .beyond { color: var(--destructive); text-decoration: underline dotted; text-underline-offset: 0.25em }
 
 .uncounted { color: var(--muted-foreground) }
+.uncounted:not(:last-child) { margin-bottom: 0.4rem }
 .uncounted small { display: block; line-height: 1.1; white-space: normal }

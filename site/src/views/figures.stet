@@ -1,6 +1,7 @@
 // A reading's two numbers, with each marked if it's outside its round's limits.
 import ../rules/round { Reading, Round }
 import ../rules/units { signed }
+import ../rules/wording { short_mark }
 
 pub view Figures(round: Round, reading: Reading) {
   <span class="figures">
@@ -10,11 +11,15 @@ pub view Figures(round: Round, reading: Reading) {
   </span>
 }
 
-// A reading that isn't judged, and the reason why.
-pub view UncountedFigures(reading: Reading, reason: Str) {
-  <div class="uncounted">
-    <span class="figures"><b>{signed(reading.rate)}</b>" {reading.amplitude}°"</span>
-    " "
-    <small>{reason}</small>
-  </div>
+// These two aren't judged, so their numbers are never marked as outside the limits.
+pub view ShortFigures(reading: Reading) {
+  <div class="uncounted"><PlainFigures reading={reading}/> " " <small>{short_mark}</small></div>
+}
+
+pub view ReplacedFigures(reading: Reading) {
+  <div class="uncounted"><s><PlainFigures reading={reading}/></s> " " <small>"replaced"</small></div>
+}
+
+view PlainFigures(reading: Reading) {
+  <span class="figures"><b>{signed(reading.rate)}</b>" {reading.amplitude}°"</span>
 }

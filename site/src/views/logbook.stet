@@ -8,9 +8,8 @@ import ../rules/limits { Limits }
 import ../rules/positions { Position }
 import ../rules/round { Round }
 import ../rules/verdict { judge }
-import ../rules/wording { short_mark }
 import ./advice { VerdictBadge }
-import ./figures { Figures, UncountedFigures }
+import ./figures { Figures, ReplacedFigures, ShortFigures }
 
 data Entry { number: Int }
 pub Entry is fields.Fields
@@ -76,9 +75,12 @@ view VerdictCell(round: Round, current: Limits) {
 }
 
 view ReadingCell(round: Round, position: Position) {
+  for index, reading in round.replaced_in(position) key index {
+    <ReplacedFigures reading={reading}/>
+  }
   if round.readings.get(position) is some(reading) {
     if round.is_short(reading) {
-      <UncountedFigures reading={reading} reason={short_mark}/>
+      <ShortFigures reading={reading}/>
     } else {
       <Figures round={round} reading={reading}/>
     }

@@ -1,7 +1,8 @@
 import json
-import test_tabs { css, role, wait }
+import test_tabs { BrowserTab, css, role, wait }
 import ../rules/limits { everyday }
 import ../rules/watches { Bench }
+import ../rules/wording { short_mark }
 import ./steps {
   adjust, advice, open_new_watch, open_quiet_tab, plot, set_settling_time, time_position,
   time_round,
@@ -94,4 +95,42 @@ test "an earlier round keeps its pass, beside the settling time that it was judg
   set_settling_time(tab, 600)
   expect tab.texts(css(".logbook td.card-top")) == ["Unfinished", "Passed 30 s to settle"]
   expect tab.count(css(".pale")) == 5
+}
+
+fn under_crown_up(tab: BrowserTab) -> List<Text> { tab.texts(css(".logbook td:nth-child(6)")) }
+
+test "timing a position again leaves a trace, on screen and in print" {
+  set_time_limit(120s)
+  all_three = "+30.0 270° replaced +12.0 270° replaced +5.0 270°"
+  tab = open_new_watch()
+  time_round(tab, ["1", "2", "3", "4", "30"])
+  for rate in ["12", "5"] {
+    tab.click("Time crown up again")
+    time_position(tab, rate)
+  }
+
+  expect advice(tab)[1] == "It passes!" and tab.count(css(".dot")) == 5
+  expect under_crown_up(tab) == [all_three]
+  adjust(tab)
+  tab.reload()
+  for is_printing in [false, true] {
+    tab.set_printing(is_printing)
+    expect under_crown_up(tab) == ["–", all_three] and tab.count(css(".pale")) == 5
+    expect tab.texts(css(".logbook s")) == ["+30.0 270°", "+12.0 270°"]
+  }
+}
+
+test "a short reading that's replaced never counts again" {
+  tab = open_new_watch()
+  time_round(tab, ["1", "2", "3", "4"], after: 130s)
+  time_position(tab, "30")
+  expect tab.is_visible("Inspect the movement") and tab.is_visible("Fix a typo")
+  set_settling_time(tab, 120)
+  expect advice(tab)[1] == "4 of 5 timed"
+  expect tab.is_visible("Lay it crown up") and not tab.is_visible("Fix a typo")
+  time_position(tab, "5", after: 121s)
+  expect advice(tab)[1] == "It passes!"
+  set_settling_time(tab, 30)
+  expect advice(tab)[1] == "It passes!"
+  expect under_crown_up(tab) == ["+30.0 270° replaced +5.0 270°"]
 }
