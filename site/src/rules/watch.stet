@@ -64,6 +64,8 @@ pub fn Watch.new(id: Int, name: Str, limits: Limits, practice: Practice?) -> Wat
   Watch { id, name: name_or_number(name, id), job: Job(limits), practice }
 }
 
+pub fn Watch.with_id(self, id: Int) -> Watch { Watch { ..self, id } }
+
 pub fn Watch.perform(edit self, deed: Deed, now: Moment) {
   claim if fails { identical(self, old self) }
   claim succeeds == match deed {
