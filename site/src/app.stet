@@ -24,14 +24,17 @@ claim never uses Storage.set except [
   bench.remove,
   bench.set_defaults,
   bench.perform,
+  bench.discard,
   chime.toggle,
 ]
 
-// The bench is never started over, a job begins only with a new watch, and removing one takes a
-// yes.
+// The bench is never started over, and a job begins only with a new watch. It takes a yes to remove
+// one, or to discard what was set aside.
 claim never uses Bench.new except [bench.saved]
+claim never uses Bench.restore except [bench.saved]
 claim never uses Job.new except [Bench.add]
 claim before Bench.remove(_, _) { dialog.confirm returned true }
+claim before Bench.discard(_, _) { dialog.confirm returned true }
 
 // Every time that a job notes is the clock's.
 claim never uses Watch.perform except [bench.perform]

@@ -93,7 +93,7 @@ test "each button changes the open watch, and neither of its neighbors" {
 }
 
 test "saved watches that can't be read are reported, and the page still works" {
-  warning = "The watches that were saved in this browser couldn’t be read."
+  warning = "Something that was saved in this browser couldn’t be read, so it has been set aside."
   tab = open_new_watch()
   tab.store(:unsent, key, "[")
   tab.reload()
@@ -107,6 +107,7 @@ test "watches that the page's first version saved are still there" {
   tab.store(:unsent, key, first_bench)
   tab.reload()
   expect tab.texts(css(".watches a")) == ["Sleepy Sam", "Seamaster"]
+  expect not tab.is_visible(css(".damage"))
   tab.click("Seamaster")
   expect tab.texts(css(".logbook .figures")) == ["+4.0 270°", "+24.0 270°"]
 }

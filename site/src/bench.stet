@@ -3,16 +3,19 @@ import browser
 import storage
 import ./rules/job { Refusal }
 import ./rules/limits { Limits }
+import ./rules/loading { load }
 import ./rules/practice { Lesson }
 import ./rules/watch { Deed, Watch }
 import ./rules/watches { Bench }
 
 // This area outlasts a crash of the browser, which could otherwise lose the latest adjustment.
-live saved = storage.slot("regulating-a-watch", Bench(), area: :unsent)
+live saved = storage.slot("regulating-a-watch", Bench(), from_text: read_save, area: :unsent)
 
 pub live watches = @saved.value.watches
-pub live is_unreadable = @saved.is_unreadable
 pub live defaults = @saved.value.defaults
+pub live set_aside = @saved.value.set_aside
+
+fn read_save(text: Str) -> Bench? { load(text) }
 
 // After a failed save, only this tab has her work. Links within the page stay free, since removing
 // an old watch is how she makes room.
@@ -34,6 +37,8 @@ pub fn start_practice(lesson: Lesson) -> Int {
 pub fn remove(id: Int) { @saved.change(bench => bench.remove(id)) }
 
 pub fn set_defaults(limits: Limits) { @saved.change(bench => bench.set_defaults(limits)) }
+
+pub fn discard(texts: [Text]) { @saved.change(bench => bench.discard(texts)) }
 
 // Does the deed at the clock's time. If it's refused, this returns why.
 pub fn perform(id: Int, deed: Deed) -> ignorable Refusal? {

@@ -30,7 +30,8 @@ pub type Job {
     identical(@earlier, old @earlier) and @round.opened_by == old @round.opened_by
   }
   claim every method except [record, adjust] {
-    identical(@round.readings, old @round.readings) and identical(@round.replaced, old @round.replaced)
+    identical(@round.readings, old @round.readings)
+      and identical(@round.replaced, old @round.replaced)
   }
   claim every method except [adjust] { keeps_readings(old @round, @round) }
   claim every method except [set_limits] { @round.limits == old @round.limits }

@@ -1,4 +1,4 @@
-// Reads a saved bench a part at a time, so that damage to one part doesn't hide the rest.
+// Reads a saved bench, so that damage to one part of it doesn't hide the rest.
 import json { Json, RawJson }
 import ./limits { Limits, everyday }
 import ./watch { Watch }
@@ -18,6 +18,14 @@ fn read_watch(part: RawJson) -> Watch? {
 }
 
 pub fn load(text: Str) -> Bench {
+  whole = json.decode_saved<Bench>(text) catch _ { return rescue(text) }
+
+  // A save that has lost its list of watches reads as an empty bench, so that gets a closer look.
+  if whole.watches.is_empty() { return rescue(text) }
+  Bench.restore(whole.watches, whole.next_id, whole.defaults, whole.set_aside)
+}
+
+fn rescue(text: Str) -> Bench {
   // Every sound watch is on the bench, and the text of every other has been set aside.
   claim if json.try_decode<Parts>(text) is some(saved) {
     are_alike(result.watches, saved.watches.filter_map(part => read_watch(part)))

@@ -33,7 +33,9 @@ pub data Round is Json {
   replaced: Map<Position, List<Reading>> = Map(),
 }
 
-pub fn Round.replaced_in(self, position: Position) -> List<Reading> { @replaced.get(position) else [] }
+pub fn Round.replaced_in(self, position: Position) -> List<Reading> {
+  @replaced.get(position) else []
+}
 
 pub spec fn waited_enough(round: Round, reading: Reading) -> Bool {
   reading.taken_at.micros() - reading.laid_at.micros() >= round.limits.settling_seconds * 1_000_000

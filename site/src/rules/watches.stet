@@ -10,7 +10,7 @@ const unreachable_id = 1 << 50
 
 pub type Bench {
   pub readonly watches: List<Watch> = [],
-  next_id: Int = 1,
+  pub readonly next_id: Int = 1,
   pub readonly defaults: Limits = everyday,
   pub readonly set_aside: List<Text> = [],
 }
@@ -24,8 +24,9 @@ pub type Bench {
   }
   // Only she changes the defaults, so a practice watch's short wait can't slip into them.
   claim every method except [set_defaults] { @defaults == old @defaults }
-  claim every method { @set_aside == old @set_aside }
+  claim every method except [discard] { @set_aside == old @set_aside }
 
+// loading.stet rescues a damaged one a field at a time, so a new field needs a line there too.
 pub Bench is Json
 
 pub spec fn Bench.still_has(self, was: Watch) -> Bool {
@@ -43,9 +44,15 @@ pub spec fn are_alike(these: [Watch], those: [Watch]) -> Bool {
   }
 }
 
-// Puts a bench together from what could be read of a save. If the ids clash, there's no telling which
-// is the damaged one. So every watch gets a new id, and no old address leads to the wrong watch.
-pub fn Bench.restore(watches: [Watch], next_id: Int?, defaults: Limits, set_aside: [Text]) -> Bench {
+// Puts a bench together from what could be read of a save. If the ids clash, there's no telling
+// which is the damaged one. So every watch gets a new id, and no old address leads to the wrong
+// watch.
+pub fn Bench.restore(
+  watches: [Watch],
+  next_id: Int?,
+  defaults: Limits,
+  set_aside: [Text],
+) -> Bench {
   claim are_alike(result.watches, watches)
   claim result.defaults == defaults and result.set_aside == set_aside
   claim never panics
@@ -63,7 +70,10 @@ pub fn Bench.restore(watches: [Watch], next_id: Int?, defaults: Limits, set_asid
     if watch.id >= unused or (at > 0 and watch.id >= watches[at - 1].id) { are_ids_sound = false }
   }
 
-  if are_ids_sound { return Bench { watches, next_id: unused, defaults, set_aside } }
+  if are_ids_sound {
+    return Bench { watches, next_id: unused, defaults, set_aside }
+  }
+
   top = unused + watches.size
   renumbered = List.filled_by(watches.size, at => watches[at].with_id(top - 1 - at))
   Bench { watches: renumbered, next_id: top, defaults, set_aside }
@@ -96,6 +106,14 @@ pub fn Bench.set_defaults(edit self, limits: Limits) {
   claim @defaults == limits
 
   @defaults = limits
+}
+
+// `texts` are the ones that she was asked about. More may have been set aside since.
+pub fn Bench.discard(edit self, texts: [Text]) {
+  claim @set_aside == (old @set_aside).filter(text => not texts.has(text))
+  claim identical(@watches, old @watches)
+
+  @set_aside.retain(text => not texts.has(text))
 }
 
 pub spec fn after_deed(was: Watch, deed: Deed, now: Moment) -> Watch {

@@ -17,7 +17,9 @@ pub view ShortFigures(reading: Reading) {
 }
 
 pub view ReplacedFigures(reading: Reading) {
-  <div class="uncounted"><s><PlainFigures reading={reading}/></s> " " <small>"replaced"</small></div>
+  <div class="uncounted">
+    <s><PlainFigures reading={reading}/></s> " " <small>"replaced"</small>
+  </div>
 }
 
 view PlainFigures(reading: Reading) {

@@ -8,6 +8,7 @@ import ../rules/practice { Lesson }
 import ../rules/verdict { judge }
 import ../rules/watch { Details, Watch }
 import ./advice { VerdictBadge }
+import ./damage_notice { DamageNotice }
 import ./lesson_card { LessonCard }
 import ./limits_dialog { LimitsDialog }
 import ./watch_drawing { WatchDrawing }
@@ -34,11 +35,7 @@ pub view Home() {
   }
 
   <main>
-    if bench.is_unreadable {
-      <p class="alert warning" role="alert">
-        "The watches that were saved in this browser couldn’t be read."
-      </p>
-    }
+    if not bench.set_aside.is_empty() { <DamageNotice/> }
     <section class="hero">
       <div class="pitch">
         <h1>"Regulating a Watch"</h1>

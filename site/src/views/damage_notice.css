@@ -1,0 +1,2 @@
+.damage { display: flex; flex-wrap: wrap; align-items: center; gap: 0.6rem 1rem }
+p { flex: 1 1 18rem; margin: 0 }

@@ -1,0 +1,70 @@
+import test_tabs { BrowserTab, css }
+import ./steps { adjust, advice, open_new_watch, open_quiet_tab, time_round }
+
+with test_tabs
+
+const key = "regulating-a-watch"
+
+fn saved_text(tab: BrowserTab) -> Text { tab.stored(:unsent, key) else panic("nothing is saved") }
+
+fn open_with(saved: Str) -> BrowserTab {
+  tab = open_quiet_tab()
+  tab.store(:unsent, key, saved, is_heard: false)
+  tab.reload()
+  tab
+}
+
+// Saves A, B and C, with rates of +1, +2 and +3, and makes B's first amplitude 999.
+fn open_with_b_damaged(positions: Int = 1) -> BrowserTab {
+  var saved = ""
+  for (name, rate) in [("A", "1"), ("B", "2"), ("C", "3")] {
+    tab = open_new_watch(name)
+    time_round(tab, [rate; 5][..positions])
+    saved = saved_text(tab)
+    tab.close()
+  }
+
+  (before, after) = saved.cut_text(`"rate":20,"amplitude":270`)
+  open_with(before + `"rate":20,"amplitude":999` + (after else panic("B should have a reading")))
+}
+
+fn names(tab: BrowserTab) -> List<Text> { tab.texts(css(".watches a")) }
+
+fn has_notice(tab: BrowserTab) -> Bool { tab.is_visible(css(".damage")) }
+
+fn download(tab: BrowserTab) -> Text {
+  tab.click("Download its text")
+  (tab.downloads().last() else panic("nothing was downloaded")).text()
+}
+
+test "a damaged watch is set aside until she discards it, and the others work as usual" {
+  set_time_limit(120s)
+  tab = open_with_b_damaged(positions: 5)
+  expect names(tab) == ["C", "A"] and has_notice(tab)
+  expect tab.texts(css(".watches .badge")) == ["Passed", "Passed"]
+  tab.click("A")
+  expect tab.texts(css(".logbook .figures")) == ["+1.0 270°"; 5]
+  adjust(tab)
+  tab.click("All watches")
+  open_new_watch("D").close()
+  tab.reload()
+  expect names(tab) == ["D", "C", "A"] and has_notice(tab)
+  expect tab.texts(css(".watches small")) == ["Round 1", "Round 1", "Round 2"]
+  text = download(tab)
+  expect text.starts_with(`{"id":2,"name":"B"`) and text.contains(`"amplitude":999`)
+  expect text.split_text(`"name"`).list().size == 2
+  for name in ["Discard it", "Cancel"] { tab.click(name) }
+  expect download(tab) == text
+  for name in ["Discard it", "Discard"] { tab.click(name) }
+  expect names(tab) == ["D", "C", "A"] and not has_notice(tab)
+  tab.reload()
+  expect names(tab) == ["D", "C", "A"] and not has_notice(tab)
+}
+
+test "a save that can't be split is set aside whole, and outlasts a new watch" {
+  tab = open_with("not a save")
+  expect names(tab).is_empty() and has_notice(tab)
+  open_new_watch("D").close()
+  tab.reload()
+  expect names(tab) == ["D"] and download(tab) == "not a save"
+}
