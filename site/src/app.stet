@@ -17,7 +17,8 @@ const config = site.Config { base: "./" }
 
 // These claims cover every handler and task on the page, including any that's added later.
 
-// Only these can save. Each of bench's calls one method of Bench, whose claims say what it keeps.
+// Only these can save. Each that changes the bench calls one method of Bench, whose claims say what
+// it keeps.
 claim never uses Storage.set except [
   bench.add,
   bench.start_practice,
@@ -25,6 +26,7 @@ claim never uses Storage.set except [
   bench.set_defaults,
   bench.perform,
   bench.discard,
+  bench.copy_to_spare,
   chime.toggle,
 ]
 

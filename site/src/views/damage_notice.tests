@@ -68,3 +68,56 @@ test "a save that can't be split is set aside whole, and outlasts a new watch" {
   tab.reload()
   expect names(tab) == ["D"] and download(tab) == "not a save"
 }
+
+test "what was set aside outlasts further damage, whether or not she has saved since" {
+  set_time_limit(120s)
+  tab = open_with_b_damaged()
+  first = download(tab)
+  if each(false, true) { open_new_watch("D").close() }
+  is_wrecked = each(false, true)
+  damaged = if is_wrecked {
+    "not a save"
+  } else {
+    saved_text(tab).replace(`"rate":30`, `"rate":"fast"`)
+  }
+
+  tab.close()
+  later = open_with(damaged)
+  expect names(later).has("A") != is_wrecked
+  texts = download(later).lines().map(line => "{line}")
+  expect texts.size == 3 and texts[0] == first
+  expect texts[2].contains(if is_wrecked { "not a save" } else { `"rate":"fast"` })
+}
+
+test "damage to the spare copy hides nothing" {
+  tab = open_with("not a save")
+  open_new_watch("D").close()
+  tab.store(:unsent, "{key}-set-aside", "garbled", is_heard: false)
+  tab.reload()
+  expect names(tab) == ["D"] and download(tab) == "garbled\n\nnot a save"
+}
+
+test "a save keeps the text even if there was no room for its spare copy" {
+  tab = open_quiet_tab()
+  tab.store(:unsent, key, "not a save", is_heard: false)
+  tab.set_storage_full(true)
+  tab.reload()
+  tab.set_storage_full(false)
+  for name in ["Practice on Sleepy Sam", "All watches"] { tab.click(name) }
+  expect tab.stored(:unsent, "{key}-set-aside") is none
+  tab.reload()
+  expect names(tab) == ["Sleepy Sam"] and download(tab) == "not a save"
+}
+
+test "a yes discards in every tab, but only what she was asked about" {
+  tab = open_with("not a save")
+  other = open_quiet_tab()
+  tab.click("Discard it")
+  other.store(:unsent, key, "nor is this")
+  tab.click("Discard")
+  expect download(other) == "nor is this"
+  for name in ["Discard it", "Discard"] { other.click(name) }
+  expect not has_notice(tab)
+  tab.reload()
+  expect not has_notice(tab) and not has_notice(other)
+}
