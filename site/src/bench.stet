@@ -9,15 +9,18 @@ import ./rules/practice { Lesson }
 import ./rules/watch { Deed, Watch }
 import ./rules/watches { Bench }
 
+const bench_key = "regulating-a-watch"
+const spare_key = "regulating-a-watch-set-aside"
+
 // This area outlasts a crash of the browser, which could otherwise lose the latest adjustment.
-live saved = storage.slot("regulating-a-watch", Bench(), from_text: read_save, area: :unsent)
+live saved = storage.slot(bench_key, Bench(), from_text: read_save, area: :unsent)
 
 data Spare is Json { texts: List<Text> }
 
 // What's set aside is saved with the bench, so that no save can drop it. It's also copied here,
 // where further damage to the bench can't reach it.
 live spare = storage.slot(
-  "regulating-a-watch-set-aside",
+  spare_key,
   Spare { texts: [] },
   from_text: read_spare,
   area: :unsent,
@@ -69,6 +72,9 @@ pub fn set_defaults(limits: Limits) { @saved.change(bench => bench.set_defaults(
 pub fn discard(texts: [Text]) {
   @spare.change(kept => kept.texts.retain(text => not texts.has(text)))
   @saved.change(bench => bench.discard(texts))
+
+  // A slot keeps its own copy of a damaged text that it has saved over.
+  for key in [bench_key, spare_key] { _ = Storage.set(:unsent, "{key}.replaced", none) }
 }
 
 // Does the deed at the clock's time. If it's refused, this returns why.
