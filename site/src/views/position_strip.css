@@ -1,9 +1,11 @@
-.strip { display: flex; gap: 0.35rem }
+.strip { display: grid; grid-auto-flow: column; grid-auto-columns: minmax(0, 1fr); column-gap: 0.35rem }
 
 button {
   display: grid;
-  flex: 1;
-  place-content: space-between center;
+  grid-row: span 3;
+  grid-template-rows: subgrid;
+  justify-content: center;
+  align-items: start;
   min-width: 0;
   padding: 0.35rem 0.1rem;
   border: 2px solid var(--border);
