@@ -80,7 +80,8 @@ test "damaged defaults go back to the everyday ones" {
   expect loaded.set_aside == [json.encode(vintage).replace("190", "999")]
 }
 
-test "what was set aside is kept even if it's damaged in turn" {
+test "what was set aside is kept beside new damage, and even if it's damaged in turn" {
+  expect load(`{"watches":[7],"set_aside":["B"]}`).set_aside == ["B", "7"]
   expect load(`{"watches":[],"set_aside":["B",7]}`).set_aside == [`["B",7]`]
 }
 
