@@ -47,38 +47,42 @@ These are **proved**, in site/src/rules.
 
 - A reading is accepted exactly when it's for the countdown in hand, and that countdown has run out. A refused one changes nothing, and the bench reports the refusal. Laying the watch down again starts the countdown over, and nothing is timed in a round until the watch has been wound for it.
 - An adjustment starts a round with no readings and no countdown, and keeps the earlier rounds as they were. Nothing else ends a round, and nothing that you do to a watch changes an earlier round or another watch.
+- Nothing that you do to a watch loses a reading or changes its time. Timing a position again puts its last reading, unchanged, at the end of the replaced ones. A reading's numbers change only once Fix a typo has reopened it, and never while it's short. That takes the clock never to give two layings of one position the very same instant.
 - A watch leaves the bench only when it's removed.
+- When a damaged save is split into watches, each one that can be read is put on the bench with its name and its rounds, and the text of each other is set aside. One that can't be split is set aside whole. Which texts can be split or read is only tested.
 - The time of the last winding is set by winding, and cleared by an adjustment. Nothing else changes it.
-- A round passes exactly when it has every position that you ask for, every rate is in the band, and no amplitude is below your minimum.
+- A reading counts exactly when it's its position's newest, and waited at least its round's settling time. The rates and amplitudes below are those that count.
+- A round passes exactly when it has every position that you ask for, no position's newest reading is short, every rate is in the band, and no amplitude is below your minimum.
 - The verdict is to inspect exactly when two rates are further apart than the band is wide, or an amplitude is too low. If the amplitudes are fine, that never happens when some slide would have fitted.
 - A slide is advised only for a complete round. It centers the dots in the band to within a tenth of a second, and the range given with it is exactly the slides that fit. This takes the regulator to move every position equally. A real one does so only roughly, which is why the next round decides.
 - The advised slide is slower only if a dot is too fast, and faster only if one is too slow.
-- The next step is to wind exactly when the round has had no winding, and to wait or read exactly when there's a countdown in hand. You're sent only to a position that's part of the round, and unless you pick it, only to one that the round still lacks.
+- The next step is to wind exactly when the round has had no winding, and to wait or read exactly when there's a countdown in hand. No step is about a position that's no part of the round, and unless you pick one, you're sent only to one that has no reading that counts.
+- New limits end a countdown exactly when its position is no longer part of the round, and close a correction exactly when its reading is short.
 - Limits are accepted exactly when they make sense, and are the numbers that were read from the form. They become the watch's limits, unless another tab has changed those since the form opened. How two tabs' changes combine is only tested.
 - Nothing else that you do to a watch changes its name or its limits, and the defaults change only when they're set.
 
 A view can't touch a saved watch. It names a deed, such as `:lay(position)`, and `bench.perform` carries that out. So these are **proved of every handler and task**, including any that's added later, by the claims in `app.stet`.
 
-- Nothing saves but the chime's switch and five functions in `bench.stet`. A fresh job is made only for a new watch.
+- Nothing saves but the chime's switch and seven functions in `bench.stet`. A fresh job is made only for a new watch.
 - The time of a winding, a laying down, a reading or an adjustment is one that the clock gave.
 - A reading's rate and amplitude are the numbers that were read from text, unchanged.
-- A watch is removed only after a yes. That includes a practice watch whose lesson is started over.
+- A watch is removed only after a yes. That includes a practice watch whose lesson is started over. What the bench has set aside is discarded only after a yes, too.
 
 ### Where the proofs stop
 
-- Each of those five functions calls one proved method on the saved bench. That it does just that, and that the browser keeps the result, is only tested.
+- Six of those functions each call one proved method on the saved bench. That they do, and that the browser keeps the result, is only tested. So is the spare copy of what's set aside, which the seventh makes.
 - No claim says that a button asks for the right deed on the right watch, or that a view shows what the rules gave it.
 - The claims on handlers rest on Stet's experimental model of a page, and none says that the device's clock is right.
-- The claims on the rules are about calls that return. Only the choice of the next step is proved never to panic.
+- The claims on the rules are about calls that return. Only choosing the next step and numbering the loaded watches are proved never to panic.
 
 ### Checked at run time
 
-Saved watches are checked as they load. A reading that was taken too soon, a round that was timed unwound, or two watches with one id make the save unreadable, and the page says so.
+Saved watches are checked as they load. One is set aside if it has a number out of range, a field that the page doesn't know, a reading from before its countdown ended, or a round that was timed unwound.
 
 ### Only tested
 
-- By Stet's tests: what each button does; reading what you type; the words, the chart and the logbook; which way the watch, the regulator's lever and its arrow point; the practice watches; and saving, reloading and working in two tabs.
-- By the scripts in site/test, on the built page: that each position has its own color, and that earlier dots are pale, in light, dark and print; that the lever moves the advised way; that changing the clock under a countdown doesn't cut it short; and that the chime's tones start only as a countdown ends. Nothing checks that they can be heard.
+- By Stet's tests: what each button does; reading what you type; the words, the chart and the logbook; which way the watch, the regulator's lever and its arrow point; the practice watches; saving, reloading and working in two tabs; damaged defaults; and that the notice and its text last.
+- By the scripts in site/test, on the built page: that each position has its own color, and that earlier dots are pale, in light, dark and print; that the lever moves the advised way; that changing the clock under a countdown doesn't cut it short; that a damaged save of nearly 5 MB is rescued; and that the chime's tones start only as a countdown ends. Nothing checks that they can be heard.
 
 ## Where the brief was silent
 
@@ -89,11 +93,16 @@ Saved watches are checked as they load. A reading that was taken too soon, a rou
 - Saving the limits changes only what you changed in the form, so another tab's changes stand. The band counts as one setting, and so do the positions.
 - A click beside a form doesn't close it. What's typed isn't kept across a reload until it's been saved or plotted.
 - The printed sheet has every round, and has rings only for the advised slide.
-- **Fix a typo** reopens the latest reading with no new wait, until you lay the watch down, wind it or adjust it.
+- **Fix a typo** reopens the latest reading with no new wait, until you lay the watch down, wind it or adjust it. It closes if new limits make that reading short.
+- A replaced reading is marked only "replaced", even if it was short too.
+- A reading that an earlier version of the page corrected keeps the time of that correction, since its first wasn't saved. So its wait can look longer than it was.
+- The text of damaged defaults is set aside too, so that your limits never change without a notice.
+- If saved watches' ids clash, all of them stay on the bench, and get new addresses.
+- What's set aside is kept twice if there's room. If that fills the browser's storage, saves fail until you discard it.
 - The countdown goes by the device's clock, so that it outlasts a reload or a locked phone. It starts over if that clock leaps forward by over half a second while the page is showing, or goes back to before it began.
 
 ## The code
 
-site/src/rules has the rules, with no state or views. A new thing to do to a watch is a case of `Deed`, in `watch.stet` there. `bench.stet` keeps the saved watches, and site/src/views draws the page, with each view's styles and tests beside it.
+site/src/rules has the rules, with no state or views. A new thing to do to a watch is a case of `Deed`, in `watch.stet` there. `loading.stet` there reads a save, `bench.stet` keeps it, and site/src/views draws the page, with each view's styles and tests beside it.
 
 The page uses Stet's look, icons, dialogs, toasts, tooltips, relative times and data table. It leaves out the two-thumb slider, because a band's edges are typed to a tenth of a second; tabs, because the position tiles are actions and not panels; shortcuts, because the focus follows the timing steps, so Enter does each; and undo, because undoing an adjustment would bring stale readings back.
