@@ -7,7 +7,8 @@ A bench guide that times a serviced watch in each position, and shows whether mo
 1. Choose **Time a watch**, and set its target band, minimum amplitude, settling time and positions. Or try one of the three practice watches, which settle in three seconds.
 2. Wind it, lay it as the drawing shows, and wait for the chime. Type the rate and amplitude from your timing machine. Click a position's tile to time it again, or out of turn.
 3. The round ends in one of three ways: it **passes**, you're shown how far to **slide** the dots with the regulator, or you're sent to **inspect** the movement.
-4. Record whatever you do to the watch. That starts a fresh round, and the earlier dots turn pale.
+4. If the **next-day check** is switched on in its limits, a pass waits until you've let it run for 24 hours and timed it again.
+5. Record whatever you do to the watch. That starts a fresh round, and the earlier dots turn pale.
 
 Watches are kept in this browser only. If a save fails, the page says so, and the browser asks before the tab is closed or reloaded. The logbook has every round's numbers, and prints with the chart.
 
@@ -18,18 +19,39 @@ Watches are kept in this browser only. If a save fails, the page says so, and th
 
 ## The rules
 
-Three things must always hold.
+Six things must always hold.
 
 - A round passes only if every reading that it's judged on waited at least the settling time that its sheet shows.
 - No plotted reading leaves the logbook or changes its time, unless you remove the watch. Only Fix a typo changes its numbers.
 - A saved watch that's sound is never hidden or lost because another is damaged, so long as the save can be split into watches.
+- With the check on, a watch passes only on one round whose full-wind and next-day readings are both complete and within your limits.
+- A reading is accepted only once settled, and within its kind's hours since the last winding.
+- A reading never changes its kind, or replaces one of the other kind.
+
+### Two kinds of reading
+
+Hours run from the last winding, by the device's clock, and edges are within. Winding restarts them, and keeps every reading.
+
+- A **full-wind** reading is laid down and plotted within 2 hours, check or no check. Readings from before there was a check are all full-wind.
+- A **next-day** reading is laid down and plotted from 24 to 28 hours, while the check is on and the full-wind readings would pass by themselves.
+- No other reading is accepted, and a countdown or form ends once its reading couldn't be. If you pick a position that can't be timed, or need a full-wind reading after 2 hours, the guide says to wind.
 
 ### Readings
 
+Both kinds belong to one round, and these rules hold for each kind separately.
+
 - A reading's wait runs from laying the watch down to first plotting it. It's **short** while that's less than its round's settling time. It then stays on its tile and in the logbook, marked "needs to settle longer", with no dot and no part in any verdict or advice. Its position is still to be timed, even if you've dropped it. Lower the settling time enough, and it counts again. Earlier rounds go by their own limits, and the logbook gives a round's settling time where that isn't the heading's.
-- **Fix a typo** changes only the rate and the amplitude, and leaves no trace. It isn't offered for a short reading, and never makes one count.
+- **Fix a typo** changes only the rate and the amplitude, and leaves no trace. It works at any hour. It isn't offered for a short reading, and never makes one count.
 - Dropping a position that has no reading in this round ends its countdown.
 - You may time a position again as often as you like, and only the newest reading is judged or drawn. The logbook keeps the others, short or not, on screen and in print: oldest first, struck through and marked "replaced". They never count again.
+
+### The next-day check
+
+- It has a switch, its own minimum amplitude (190° at first, 1 to 360) and a greatest drift (10.0 s/day at first, 0.0 to 999.9). It begins switched off. The three can become defaults, and the suggested limits leave them alone. Practice watches don't offer it.
+- A position's **drift** is its next-day rate minus its full-wind rate, where both count. Too much either way, or a next-day amplitude below its minimum, means inspect at once. The band, cluster and slide go by full-wind rates alone.
+- A pass waits until the next-day readings are complete. Meanwhile the watch is **Running down** before 24 hours, **Check due** until 28, and **Check missed** after that. While it's running down or due, recording a winding takes a yes. A round that ends in any of the three is "Unfinished".
+- With the check off, next-day readings are neither judged nor drawn, and stay in the logbook marked "not judged".
+- A next-day rate is drawn as a diamond in its position's color. The logbook gives those readings their own line, with their drifts.
 
 ### A damaged save
 
