@@ -5,6 +5,7 @@ hgroup { display: grid; flex: 1 1 16rem; gap: 0; min-width: 0 }
 h1 { font-size: 1.5rem; overflow-wrap: anywhere }
 h1 .badge { font-family: var(--font-sans); vertical-align: middle }
 .limits { margin: 0; color: var(--muted-foreground); font-size: 0.9rem }
+.limits span { white-space: nowrap }
 .tools { display: flex; flex-wrap: wrap; justify-content: end; gap: 0.4rem; margin-inline-start: auto }
 
 .halves { display: grid; grid-template-columns: minmax(0, 5fr) minmax(0, 7fr); gap: 1rem }

@@ -85,11 +85,20 @@ view ChimeSwitch() {
   </button>
 }
 
+fn describe(limits: Limits) -> List<Text> {
+  [
+    "{signed(limits.band.low)} to {signed(limits.band.high)} s/day",
+    "at least {limits.min_amplitude}°",
+    limits.positions.size.with_noun("position", "positions"),
+    "{limits.settling_seconds} s to settle",
+  ]
+}
+
 view LimitsLine(limits: Limits) {
   <p class="limits">
-    "{signed(limits.band.low)} to {signed(limits.band.high)} s/day"
-    " · at least {limits.min_amplitude}°"
-    " · {limits.positions.size.with_noun("position", "positions")}"
-    " · {limits.settling_seconds} s to settle"
+    for index, limit in describe(limits) key index {
+      if index > 0 { " · " }
+      <span>{limit}</span>
+    }
   </p>
 }
