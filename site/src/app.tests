@@ -9,6 +9,9 @@ with test_tabs
 const key = "regulating-a-watch"
 const first_bench: Str = embed "golden/first_bench.json"
 
+// This was saved before there was a check. Its crown up reading came 25 hours after the winding.
+const passed_bench: Str = embed "golden/passed_bench.json"
+
 test "if the clock is set back, the countdown starts again instead of stalling" {
   tab = open_new_watch()
   wind(tab)
@@ -110,6 +113,18 @@ test "watches that the page's first version saved are still there" {
   expect not tab.is_visible(css(".damage"))
   tab.click("Seamaster")
   expect tab.texts(css(".logbook .figures")) == ["+4.0 270°", "+24.0 270°"]
+}
+
+test "a watch that passed before there was a check still passes, and its typos can be fixed" {
+  wait(26h)
+  tab = open_quiet_tab()
+  tab.store(:unsent, key, passed_bench)
+  tab.reload()
+  expect tab.texts(css(".watches .badge")) == ["Passed"] and not tab.is_visible(css(".damage"))
+  for name in ["Seamaster", "Fix a typo"] { tab.click(name) }
+  plot(tab, "6")
+  expect advice(tab)[1] == "It passes!" and not tab.screen().contains("drift")
+  expect tab.stored(:unsent, key) == passed_bench.trim().replace(`"rate":50`, `"rate":60`)
 }
 
 test "an adjustment still closes the round when it can't be saved" {

@@ -12,12 +12,20 @@ pub fn Band.holds(self, rate: Tenths) -> Bool { @low <= rate <= @high }
 
 pub type SettlingSeconds = Int where 1 <= it <= 3600
 
-pub data Limits is Json {
+pub type DriftLimit = Int where 0 <= it <= 9999
+
+pub data Limits {
   band: Band,
   min_amplitude: Amplitude,
   settling_seconds: SettlingSeconds,
   positions: List<Position>,
+  checks_next_day: Bool = false,
+  min_next_day_amplitude: Amplitude = 190,
+  max_drift: DriftLimit = 100,
 } where positions.size > 0
+
+// A watch that has no use for the check takes no more room in the browser's storage.
+pub Limits is Json { omits_defaults = true }
 
 // Makes the changes that she made to a form, which opened with `shown`. Another tab may have
 // changed these limits since, so whatever she left alone stays as it is now.
@@ -33,6 +41,15 @@ pub fn Limits.revised(self, shown: Limits, chosen: Limits) -> Limits {
     limits.settling_seconds = chosen.settling_seconds
   }
 
+  if chosen.checks_next_day != shown.checks_next_day {
+    limits.checks_next_day = chosen.checks_next_day
+  }
+
+  if chosen.min_next_day_amplitude != shown.min_next_day_amplitude {
+    limits.min_next_day_amplitude = chosen.min_next_day_amplitude
+  }
+
+  if chosen.max_drift != shown.max_drift { limits.max_drift = chosen.max_drift }
   limits
 }
 

@@ -49,9 +49,11 @@ fn rescue(text: Str) -> Bench {
   Bench.restore(watches, next_id, defaults, earlier + set_aside)
 }
 
+// An unknown name is damage here too, since skipping a garbled one could switch the check off.
 fn read_or_set_aside<T: Json + Owned>(found: RawJson?, edit set_aside: List<Text>) -> T? {
   part = try found
-  value = json.try_decode<T>(part.text())
-  if value is none { set_aside.push(part.text()) }
-  value
+  json.decode_strict<T>(part.text()) catch _ {
+    set_aside.push(part.text())
+    return none
+  }
 }

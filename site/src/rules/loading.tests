@@ -80,6 +80,14 @@ test "damaged defaults go back to the everyday ones" {
   expect loaded.set_aside == [json.encode(vintage).replace("190", "999")]
 }
 
+test "a garbled name in the defaults doesn't quietly switch the check off" {
+  var bench = three_watches()
+  bench.set_defaults(Limits { ..vintage, checks_next_day: true })
+  loaded = load(json.encode(bench).replace("checks_next_day", "checks_next_dax"))
+  expect loaded.watches == bench.watches and loaded.defaults == everyday
+  expect loaded.set_aside.size == 1
+}
+
 test "what was set aside is kept beside new damage, and even if it's damaged in turn" {
   expect load(`{"watches":[7],"set_aside":["B"]}`).set_aside == ["B", "7"]
   expect load(`{"watches":[],"set_aside":["B",7]}`).set_aside == [`["B",7]`]

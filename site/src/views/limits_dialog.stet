@@ -47,8 +47,9 @@ pub view LimitsDialog(
       <Numbers draft={edit @draft}/>
       <Positions draft={edit @draft}/>
 
-      // A practice watch's short settling time mustn't become the default for real ones.
+      // A practice watch never runs down, and its short settling time mustn't become the default.
       if not is_practice {
+        <NextDayCheck draft={edit @draft}/>
         <label>
           <input type="checkbox" checked={edit @is_default}/>
           "Start new watches with these limits"
@@ -69,8 +70,8 @@ view Presets(edit draft: Draft) {
         key label {
       <button
         type="button"
-        aria-pressed={@draft == Draft(preset)}
-        on.click={@draft = Draft(preset)}
+        aria-pressed={@draft == @draft.with_suggested(preset)}
+        on.click={@draft = @draft.with_suggested(preset)}
       >
         {label}
       </button>
@@ -107,4 +108,20 @@ view Positions(edit draft: Draft) {
       }
     </div>
   </fieldset>
+}
+
+view NextDayCheck(edit draft: Draft) {
+  <label>
+    <input type="checkbox" role="switch" checked={edit @draft.checks_next_day}/>
+    "Next-day check, 24 hours after winding"
+  </label>
+  <div class="numbers">
+    <label>
+      "Next-day minimum amplitude (°)"
+      <input inputmode="numeric" value={edit @draft.min_next_day_amplitude}/>
+    </label>
+    <label>
+      "Greatest drift (s/day)" <input inputmode="decimal" value={edit @draft.max_drift}/>
+    </label>
+  </div>
 }

@@ -1,5 +1,5 @@
 import test_tabs { BrowserTab, css, open_tab, role }
-import ./steps { adjust, advice, open_new_watch, time_round }
+import ./steps { adjust, advice, check_switch, open_new_watch, set_limit, switch_check, time_round }
 
 with test_tabs
 
@@ -50,6 +50,9 @@ test "limits that make no sense are explained, and aren't saved" {
     ("Slowest rate (s/day)", "10", Mistake.order),
     ("Minimum amplitude (°)", "2200", Mistake.amplitude),
     ("Settling time (s)", "0", Mistake.settling),
+    ("Next-day minimum amplitude (°)", "361", Mistake.next_day),
+    ("Greatest drift (s/day)", "-1", Mistake.drift),
+    ("Greatest drift (s/day)", "1000", Mistake.drift),
   ] {
     tab.click("Limits")
     tab.type(field, typed)
@@ -121,4 +124,42 @@ test "whichever settings two tabs change at once, both changes are kept" {
   for setting in Setting.all {
     expect one.has_text(css("hgroup"), setting.changed) == [first, second].has(setting)
   }
+}
+
+test "the check begins switched off, and the heading has its limits just while it's on" {
+  tab = open_new_watch()
+  switch_check(tab)
+  expect tab.is_visible("{everyday_line} · next day at least 190° · drift up to 10.0 s/day")
+  for edge in ["0.0", "999.9"] {
+    set_limit(tab, "Greatest drift (s/day)", edge)
+    expect tab.is_visible("drift up to {edge} s/day")
+  }
+
+  switch_check(tab)
+  expect tab.is_visible(everyday_line)
+}
+
+test "the check outlasts suggested limits, and can be the default for all but practice watches" {
+  tab = open_new_watch()
+  for name in ["Limits", check_switch] { tab.click(name) }
+  tab.type("Next-day minimum amplitude (°)", "175")
+  tab.type("Greatest drift (s/day)", "7.5")
+  tab.click("Vintage")
+  expect tab.attribute("Vintage", "aria-pressed") == "true"
+  for name in ["Everyday", "Start new watches with these limits", "Save"] { tab.click(name) }
+  later = open_new_watch()
+  expect later.is_visible("{everyday_line} · next day at least 175° · drift up to 7.5 s/day")
+  for name in ["All watches", "Practice on Sleepy Sam", "Limits"] { later.click(name) }
+  expect not later.is_visible(check_switch) and not later.screen().contains("drift")
+}
+
+test "three tabs can each change one of the check's settings at once" {
+  one = open_new_watch()
+  tabs = [one, open_tab(one.address()), open_tab(one.address())]
+  for tab in tabs { tab.click("Limits") }
+  tabs[0].click(check_switch)
+  tabs[1].type("Next-day minimum amplitude (°)", "175")
+  tabs[2].type("Greatest drift (s/day)", "7.5")
+  for index in each([0, 1, 2], [2, 1, 0]) { tabs[index].click("Save") }
+  expect one.is_visible("{everyday_line} · next day at least 175° · drift up to 7.5 s/day")
 }

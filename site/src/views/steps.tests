@@ -52,10 +52,20 @@ pub fn adjust(tab: BrowserTab, work: Str = "Nudged slower", note: Str = "") {
   tab.click(css("dialog .primary"))
 }
 
-pub fn set_settling_time(tab: BrowserTab, seconds: Int) {
+pub fn set_limit(tab: BrowserTab, field: Str, typed: Str) {
   tab.click("Limits")
-  tab.type("Settling time (s)", "{seconds}")
+  tab.type(field, typed)
   tab.click("Save")
+}
+
+pub fn set_settling_time(tab: BrowserTab, seconds: Int) {
+  set_limit(tab, "Settling time (s)", "{seconds}")
+}
+
+pub const check_switch = "Next-day check, 24 hours after winding"
+
+pub fn switch_check(tab: BrowserTab) {
+  for name in ["Limits", check_switch, "Save"] { tab.click(name) }
 }
 
 pub fn advice(tab: BrowserTab) -> List<Text> { tab.texts(css(".advice > *")) }
