@@ -50,7 +50,11 @@ pub spec fn Job.has_plotted(self, rest: Rest) -> Bool {
 
 // A short reading can't be corrected, and a position that has left the round can't be timed.
 spec fn Job.has_use_for(self, rest: Rest) -> Bool {
-  if @has_plotted(rest) { is_timed(@round, rest.position) } else { @round.includes(rest.position) }
+  if @has_plotted(rest) {
+    is_timed(@round, :full_wind, rest.position)
+  } else {
+    @round.includes(:full_wind, rest.position)
+  }
 }
 
 pub spec fn Job.awaits(self, rest: Rest) -> Bool { @stage == :resting(rest) and @has_use_for(rest) }
@@ -96,7 +100,7 @@ pub fn Job.rest_in_hand(self) -> Rest? {
   claim every rest: Rest { (result == rest) == @awaits(rest) }
 
   :resting(rest) = @stage else return none
-  if not @round.includes(rest.position) { return none }
+  if not @round.includes(:full_wind, rest.position) { return none }
   if @reading_from(rest) is some(reading) and @round.is_short(reading) { return none }
   rest
 }
@@ -165,7 +169,7 @@ pub fn Job.reading_from(self, rest: Rest) -> Reading? {
 // Lets the latest reading be typed again, so long as it counts and the watch hasn't been moved.
 pub fn Job.reopen(edit self) {
   claim @stage
-    == if old @stage is :timed(rest) and is_timed(@round, rest.position) {
+    == if old @stage is :timed(rest) and is_timed(@round, :full_wind, rest.position) {
       :resting(rest)
     } else {
       old @stage
@@ -173,7 +177,9 @@ pub fn Job.reopen(edit self) {
 
   claim identical(self, Job { ..old self, stage: @stage })
 
-  if @stage is :timed(rest) and @round.counted().has(rest.position) { @stage = :resting(rest) }
+  if @stage is :timed(rest) and @round.counted(:full_wind).has(rest.position) {
+    @stage = :resting(rest)
+  }
 }
 
 pub fn Job.adjust(edit self, adjustment: Adjustment) {

@@ -60,7 +60,8 @@ test "a reading counts just while the settling time is no longer than its wait" 
   job.record(dial_up, 40, 270, at(waited))
   job.set_limits(Limits { ..limits.everyday, settling_seconds: 45 })
   job.reopen()
-  expect job.round.counted().has(:dial_up) == counts and (job.stage is :resting(_)) == counts
+  expect job.round.counted(:full_wind).has(:dial_up) == counts
+    and (job.stage is :resting(_)) == counts
 }
 
 test "a short reading can't be corrected, even if an earlier page saved it reopened" {

@@ -1,5 +1,6 @@
 // A round is the readings that were taken between one adjustment and the next.
 import json { Json }
+import ./kinds { Kind }
 import ./limits { Limits, SettlingSeconds }
 import ./positions { Position }
 import ./units { Amplitude, Rate, Tenths }
@@ -25,44 +26,61 @@ pub Work is Json
 pub data Adjustment is Json { work: Work, note: Text, made_at: Moment }
 
 // A round keeps its own limits, so that changing them later doesn't rewrite the past. `readings`
-// has each position's newest, and `replaced` has those before it, oldest first.
-pub data Round is Json {
+// has each position's newest at full wind, and `replaced` has those before it, oldest first. The
+// last two fields are the same for the next day.
+pub data Round {
   opened_by: Adjustment?,
   limits: Limits,
   readings: Map<Position, Reading> = Map(),
   replaced: Map<Position, List<Reading>> = Map(),
+  next_day_readings: Map<Position, Reading> = Map(),
+  next_day_replaced: Map<Position, List<Reading>> = Map(),
 }
 
-pub fn Round.replaced_in(self, position: Position) -> List<Reading> {
-  @replaced.get(position) else []
+pub Round is Json { omits_defaults = true }
+
+pub fn Round.newest(self, kind: Kind) -> read Map<Position, Reading> {
+  if kind is :full_wind { @readings } else { @next_day_readings }
+}
+
+pub fn Round.replaced_in(self, kind: Kind, position: Position) -> List<Reading> {
+  match kind {
+    :full_wind => @replaced.get(position) else []
+    :next_day => @next_day_replaced.get(position) else []
+  }
 }
 
 pub spec fn waited_enough(round: Round, reading: Reading) -> Bool {
   reading.taken_at.micros() - reading.laid_at.micros() >= round.limits.settling_seconds * 1_000_000
 }
 
-pub spec fn is_timed(round: Round, position: Position) -> Bool {
-  round.readings.get(position) is some(reading) and waited_enough(round, reading)
+pub spec fn is_timed(round: Round, kind: Kind, position: Position) -> Bool {
+  (kind is :full_wind or round.limits.checks_next_day)
+    and round.newest(kind).get(position) is some(reading)
+    and waited_enough(round, reading)
 }
 
-pub spec fn is_complete(round: Round) -> Bool {
+pub spec fn is_complete(round: Round, kind: Kind) -> Bool {
   every position: Position {
-    if round.limits.positions.has(position) or round.readings.has(position) {
-      is_timed(round, position)
+    if round.limits.positions.has(position) or round.newest(kind).has(position) {
+      is_timed(round, kind, position)
     }
   }
 }
 
-// No reading has been lost or re-dated. Each position's newest is either still there, with at most
-// its numbers changed, or has gone as it was to the end of the replaced ones.
+// No reading has been lost or re-dated, or has changed its kind. Each position's newest is either
+// still there, with at most its numbers changed, or has gone as it was to the end of the replaced
+// ones.
 pub spec fn keeps_readings(was: Round, round: Round) -> Bool {
-  every position: Position { keeps_readings_in(was, round, position) }
+  every kind: Kind {
+    every position: Position { keeps_readings_in(was, round, kind, position) }
+  }
 }
 
-spec fn keeps_readings_in(was: Round, round: Round, position: Position) -> Bool {
-  (had, has) = (was.replaced_in(position), round.replaced_in(position))
-  previous = was.readings.get(position) else return has == had
-  newest = round.readings.get(position) else return false
+spec fn keeps_readings_in(was: Round, round: Round, kind: Kind, position: Position) -> Bool {
+  (had, has) = (was.replaced_in(kind, position), round.replaced_in(kind, position))
+  previous = was.newest(kind).get(position) else return has == had
+  newest = round.newest(kind).get(position) else return false
   if newest.laid_at != previous.laid_at { return has == had + [previous] }
   has == had
     and newest.taken_at == previous.taken_at
@@ -76,63 +94,93 @@ pub fn Round.is_short(self, reading: Reading) -> Bool {
   reading.taken_at - reading.laid_at < Duration.from_seconds(@limits.settling_seconds)
 }
 
+pub fn Round.judges(self, kind: Kind) -> Bool { kind is :full_wind or @limits.checks_next_day }
+
 // The readings that are judged and drawn.
-pub fn Round.counted(self) -> Map<Position, Reading> {
+pub fn Round.counted(self, kind: Kind) -> Map<Position, Reading> {
   claim every position: Position {
-    result.get(position) == if is_timed(self, position) { @readings.get(position) } else { none }
+    result.get(position)
+      == if is_timed(self, kind, position) { @newest(kind).get(position) } else { none }
   }
 
-  @readings.filter((_, reading) => not @is_short(reading))
+  if not @judges(kind) { return Map() }
+  @newest(kind).filter((_, reading) => not @is_short(reading))
 }
 
 // The positions that are still to be timed.
-pub fn Round.missing(self) -> List<Position> {
-  claim every position in result { @includes(position) and not is_timed(self, position) }
-  claim result.is_empty() == is_complete(self)
+pub fn Round.missing(self, kind: Kind) -> List<Position> {
+  claim every position in result {
+    @includes(kind, position) and not is_timed(self, kind, position)
+  }
 
-  counted = @counted()
-  @positions().filter(position => not counted.has(position))
+  claim result.is_empty() == is_complete(self, kind)
+
+  counted = @counted(kind)
+  @positions(kind).filter(position => not counted.has(position))
 }
 
-// A position that's dropped from the limits stays for as long as it has a reading.
-pub fn Round.includes(self, position: Position) -> Bool {
-  @limits.positions.has(position) or @readings.has(position)
+// A position that's dropped from the limits stays for each kind of reading that it has.
+pub fn Round.includes(self, kind: Kind, position: Position) -> Bool {
+  @limits.positions.has(position) or @newest(kind).has(position)
 }
 
-pub fn Round.positions(self) -> List<Position> {
-  Position.all.filter(position => @includes(position))
+pub fn Round.positions(self, kind: Kind) -> List<Position> {
+  Position.all.filter(position => @includes(kind, position))
 }
 
-// The stretch of rates that a round's dots cover.
+// The stretch of rates that a round's full-wind dots cover.
 pub data Cluster { slowest: Rate, fastest: Rate }
 
 pub fn Cluster.width(self) -> Tenths { @fastest - @slowest }
 
 pub fn Round.cluster(self) -> Cluster? {
-  claim (result is none) == @counted().is_empty()
+  claim (result is none) == @counted(:full_wind).is_empty()
   claim if result is some(cluster) {
-    every _, reading in @counted() { cluster.slowest <= reading.rate <= cluster.fastest }
-      and any _, reading in @counted() { reading.rate == cluster.slowest }
-      and any _, reading in @counted() { reading.rate == cluster.fastest }
+    every _, reading in @counted(:full_wind) { cluster.slowest <= reading.rate <= cluster.fastest }
+      and any _, reading in @counted(:full_wind) { reading.rate == cluster.slowest }
+      and any _, reading in @counted(:full_wind) { reading.rate == cluster.fastest }
   }
 
-  rates = @counted().values().map(reading => reading.rate)
+  rates = @counted(:full_wind).values().map(reading => reading.rate)
   Cluster { slowest: try rates.min(), fastest: try rates.max() }
 }
 
-pub fn Round.is_weak(self, reading: Reading) -> Bool { reading.amplitude < @limits.min_amplitude }
+pub fn Round.min_amplitude(self, kind: Kind) -> Amplitude {
+  if kind is :full_wind { @limits.min_amplitude } else { @limits.min_next_day_amplitude }
+}
 
-pub fn Round.last_reading_at(self) -> Moment? {
-  @readings.values().map(reading => reading.taken_at).max()
+pub fn Round.is_weak(self, kind: Kind, reading: Reading) -> Bool {
+  reading.amplitude < @min_amplitude(kind)
+}
+
+// How far a day's running has moved this position's rate.
+pub fn Round.drift(self, position: Position) -> Tenths? {
+  claim (result is not none)
+    == (is_timed(self, :full_wind, position) and is_timed(self, :next_day, position))
+  claim if result is some(drift) {
+    @readings.get(position) is some(first)
+      and @next_day_readings.get(position) is some(second)
+      and first.rate + drift == second.rate
+  }
+
+  (try @counted(:next_day).get(position)).rate - (try @counted(:full_wind).get(position)).rate
+}
+
+pub fn Round.has_drifted(self, position: Position) -> Bool {
+  @drift(position) is some(drift) and drift.abs() > @limits.max_drift
+}
+
+pub fn Round.last_reading_at(self, kind: Kind) -> Moment? {
+  @newest(kind).values().map(reading => reading.taken_at).max()
 }
 
 pub fn Round.count_in_band_after(self, shift: Tenths) -> Int {
-  @counted().count((_, reading) => @limits.band.holds(reading.rate + shift))
+  @counted(:full_wind).count((_, reading) => @limits.band.holds(reading.rate + shift))
 }
 
 // What an adjustment did to the rate. Only a position that both rounds timed can tell.
 pub fn Round.average_move_from(self, before: Round) -> Tenths? {
-  (later, earlier) = (@counted(), before.counted())
+  (later, earlier) = (@counted(:full_wind), before.counted(:full_wind))
   moves = Position.all.filter_map(position => {
     (try later.get(position)).rate - (try earlier.get(position)).rate
   })

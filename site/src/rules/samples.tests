@@ -20,3 +20,11 @@ pub fn round_of(rates: [Rate], last_amplitude: Amplitude = 270) -> Round {
 
   round
 }
+
+// The same with the check on, at 190° and 10.0 s/day. `last_amplitude` is the next day's.
+pub fn checked_round(rates: [Rate], next_day: [Rate], last_amplitude: Amplitude = 205) -> Round {
+  var round = round_of(rates)
+  round.limits.checks_next_day = true
+  round.next_day_readings = round_of(next_day, last_amplitude: last_amplitude).readings
+  round
+}

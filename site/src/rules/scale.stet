@@ -16,7 +16,7 @@ pub fn Scale.around(rounds: [Round]) -> Scale {
   for round in rounds {
     rates.push(round.limits.band.low)
     rates.push(round.limits.band.high)
-    for _, reading in round.counted() { rates.push(reading.rate) }
+    for _, reading in round.counted(:full_wind) { rates.push(reading.rate) }
   }
 
   rates.sort()

@@ -26,7 +26,7 @@ pub fn next_step(job: Job, picked: Position?) -> Step {
   // Unless she asks, she's never sent to time a position twice, or once there's a verdict.
   claim if result is :place(position) {
     if not is_asking {
-      judge(job.round) is :unfinished and not is_timed(job.round, position)
+      judge(job.round) is :unfinished and not is_timed(job.round, :full_wind, position)
     } else {
       picked == position
     }
@@ -37,9 +37,12 @@ pub fn next_step(job: Job, picked: Position?) -> Step {
 
   if job.wound_at is none { return :wind }
   if job.rest_in_hand() is some(rest) { return :settle(rest) }
-  if picked is some(position) and job.round.includes(position) { return :place(position) }
+  if picked is some(position) and job.round.includes(:full_wind, position) {
+    return :place(position)
+  }
+
   verdict = judge(job.round)
-  if verdict is :unfinished { :place(job.round.missing()[0]) } else { :conclude(verdict) }
+  if verdict is :unfinished { :place(job.round.missing(:full_wind)[0]) } else { :conclude(verdict) }
 }
 
 pub fn Step.position(self) -> Position? {

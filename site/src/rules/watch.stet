@@ -83,7 +83,9 @@ pub fn Watch.perform(edit self, deed: Deed, now: Moment) {
       :record(rest, rate, amplitude) => @job.round.readings.get(rest.position) is some(reading)
         and (reading.rate, reading.amplitude) == (rate, amplitude)
         and (reading.taken_at == now or (old @job).has_plotted(rest))
-      :reopen => if @job.stage is :timed(rest) { not is_timed(@job.round, rest.position) }
+      :reopen => if @job.stage is :timed(rest) {
+        not is_timed(@job.round, :full_wind, rest.position)
+      }
       :adjust(work, note) => starts_fresh_round(old @job, @job)
         and @job.round.opened_by == Adjustment { work, note, made_at: now }
       :adjust_practice(lever, looks_inside) => {

@@ -1,14 +1,15 @@
 // Puts a round's verdict into words.
+import ./kinds { Kind }
 import ./positions { Position }
 import ./round { Round }
-import ./units { unsigned }
+import ./units { signed, unsigned }
 import ./verdict { Slide, Verdict, judge }
 
 pub const short_mark = "needs to settle longer"
 
 pub fn headline(round: Round) -> Text {
   match judge(round) {
-    :unfinished => "{round.counted().size} of {round.positions().size} timed"
+    :unfinished => "{round.counted(:full_wind).size} of {round.positions(:full_wind).size} timed"
     :inspect(_) => "The regulator can’t fix this"
     :regulate(slide) if slide.best < 0 => "Slow it by {unsigned(slide.best)} s/day"
     :regulate(slide) => "Speed it up by {unsigned(slide.best)} s/day"
@@ -19,14 +20,20 @@ pub fn headline(round: Round) -> Text {
 pub fn reasons(round: Round) -> List<Text> {
   match judge(round) {
     :unfinished if round.readings.is_empty() => ["Each rate will land here as a colored dot."]
-    :unfinished => ["Still to time: {names(round.missing())}."]
+    :unfinished => ["Still to time: {names(round.missing(:full_wind))}."]
     :inspect(faults) => {
       var found = List<Text>()
       if faults.is_too_wide { found.push(why_too_wide(round)) }
-      if faults.is_weak { found.push(why_weak(round)) }
+      if faults.is_weak { found.push(why_weak(round, :full_wind)) }
+      if faults.is_weak_next_day { found.push(why_weak(round, :next_day)) }
+      if faults.has_drifted { found.push(why_drifted(round)) }
       found
     }
     :regulate(slide) => [leeway(slide)]
+    :pass if round.limits.checks_next_day => [
+      "In one complete round, every full-wind rate was in your band, none drifted too far by the "
+        + "next day, and every amplitude was enough.",
+    ]
     :pass => ["In one complete round, every rate was in your band and every amplitude was enough."]
   }
 }
@@ -56,15 +63,23 @@ fn why_too_wide(round: Round) -> Text {
     + "{unsigned(band.width())}. Wherever you slide it, a dot sticks out."
 }
 
-fn why_weak(round: Round) -> Text {
+fn why_weak(round: Round, kind: Kind) -> Text {
   var weak = List<Text>()
-  for position, reading in round.counted() {
-    if round.is_weak(reading) {
+  for position, reading in round.counted(kind) {
+    if round.is_weak(kind, reading) {
       weak.push("{reading.amplitude}° {position.label.lower_ascii()}")
     }
   }
 
-  "Amplitude is below your minimum of {round.limits.min_amplitude}°: {weak.join(", ")}."
+  subject = if kind is :next_day { "Next-day amplitude" } else { "Amplitude" }
+  "{subject} is below your minimum of {round.min_amplitude(kind)}°: {weak.join(", ")}."
+}
+
+fn why_drifted(round: Round) -> Text {
+  drifts = Position.all
+    .filter(position => round.has_drifted(position))
+    .filter_map(position => "{signed(try round.drift(position))} {position.label.lower_ascii()}")
+  "Drift is beyond your limit of {unsigned(round.limits.max_drift)} s/day: {drifts.join(", ")}."
 }
 
 fn leeway(slide: Slide) -> Text {

@@ -70,7 +70,7 @@ view EarlierRound(scale: Scale, round: Round, number: Int) {
     <span>"Round {number}"</span>
     <Track scale={scale} band={round.limits.band}>
       for position in Position.all {
-        reading = round.counted().get(position) else continue
+        reading = round.counted(:full_wind).get(position) else continue
         <Dot scale={scale} position={position} reading={reading} is_pale={true}/>
       }
     </Track>

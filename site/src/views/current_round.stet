@@ -26,7 +26,7 @@ pub view CurrentRound(scale: Scale, round: Round) {
   }
 
   <div class="current" class.trying={@shift != @first_shift}>
-    for position in round.positions() {
+    for position in round.positions(:full_wind) {
       <PositionLine scale={scale} round={round} position={position} shift={@shift else 0}/>
     }
     <ClusterLine scale={scale} round={round}/>
@@ -37,7 +37,7 @@ pub view CurrentRound(scale: Scale, round: Round) {
 }
 
 view PositionLine(scale: Scale, round: Round, position: Position, shift: Tenths) {
-  found = round.counted().get(position)
+  found = round.counted(:full_wind).get(position)
 
   <div class="line position" data-position={position.name}>
     <span>{position.label}</span>
@@ -56,7 +56,7 @@ view PositionLine(scale: Scale, round: Round, position: Position, shift: Tenths)
 }
 
 view ClusterLine(scale: Scale, round: Round) {
-  if round.counted().size < 2 { return }
+  if round.counted(:full_wind).size < 2 { return }
 
   cluster = round.cluster() else return
   is_too_wide = cluster.width() > round.limits.band.width()
@@ -75,7 +75,7 @@ view Trial(scale: Scale, round: Round, shift: Tenths, on.shift: Tenths) {
   cluster = round.cluster() else return
   middle = (cluster.slowest + cluster.fastest) / 2
   inside = round.count_in_band_after(shift)
-  outcome = "A slide of {signed(shift)} s/day puts {inside} of {round.counted().size} in the band."
+  outcome = "A slide of {signed(shift)} s/day puts {inside} of {round.counted(:full_wind).size} in the band."
 
   <div class="line trial screen-only">
     <label for="slide">"Try a slide"</label>

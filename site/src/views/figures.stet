@@ -7,7 +7,7 @@ pub view Figures(round: Round, reading: Reading) {
   <span class="figures">
     <b class.beyond={not round.limits.band.holds(reading.rate)}>{signed(reading.rate)}</b>
     " "
-    <span class.beyond={round.is_weak(reading)}>"{reading.amplitude}°"</span>
+    <span class.beyond={round.is_weak(:full_wind, reading)}>"{reading.amplitude}°"</span>
   </span>
 }
 

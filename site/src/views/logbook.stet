@@ -17,7 +17,7 @@ pub Entry is fields.Fields
 fn columns_for(rounds: [Round]) -> List<Column> {
   var columns: List<Column> = [column("number", "Round")]
   for position in Position.all {
-    if rounds.any(round => round.positions().has(position)) {
+    if rounds.any(round => round.positions(:full_wind).has(position)) {
       columns.push(column(position.name, position.label, numeric: true, has_data: false))
     }
   }
@@ -55,7 +55,9 @@ pub view Logbook(job: Job) {
         round = @rounds.get(entry.number - 1) else return
         match field {
           "number" => "Round {entry.number}"
-          "time" => if round.last_reading_at() is some(moment) { "{locale.date_time(moment)}" }
+          "time" => if round.last_reading_at(:full_wind) is some(moment) {
+            "{locale.date_time(moment)}"
+          }
           "verdict" => <VerdictCell round={round} current={job.round.limits}/>
           else => if Position.from_name(field) is some(position) {
             <ReadingCell round={round} position={position}/>
@@ -75,7 +77,7 @@ view VerdictCell(round: Round, current: Limits) {
 }
 
 view ReadingCell(round: Round, position: Position) {
-  for index, reading in round.replaced_in(position) key index {
+  for index, reading in round.replaced_in(:full_wind, position) key index {
     <ReplacedFigures reading={reading}/>
   }
   if round.readings.get(position) is some(reading) {

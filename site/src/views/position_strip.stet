@@ -6,7 +6,7 @@ import ../rules/wording { short_mark }
 
 pub view PositionStrip(job: Job, current: Position?, on.pick: Position) {
   <div class="strip" role="group" aria-label="Positions">
-    for position in job.round.positions() {
+    for position in job.round.positions(:full_wind) {
       reading = job.round.readings.get(position)
       again = if reading is none { "" } else { " again" }
       is_short = reading is some(taken) and job.round.is_short(taken)

@@ -85,7 +85,7 @@ pub view Settle(watch: Watch, rest: Rest, time_left: Duration, on.restart) {
 
 pub view LastReading(watch: Watch) {
   :timed(rest) = watch.job.stage else return
-  reading = watch.job.round.counted().get(rest.position) else return
+  reading = watch.job.round.counted(:full_wind).get(rest.position) else return
 
   <div>
     <span class="last-reading">
