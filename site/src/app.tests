@@ -16,9 +16,20 @@ test "if the clock is set back, the countdown starts again instead of stalling" 
   tab = open_new_watch()
   wind(tab)
   lay(tab)
-  tab.store(:unsent, key, tab.stored(:unsent, key)?.replace("2027-03-01", "2027-03-02"))
+  laid_later = tab.stored(:unsent, key)?.replace(`"since":"2027-03-01T09`, `"since":"2027-03-01T10`)
+  tab.store(:unsent, key, laid_later)
   wait(10_500ms)
-  expect tab.texts(role(:timer)) == ["0:20"]
+  expect tab.texts(role(:timer)) == ["0:20"] and tab.stored(:unsent, key) != laid_later
+}
+
+test "if the clock is set back to before the winding, the guide says to wind" {
+  tab = open_new_watch()
+  wind(tab)
+  lay(tab)
+  tab.store(:unsent, key, tab.stored(:unsent, key)?.replace("2027-03-01", "2027-03-02"))
+  expect tab.texts(css(".step h2")) == ["Wind it again"]
+  time_round(tab, ["4"])
+  expect advice(tab)[1] == "1 of 5 timed"
 }
 
 test "a tab that missed a longer settling time can't record early" {
@@ -116,7 +127,7 @@ test "watches that the page's first version saved are still there" {
 }
 
 test "a watch that passed before there was a check still passes, and its typos can be fixed" {
-  wait(26h)
+  wait(each(0h, 26h))  // The clock may have been set back since.
   tab = open_quiet_tab()
   tab.store(:unsent, key, passed_bench)
   tab.reload()
@@ -124,7 +135,8 @@ test "a watch that passed before there was a check still passes, and its typos c
   for name in ["Seamaster", "Fix a typo"] { tab.click(name) }
   plot(tab, "6")
   expect advice(tab)[1] == "It passes!" and not tab.screen().contains("drift")
-  expect tab.stored(:unsent, key) == passed_bench.trim().replace(`"rate":50`, `"rate":60`)
+  corrected = passed_bench.trim().replace(`"rate":50`, `"rate":60`)
+  expect tab.stored(:unsent, key) == corrected.replace(`,"replaced":[]`, "")
 }
 
 test "an adjustment still closes the round when it can't be saved" {

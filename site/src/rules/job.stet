@@ -1,18 +1,21 @@
 // The steps of regulating one watch: wind it, lay it down, wait, read it, and adjust it.
 import json { Json }
+import ./kinds { Kind, is_in_hours }
 import ./limits { Limits }
 import ./positions { Position }
 import ./round { Adjustment, Reading, Round, is_timed, keeps_readings }
 import ./units { Amplitude, Rate }
+import ./verdict { judge_full_wind }
 
-// One spell of lying still in one position.
-pub data Rest is Json { position: Position, since: Moment }
+// One spell of lying still in one position, and the kind of reading that it's for.
+pub data Rest { position: Position, since: Moment, kind: Kind = :full_wind }
+pub Rest is Json { omits_defaults = true }
 
 // After its reading a watch is still lying as it was, so a typo can be mended without a new wait.
 pub type Stage = in_hand | resting(Rest) | timed(Rest)
 pub Stage is Json
 
-pub type Refusal = not_wound | not_settled | moved
+pub type Refusal = not_wound | not_settled | moved | out_of_hours
 
 // Other files can read these fields, but can change them only by the steps below.
 pub type Job {
@@ -22,7 +25,9 @@ pub type Job {
   pub readonly stage: Stage,
 }
   // Nothing is timed in a round until the watch has been wound for it.
-  claim if @wound_at is none { @stage is :in_hand and @round.readings.is_empty() }
+  claim if @wound_at is none {
+    @stage is :in_hand and @round.readings.is_empty() and @round.next_day_readings.is_empty()
+  }
   // "Last wound" is when she last wound it. An adjustment clears it, and nothing else touches it.
   claim every method except [wind, adjust] { @wound_at == old @wound_at }
   // Only an adjustment ends a round, and only `record` puts a reading in one.
@@ -32,6 +37,8 @@ pub type Job {
   claim every method except [record, adjust] {
     identical(@round.readings, old @round.readings)
       and identical(@round.replaced, old @round.replaced)
+      and identical(@round.next_day_readings, old @round.next_day_readings)
+      and identical(@round.next_day_replaced, old @round.next_day_replaced)
   }
   claim every method except [adjust] { keeps_readings(old @round, @round) }
   claim every method except [set_limits] { @round.limits == old @round.limits }
@@ -45,19 +52,30 @@ pub type Job {
 pub Job is Json
 
 pub spec fn Job.has_plotted(self, rest: Rest) -> Bool {
-  @round.readings.get(rest.position) is some(reading) and reading.laid_at == rest.since
+  @round.newest(rest.kind).get(rest.position) is some(reading) and reading.laid_at == rest.since
 }
 
-// A short reading can't be corrected, and a position that has left the round can't be timed.
+// A watch that's laid down at `since` could give this kind of reading.
+pub spec fn Job.could_time(self, kind: Kind, since: Moment) -> Bool {
+  is_in_hours(kind, @wound_at, since.micros())
+    and is_in_hours(kind, @wound_at, since.micros() + @round.limits.settling_seconds * 1_000_000)
+    and if kind is :next_day {
+      @round.limits.checks_next_day and judge_full_wind(@round) is :pass
+    }
+}
+
+// Only a reading that counts can be corrected, and a position that has left the round can't be
+// timed.
 spec fn Job.has_use_for(self, rest: Rest) -> Bool {
-  if @has_plotted(rest) {
-    is_timed(@round, :full_wind, rest.position)
-  } else {
-    @round.includes(:full_wind, rest.position)
-  }
+  if @has_plotted(rest) { return is_timed(@round, rest.kind, rest.position) }
+  @round.includes(rest.kind, rest.position) and @could_time(rest.kind, rest.since)
 }
 
-pub spec fn Job.awaits(self, rest: Rest) -> Bool { @stage == :resting(rest) and @has_use_for(rest) }
+pub spec fn Job.awaits(self, rest: Rest, now: Moment) -> Bool {
+  @stage == :resting(rest)
+    and @has_use_for(rest)
+    and (@has_plotted(rest) or is_in_hours(rest.kind, @wound_at, now.micros()))
+}
 
 pub fn Job.new(limits: Limits) -> Job {
   claim result.earlier.is_empty() and result.wound_at is none and result.round.limits == limits
@@ -80,12 +98,41 @@ pub fn Job.wind(edit self, now: Moment) {
 
 // Starts the countdown from the top, even if the watch was in this position already.
 pub fn Job.lay(edit self, position: Position, now: Moment) {
-  claim fails == (old @wound_at is none)
-  claim if succeeds { @stage == :resting(Rest { position, since: now }) }
+  claim succeeds == any kind: Kind { (old self).could_time(kind, now) }
+  claim if succeeds {
+    @stage is :resting(rest)
+      and rest.position == position
+      and rest.since == now
+      and @could_time(rest.kind, now)
+  }
+
   claim identical(self, Job { ..old self, stage: @stage })
 
   if @wound_at is none { fail Refusal.not_wound }
-  @stage = :resting(Rest { position, since: now })
+  kind = @kind_to_time(now) else fail Refusal.out_of_hours
+  @stage = :resting(Rest { position, since: now, kind })
+}
+
+// The kind of reading that the watch would give, if she laid it down now.
+pub fn Job.kind_to_time(self, now: Moment) -> Kind? {
+  claim every kind: Kind { (result == kind) == @could_time(kind, now) }
+
+  Kind.all.first_where(kind => @can_time(kind, now))
+}
+
+// It has to settle before the hours run out, too.
+fn Job.can_time(self, kind: Kind, since: Moment) -> Bool {
+  claim result == @could_time(kind, since)
+
+  wound_at = @wound_at else return false
+  kind.covers(since - wound_at)
+    and kind.covers(since - wound_at + @settling_time())
+    and @takes(kind)
+}
+
+// Whether the round accepts this kind of reading, once its hours have come.
+pub fn Job.takes(self, kind: Kind) -> Bool {
+  kind is :full_wind or (@round.limits.checks_next_day and judge_full_wind(@round) is :pass)
 }
 
 pub fn Job.pick_up(edit self) {
@@ -96,13 +143,20 @@ pub fn Job.pick_up(edit self) {
 
 // The rest whose countdown or form she should see. An earlier version of the page may have saved
 // one that today's would have ended.
-pub fn Job.rest_in_hand(self) -> Rest? {
-  claim every rest: Rest { (result == rest) == @awaits(rest) }
+pub fn Job.rest_in_hand(self, now: Moment) -> Rest? {
+  claim every rest: Rest { (result == rest) == @awaits(rest, now) }
 
   :resting(rest) = @stage else return none
-  if not @round.includes(:full_wind, rest.position) { return none }
-  if @reading_from(rest) is some(reading) and @round.is_short(reading) { return none }
+  if not @can_use(rest) { return none }
+  if @reading_from(rest) is none and not rest.kind.covers(now - try @wound_at) { return none }
   rest
+}
+
+fn Job.can_use(self, rest: Rest) -> Bool {
+  claim result == @has_use_for(rest)
+
+  if @reading_from(rest) is not none { return @round.counted(rest.kind).has(rest.position) }
+  @round.includes(rest.kind, rest.position) and @can_time(rest.kind, rest.since)
 }
 
 pub fn Job.settling_time(self) -> Duration { Duration.from_seconds(@round.limits.settling_seconds) }
@@ -110,8 +164,11 @@ pub fn Job.settling_time(self) -> Duration { Duration.from_seconds(@round.limits
 pub fn Job.time_left(self, rest: Rest, now: Moment) -> Duration {
   // The countdown that she sees ends just when `record` starts to accept a reading.
   spec waited = now.micros() - rest.since.micros()
-  claim (result == 0s) == (waited >= @round.limits.settling_seconds * 1_000_000)
+  claim (result == 0s)
+    == (waited >= @round.limits.settling_seconds * 1_000_000 or @has_plotted(rest))
 
+  // A correction has had its wait, whatever the clock says now.
+  if @reading_from(rest) is not none { return 0s }
   max(0s, @settling_time() - (now - rest.since))
 }
 
@@ -120,35 +177,36 @@ pub fn Job.time_left(self, rest: Rest, now: Moment) -> Duration {
 pub fn Job.record(edit self, rest: Rest, rate: Rate, amplitude: Amplitude, now: Moment) {
   spec waited = now.micros() - rest.since.micros()
   spec has_settled = waited >= old @round.limits.settling_seconds * 1_000_000
-  claim succeeds == ((old self).awaits(rest) and has_settled)
+  spec is_correction = (old self).has_plotted(rest)
+  claim succeeds == ((old self).awaits(rest, now) and (has_settled or is_correction))
   claim if fails { identical(self, old self) }
   claim if succeeds {
-    @round.readings.get(rest.position) is some(reading)
+    @round.newest(rest.kind).get(rest.position) is some(reading)
       and reading.rate == rate
       and reading.amplitude == amplitude
       and reading.laid_at == rest.since
       and @stage == :timed(rest)
-      and if not (old self).has_plotted(rest) {
+      and if not is_correction {
         reading.taken_at == now and reading.settling_seconds == @round.limits.settling_seconds
       }
   }
 
-  claim every other: Position {
-    other == rest.position or @round.readings.get(other) == (old @round).readings.get(other)
+  claim every kind: Kind {
+    every other: Position {
+      (kind == rest.kind and other == rest.position)
+        or @round.newest(kind).get(other) == (old @round).newest(kind).get(other)
+    }
   }
 
   claim identical(@earlier, old @earlier) and @round.limits == old @round.limits
 
-  if @rest_in_hand() != rest { fail Refusal.moved }
+  if @stage != :resting(rest) or not @can_use(rest) { fail Refusal.moved }
+  if @rest_in_hand(now) is none { fail Refusal.out_of_hours }
   if @time_left(rest, now) > 0s { fail Refusal.not_settled }
-  if @reading_from(rest) is some(mistyped) {
-    @round.readings[rest.position] = Reading { ..mistyped, rate, amplitude }
+  reading = if @reading_from(rest) is some(mistyped) {
+    Reading { ..mistyped, rate, amplitude }
   } else {
-    if @round.readings.get(rest.position) is some(previous) {
-      @round.replaced.get_or_insert(rest.position, []).push(previous)
-    }
-
-    @round.readings[rest.position] = Reading {
+    Reading {
       rate,
       amplitude,
       laid_at: rest.since,
@@ -157,19 +215,20 @@ pub fn Job.record(edit self, rest: Rest, rate: Rate, amplitude: Amplitude, now: 
     }
   }
 
+  @round.plot(rest.kind, rest.position, reading)
   @stage = :timed(rest)
 }
 
 // The reading that this rest has already given, if it has been reopened.
 pub fn Job.reading_from(self, rest: Rest) -> Reading? {
-  reading = try @round.readings.get(rest.position)
+  reading = try @round.newest(rest.kind).get(rest.position)
   if reading.laid_at == rest.since { reading } else { none }
 }
 
 // Lets the latest reading be typed again, so long as it counts and the watch hasn't been moved.
 pub fn Job.reopen(edit self) {
   claim @stage
-    == if old @stage is :timed(rest) and is_timed(@round, :full_wind, rest.position) {
+    == if old @stage is :timed(rest) and is_timed(@round, rest.kind, rest.position) {
       :resting(rest)
     } else {
       old @stage
@@ -177,7 +236,7 @@ pub fn Job.reopen(edit self) {
 
   claim identical(self, Job { ..old self, stage: @stage })
 
-  if @stage is :timed(rest) and @round.counted(:full_wind).has(rest.position) {
+  if @stage is :timed(rest) and @round.counted(rest.kind).has(rest.position) {
     @stage = :resting(rest)
   }
 }
@@ -188,6 +247,7 @@ pub fn Job.adjust(edit self, adjustment: Adjustment) {
 
   // Neither a reading nor a countdown from before the adjustment can count after it.
   claim @round.readings.is_empty() and @round.replaced.is_empty()
+  claim @round.next_day_readings.is_empty() and @round.next_day_replaced.is_empty()
   claim @stage == :in_hand and @wound_at is none
 
   fresh = Round { opened_by: adjustment, limits: @round.limits }
@@ -207,7 +267,7 @@ pub fn Job.set_limits(edit self, limits: Limits) {
   }
 
   @round.limits = limits
-  if @stage is :resting(rest) and @rest_in_hand() is none {
+  if @stage is :resting(rest) and not @can_use(rest) {
     @stage = if @reading_from(rest) is none { :in_hand } else { :timed(rest) }
   }
 }

@@ -30,7 +30,7 @@ test "a watch has to be wound before it's laid down" {
 test "a reading is accepted the moment that the settling time runs out, and only once" {
   var job = resting_job()
   expect job.record(dial_up, 40, 270, at(29_999ms)) fails :not_settled
-  expect job.record(dial_up, 40, 270, at(-1h)) fails :not_settled
+  expect job.record(dial_up, 40, 270, at(-1h)) fails :out_of_hours
   job.record(dial_up, 40, 270, at(30s))
   expect job.record(dial_up, 50, 270, at(31s)) fails :moved
   expect job.round.readings.get(:dial_up)?.rate == 40
@@ -102,4 +102,62 @@ test "a saved job loads, unless a reading in it was taken too soon" {
   saved = json.encode(job)
   expect json.try_decode<Job>(saved) == job
   expect json.try_decode<Job>(saved.replace("00:00:30", "00:00:29")) is none
+}
+
+// Its check is on, and it was wound at 2 h and timed well.
+fn checked_job() -> Job {
+  var job = Job(Limits { ..limits.everyday, checks_next_day: true })
+  time_well(edit job, limits.everyday.positions)
+  job
+}
+
+fn lay_dial_up(edit job: Job, since_winding: Duration) -> Rest {
+  job.lay(:dial_up, at(2h + since_winding))
+  job.rest_in_hand(at(2h + since_winding)) else panic("its countdown should have begun")
+}
+
+test "a watch is laid down only if it can settle within a kind's hours" {
+  var job = checked_job()
+  for run in [0s, 2h - 30s] { expect lay_dial_up(edit job, run).kind == :full_wind }
+  for run in [24h, 28h - 30s] { expect lay_dial_up(edit job, run).kind == :next_day }
+  for run in [-1us, 2h - 30s + 1us, 10h, 24h - 1us, 28h - 30s + 1us, 48h, 1_000_000h] {
+    expect lay_dial_up(edit job, run) fails :out_of_hours
+  }
+}
+
+test "a reading is plotted up to the very end of its hours, and corrected at any hour" {
+  var job = checked_job()
+  end = each(2h, 28h)
+  rest = lay_dial_up(edit job, end - 1m)
+  expect job.record(rest, 400, 270, at(2h + end + 1us)) fails :out_of_hours
+  job.record(rest, 400, 270, at(2h + end))
+  job.reopen()
+  job.record(rest, 40, 270, at(2h + each(-1h, 1h, 25h, 99h)))
+  expect job.round.newest(rest.kind).get(:dial_up)?.rate == 40
+  expect job.round.replaced.is_empty() == (rest.kind is :next_day)
+  expect job.round.next_day_replaced.is_empty() and json.try_decode<Job>(json.encode(job)) == job
+}
+
+test "a watch that's left lying since it was wound gives no next-day reading" {
+  var job = checked_job()
+  rest = lay_dial_up(edit job, 1h)
+  expect job.record(rest, 20, 205, at(27h)) fails :out_of_hours
+  expect job.record(Rest { ..rest, kind: :next_day }, 20, 205, at(27h)) fails :moved
+}
+
+test "a next-day countdown ends for good once new limits rule its reading out" {
+  var job = checked_job()
+  rest = lay_dial_up(edit job, 24h)
+  was = job.round.limits
+  job.set_limits(
+    each(
+      Limits { ..was, checks_next_day: false },
+      Limits { ..was, min_amplitude: 271 },
+      Limits { ..was, positions: Position.all },
+      Limits { ..was, positions: [:crown_up] },
+    )
+  )
+
+  job.set_limits(was)
+  expect job.record(rest, 20, 205, at(27h)) fails :moved
 }

@@ -50,6 +50,17 @@ pub fn Round.replaced_in(self, kind: Kind, position: Position) -> List<Reading> 
   }
 }
 
+// A reading replaces its position's newest of the same kind, unless it's a correction of that one.
+pub fn Round.plot(edit self, kind: Kind, position: Position, reading: Reading) {
+  edit newest = if kind is :full_wind { @readings } else { @next_day_readings }
+  edit replaced = if kind is :full_wind { @replaced } else { @next_day_replaced }
+  if newest.get(position) is some(previous) and previous.laid_at != reading.laid_at {
+    replaced.get_or_insert(position, []).push(previous)
+  }
+
+  newest[position] = reading
+}
+
 pub spec fn waited_enough(round: Round, reading: Reading) -> Bool {
   reading.taken_at.micros() - reading.laid_at.micros() >= round.limits.settling_seconds * 1_000_000
 }

@@ -1,6 +1,7 @@
 // One watch, and all that can be done to it.
 import json { Json }
 import ./job { Job, Rest }
+import ./kinds { Kind, is_in_hours }
 import ./limits { Limits }
 import ./positions { Position }
 import ./practice { Lever, Practice }
@@ -37,6 +38,7 @@ pub Watch is Json
 spec fn starts_fresh_round(was: Job, job: Job) -> Bool {
   identical(job.earlier, was.earlier + [was.round])
     and job.round.readings.is_empty()
+    and job.round.next_day_readings.is_empty()
     and job.stage is :in_hand
     and job.wound_at is none
 }
@@ -52,10 +54,8 @@ pub spec fn keeps_history(was: Watch, watch: Watch) -> Bool {
     and (stays_in_round(was.job, watch.job) or starts_fresh_round(was.job, watch.job))
 }
 
-spec fn has_settled(job: Job, position: Position, now: Moment) -> Bool {
-  job.stage is :resting(rest)
-    and rest.position == position
-    and now.micros() - rest.since.micros() >= job.round.limits.settling_seconds * 1_000_000
+spec fn has_settled(job: Job, since: Moment, now: Moment) -> Bool {
+  now.micros() - since.micros() >= job.round.limits.settling_seconds * 1_000_000
 }
 
 pub fn Watch.new(id: Int, name: Str, limits: Limits, practice: Practice?) -> Watch {
@@ -69,8 +69,9 @@ pub fn Watch.with_id(self, id: Int) -> Watch { Watch { ..self, id } }
 pub fn Watch.perform(edit self, deed: Deed, now: Moment) {
   claim if fails { identical(self, old self) }
   claim succeeds == match deed {
-    :lay(_) => old @job.wound_at is not none
-    :record(rest, _, _) => (old @job).awaits(rest) and has_settled(old @job, rest.position, now)
+    :lay(_) => any kind: Kind { (old @job).could_time(kind, now) }
+    :record(rest, _, _) => (old @job).awaits(rest, now)
+      and (has_settled(old @job, rest.since, now) or (old @job).has_plotted(rest))
     else => true
   }
 
@@ -78,13 +79,16 @@ pub fn Watch.perform(edit self, deed: Deed, now: Moment) {
   claim if succeeds {
     match deed {
       :wind => @job.wound_at == now and @job.stage is :in_hand
-      :lay(position) => @job.stage == :resting(Rest { position, since: now })
+      :lay(position) => @job.stage is :resting(rest)
+        and (rest.position, rest.since) == (position, now)
+        and @job.could_time(rest.kind, now)
       :pick_up => @job.stage is :in_hand
-      :record(rest, rate, amplitude) => @job.round.readings.get(rest.position) is some(reading)
+      :record(rest, rate, amplitude) => @job.round.newest(rest.kind).get(rest.position)
+          is some(reading)
         and (reading.rate, reading.amplitude) == (rate, amplitude)
         and (reading.taken_at == now or (old @job).has_plotted(rest))
       :reopen => if @job.stage is :timed(rest) {
-        not is_timed(@job.round, :full_wind, rest.position)
+        not is_timed(@job.round, rest.kind, rest.position)
       }
       :adjust(work, note) => starts_fresh_round(old @job, @job)
         and @job.round.opened_by == Adjustment { work, note, made_at: now }
@@ -109,14 +113,28 @@ pub fn Watch.perform(edit self, deed: Deed, now: Moment) {
     stays_in_round(old @job, @job) and (deed is :wind or @job.wound_at == old @job.wound_at)
   }
 
-  // Whatever the deed, no countdown is backdated, and no number gets into a round too soon.
+  // Whatever the deed, no countdown is backdated.
   claim if @job.stage is :resting(rest) | :timed(rest) {
     rest.since == now or old @job.stage == :resting(rest) or old @job.stage == :timed(rest)
   }
 
-  claim every position, reading in @job.round.readings {
-    (old @job).round.readings.get(position) == reading
-      or (deed is :record(_, _, _) and has_settled(old @job, position, now))
+  // Nor does a reading get into a round before it has settled, or outside its kind's hours. So a
+  // watch that has run down never overwrites what it read at full wind.
+  claim every kind: Kind {
+    every position, reading in @job.round.newest(kind) {
+      if (old @job).round.newest(kind).get(position) != reading {
+        deed is :record(rest, _, _)
+          and old @job.stage == :resting(rest)
+          and rest == Rest { position, since: reading.laid_at, kind }
+          and if (old @job).has_plotted(rest) {
+            is_timed(old @job.round, kind, position)
+          } else {
+            has_settled(old @job, rest.since, now)
+              and is_in_hours(kind, @job.wound_at, rest.since.micros())
+              and is_in_hours(kind, @job.wound_at, now.micros())
+          }
+      }
+    }
   }
 
   // A plotted reading's numbers can be typed again only by Fix a typo, or if the clock were to give

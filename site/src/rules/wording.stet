@@ -4,6 +4,7 @@ import ./positions { Position }
 import ./round { Round }
 import ./units { signed, unsigned }
 import ./verdict { Slide, Verdict, judge }
+import ./waiting { Wait }
 
 pub const short_mark = "needs to settle longer"
 
@@ -20,7 +21,7 @@ pub fn headline(round: Round) -> Text {
 pub fn reasons(round: Round) -> List<Text> {
   match judge(round) {
     :unfinished if round.readings.is_empty() => ["Each rate will land here as a colored dot."]
-    :unfinished => ["Still to time: {names(round.missing(:full_wind))}."]
+    :unfinished => [still_to_time(round, :full_wind)]
     :inspect(faults) => {
       var found = List<Text>()
       if faults.is_too_wide { found.push(why_too_wide(round)) }
@@ -50,6 +51,23 @@ pub table tone(verdict: Verdict) -> Literal {
   :inspect(_)  => "danger"
   :regulate(_) => "warning"
   :pass        => "success"
+}
+
+pub table wait_title(wait: Wait) -> Str {
+  :running_down(_) => "Running down"
+  :due             => "Check due"
+  :missed          => "Check missed"
+}
+
+pub table wait_tone(wait: Wait) -> Literal {
+  :running_down(_) => "neutral"
+  :due             => "primary"
+  :missed          => "warning"
+}
+
+pub fn still_to_time(round: Round, kind: Kind) -> Text {
+  when = if kind is :next_day { " for the next-day check" } else { "" }
+  "Still to time{when}: {names(round.missing(kind))}."
 }
 
 fn names(positions: [Position]) -> Text {

@@ -3,26 +3,33 @@ import tab
 import ../bench
 import ../rules/watch { Watch }
 import ../chime
+import ../rules/job { Rest }
 import ../rules/positions { Position }
 import ../rules/step { next_step }
 import ./conclusion { Conclusion }
 import ./picture { Picture }
 import ./position_strip { PositionStrip }
-import ./timing_steps { LastReading, Place, Settle, Wind, Winding }
+import ./timing_steps { LastReading, Place, RunDown, Settle, Wind, Winding }
 
 // Browsers blur their clocks, so two of them can differ by a little with neither having been set.
 const clock_blur = 500ms
 
-pub view Guide(watch: Watch, on.adjust) {
+pub view Guide(watch: Watch, now: Moment, on.adjust) {
   var picked: Position? = none
-  var now = Clock.now()
+  var ticked_at = Clock.now()
 
-  live step = next_step(watch.job, @picked)
+  live step = next_step(watch.job, @picked, now)
 
-  // `now` can be a moment older than a countdown that has just begun.
+  live follows_pick = match @step {
+    :place(_, position) => @picked == position
+    :wind(_) => @step != next_step(watch.job, none, now)
+    else => false
+  }
+
+  // `ticked_at` can be a moment older than a countdown that has just begun.
   live whole_wait = watch.job.settling_time()
   live time_left = match @step {
-    :settle(rest) => min(watch.job.time_left(rest, @now), @whole_wait)
+    :settle(rest) => min(watch.job.time_left(rest, @ticked_at), @whole_wait)
     else => @whole_wait
   }
 
@@ -30,31 +37,43 @@ pub view Guide(watch: Watch, on.adjust) {
     restart on @step, tab.visible
 
     :settle(rest) = @step else return
-    @now = Clock.now()
+    if watch.job.reading_from(rest) is not none { return }
+    @ticked_at = Clock.now()
     loop {
       // If the clock is set back, the countdown would otherwise stall until it had caught up.
-      if @now < rest.since { lay(rest.position) }
-      waited = @now - rest.since
+      if @ticked_at < rest.since { start_over(rest) }
+      waited = @ticked_at - rest.since
       tick_start = Clock.monotonic()
       await sleep(waited.round_down(1s) + 1s - waited)
-      expected = @now + (Clock.monotonic() - tick_start)
-      @now = Clock.now()
+      expected = @ticked_at + (Clock.monotonic() - tick_start)
+      @ticked_at = Clock.now()
 
       // If it's set forward, the countdown would end too soon. A device that has slept shows the
       // same leap, though that time has really passed, so a hidden page trusts the clock.
-      has_leapt = tab.visible and @now - expected > clock_blur
-      if has_leapt and waited < @whole_wait { lay(rest.position) }
+      has_leapt = tab.visible and @ticked_at - expected > clock_blur
+      if has_leapt and waited < @whole_wait { start_over(rest) }
     }
   }
 
-  fn wind() { bench.perform(watch.id, :wind) }
+  fn wind() {
+    // A position that she picked for the next day mustn't be timed at full wind instead.
+    if @step.is_for_next_day() { @picked = none }
+    bench.perform(watch.id, :wind)
+  }
 
   fn lay(position: Position) {
-    @picked = none
     chime.prepare()
 
-    // It's refused only if another tab has begun a new round, which this one then shows.
-    bench.perform(watch.id, :lay(position))
+    // It's refused only if the hours have just run out, or another tab has changed the watch. The
+    // guide then shows that.
+    if bench.perform(watch.id, :lay(position)) is none { @picked = none }
+  }
+
+  // If it's too late for a new countdown, the old one still has to end.
+  fn start_over(rest: Rest) {
+    if watch.job.kind_to_time(Clock.now()) == rest.kind { return lay(rest.position) }
+    bench.perform(watch.id, :pick_up)
+    @picked = rest.position
   }
 
   fn pick(position: Position) {
@@ -64,22 +83,29 @@ pub view Guide(watch: Watch, on.adjust) {
   }
 
   <section class="panel guide screen-only" aria-label="Guide">
-    <PositionStrip job={watch.job} current={@step.position()} on.pick={pick(value)}/>
+    <PositionStrip
+      job={watch.job}
+      kind={watch.job.kind_to_time(now) else :full_wind}
+      current={@step.position()}
+      on.pick={pick(value)}
+    />
     <Picture watch={watch} step={@step} time_left={@time_left}/>
     <div class="step" tabindex="-1">
+      if @step.is_for_next_day() { <span class="badge primary">"Next-day check"</span> }
       match @step {
-        :wind => <Wind job={watch.job} on.done={wind()}/>
-        :place(position) => <Place key={position} position={position} on.done={lay(position)}/>
+        :wind(need) => <Wind key={need} job={watch.job} need={need} on.done={wind()}/>
+        :place(_, position) => <Place key={position} position={position} on.done={lay(position)}/>
         :settle(rest) => <Settle
           key={rest.since.ms()}
           watch={watch}
           rest={rest}
           time_left={@time_left}
-          on.restart={lay(rest.position)}
+          on.restart={start_over(rest)}
         />
+        :run_down(due) => <RunDown due={due}/>
         :conclude(verdict) => <Conclusion verdict={verdict} on.adjust={on.adjust()}/>
       }
-      if @step is :place(position) and @picked == position {
+      if @follows_pick {
         <button class="link" on.click={@picked = none}>"Never mind"</button>
       }
     </div>

@@ -12,6 +12,7 @@ figcaption { margin-top: 0.4rem; font: italic 1.15rem var(--font-heading); text-
 
 .watches { padding-block: 0.4rem }
 .watches a { font-weight: 600; overflow-wrap: anywhere }
+.wait { display: grid; justify-items: end; gap: 0.15rem; max-width: 45%; text-align: end }
 
 @media (width < 48rem) {
   .hero { grid-template-columns: 1fr }

@@ -1,14 +1,19 @@
 // The first screen.
 import icons { Icon }
+import locale
 import router
 import widgets/dialog
 import ../bench
+import ../rules/job { Job }
 import ../rules/positions { Position }
 import ../rules/practice { Lesson }
 import ../rules/verdict { judge }
+import ../rules/waiting { is_waiting, wait_at }
 import ../rules/watch { Details, Watch }
+import ../rules/wording
 import ./advice { VerdictBadge }
 import ./damage_notice { DamageNotice }
+import ./hours { hours_since }
 import ./lesson_card { LessonCard }
 import ./limits_dialog { LimitsDialog }
 import ./watch_drawing { WatchDrawing }
@@ -98,11 +103,27 @@ view WatchRow(watch: Watch) {
     <div>
       <a href="?watch={watch.id}">{watch.name}</a><small>"Round {watch.job.round_number()}"</small>
     </div>
-    <VerdictBadge verdict={judge(watch.job.round)}/>
+    if is_waiting(watch.job) {
+      <WaitBadge job={watch.job}/>
+    } else {
+      <VerdictBadge verdict={judge(watch.job.round)}/>
+    }
     <button class="ghost icon" aria-label="Remove {watch.name}" on.click={ask_to_remove()}>
       <Icon name={icons.trash_2}/>
     </button>
   </li>
+}
+
+view WaitBadge(job: Job) {
+  live hours = hours_since(job.wound_at)
+  live found = wait_at(job, @hours.now)
+
+  wait = @found else return
+
+  <span class="wait">
+    <span class="badge {wording.wait_tone(wait)}">{wording.wait_title(wait)}</span>
+    if wait is :running_down(due) { " " <small>"Due {locale.date_time(due)}"</small> }
+  </span>
 }
 
 // It goes through the positions once, and then keeps still.

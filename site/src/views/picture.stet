@@ -9,6 +9,7 @@ import ./watch_sides { Mood }
 fn mood_for(step: Step, time_left: Duration) -> Mood {
   match step {
     :settle(_) if time_left > 0s => :asleep
+    :run_down(_) => :asleep
     :conclude(:pass) => :delighted
     :conclude(:inspect(_)) => :worried
     else => :awake
@@ -24,7 +25,7 @@ pub view Picture(watch: Watch, step: Step, time_left: Duration) {
         position={step.position() else :crown_right}
         mood={mood_for(step, time_left)}
         settled={1.0 - time_left.float_seconds() / watch.job.settling_time().float_seconds()}
-        is_winding={step is :wind}
+        is_winding={step is :wind(_)}
       />
     }
     if watch.practice is some(practice) and step is :settle(rest) {

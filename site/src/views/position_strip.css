@@ -2,7 +2,7 @@
 
 button {
   display: grid;
-  grid-row: span 3;
+  grid-row: span 4;
   grid-template-rows: subgrid;
   justify-content: center;
   align-items: start;
@@ -17,6 +17,8 @@ button {
 
 span { font-size: 0.78rem }
 small { color: var(--muted-foreground); font-size: 0.7rem; line-height: 1.1 }
+.next-day { display: grid; grid-row: 4 }
+.next-day span { color: var(--muted-foreground); font-size: 0.7rem }
 b { font-variant-numeric: tabular-nums }
 .timed, button:enabled:hover { background: color-mix(in oklab, var(--hue) 15%, var(--card)) }
 button[aria-current] { border-color: var(--hue) }

@@ -1,5 +1,6 @@
 // What a repairer does on the page, for the page tests to share.
 import test_tabs { BrowserTab, css, open_blank_tab, role, wait }
+import time
 
 // Sound would move a test to Chromium, where waiting out the countdowns is far slower.
 pub fn open_quiet_tab(browser: Str = "tab") -> BrowserTab {
@@ -69,3 +70,29 @@ pub fn switch_check(tab: BrowserTab) {
 }
 
 pub fn advice(tab: BrowserTab) -> List<Text> { tab.texts(css(".advice > *")) }
+
+pub fn step(tab: BrowserTab) -> Text { tab.texts(css(".step h2"))[0] }
+
+// Leaves the watch until this long after its last winding. A hidden page has far fewer timers to
+// run, so it shows only for the last few seconds.
+pub fn leave_until(tab: BrowserTab, since_winding: Duration) {
+  saved = tab.stored(:unsent, "regulating-a-watch") else panic("nothing is saved")
+  rest = saved.cut_text(`"wound_at":"`).1 else panic("it hasn't been wound")
+  end = (time.parse(rest.cut('"').0) else panic("that's no time")) + since_winding
+  tab.hide()
+  wait(end - 3s - Clock.now())
+  tab.show()
+  wait(3s)
+}
+
+// Its check is on, at 190° and 10.0 s/day, and it has been timed at full wind.
+pub fn open_checked_watch(after: Duration = 31s) -> BrowserTab {
+  tab = open_new_watch()
+  switch_check(tab)
+  time_round(tab, ["1", "2", "3", "4", "5"], after: after)
+  tab
+}
+
+pub fn time_next_day(tab: BrowserTab, rates: [Str]) {
+  for rate in rates { time_position(tab, rate, "205") }
+}

@@ -9,6 +9,7 @@ import ./adjustment_dialog { AdjustmentDialog }
 import ./advice { Advice }
 import ./chart { Chart }
 import ./guide { Guide }
+import ./hours { hours_since }
 import ./limits_dialog { LimitsDialog }
 import ./logbook { Logbook }
 import ./practice_dialog { PracticeDialog }
@@ -16,12 +17,19 @@ import ./practice_dialog { PracticeDialog }
 pub view Workbench(watch: Watch) {
   var is_adjusting = false
 
+  live hours = hours_since(watch.job.wound_at)
+
   <main>
     <Heading watch={watch} on.adjust={@is_adjusting = true}/>
     <div class="halves">
-      <Guide key={watch.job.round_number()} watch={watch} on.adjust={@is_adjusting = true}/>
+      <Guide
+        key={watch.job.round_number()}
+        watch={watch}
+        now={@hours.now}
+        on.adjust={@is_adjusting = true}
+      />
       <section class="panel stack" aria-label="Results">
-        <Advice job={watch.job}/>
+        <Advice job={watch.job} now={@hours.now}/>
         <Chart job={watch.job}/>
       </section>
     </div>

@@ -1,0 +1,67 @@
+import test_tabs { css, role, wait }
+import ./steps {
+  advice, lay, leave_until, open_checked_watch, open_new_watch, plot, step, switch_check,
+  time_next_day, time_position, time_round, wind,
+}
+
+with test_tabs
+
+test "a full-wind reading is plotted within 2 hours, or after another winding" {
+  tab = open_new_watch()
+  time_round(tab, ["1", "2", "3", "4"])
+  leave_until(tab, 119m)
+  if each(false, true) {
+    lay(tab)
+    wait(59s)
+    expect tab.is_visible("Plot it")
+    wait(1s)
+    expect step(tab) == "Wind it again" and not tab.is_visible("Plot it")
+    expect advice(tab)[1] == "4 of 5 timed"
+    wind(tab)
+  }
+
+  time_position(tab, "5")
+  expect advice(tab)[1] == "It passes!"
+}
+
+test "a bump ends the countdown even if there's no time for another" {
+  tab = open_new_watch()
+  wind(tab)
+  leave_until(tab, 119m)
+  lay(tab)
+  wait(31s)
+  tab.click("Bumped it? Restart the countdown")
+  expect step(tab) == "Wind it again"
+}
+
+test "no check falls due for a watch that needs a nudge" {
+  tab = open_new_watch()
+  switch_check(tab)
+  time_round(tab, ["21", "22", "23", "24", "25"])
+  leave_until(tab, 24h)
+  expect advice(tab)[1] == "Slow it by 20.5 s/day" and step(tab) == "Nudge the regulator slower"
+  for name in ["Time dial up again", "Never mind", "Time dial up again"] { tab.click(name) }
+  expect step(tab) == "Wind it again"
+  wind(tab)
+  expect step(tab) == "Lay it dial up"
+}
+
+test "the guide lets it run for a day, and then goes through the positions again" {
+  tab = open_checked_watch()
+  expect step(tab) == "Let it run, without winding" and not tab.is_visible("Next-day check")
+  expect tab.has_text(css(".step"), "Mar 2, 2027, 9:00 AM")
+  tab.click("Time dial up again")
+  expect step(tab) == "Lay it dial up"
+  leave_until(tab, 10h)
+  expect step(tab) == "Wind it again"
+  tab.click("Never mind")
+  leave_until(tab, 24h)
+  for name in ["dial up", "dial down", "crown down", "crown left", "crown up"] {
+    expect step(tab) == "Lay it {name}" and tab.is_visible(role(:img, "A watch lying {name}"))
+    expect tab.is_visible("Next-day check")
+    time_next_day(tab, ["0"])
+  }
+
+  expect step(tab) == "Put the tweezers down"
+  expect tab.texts(css(".last-reading")) == ["Crown up read 0.0 s/day at 205° the next day."]
+}
