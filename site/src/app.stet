@@ -38,6 +38,11 @@ claim never uses Job.new except [Bench.add]
 claim before Bench.remove(_, _) { dialog.confirm returned true }
 claim before Bench.discard(_, _) { dialog.confirm returned true }
 
+// It takes a yes, too, to wind a watch that's running down or due.
+claim before Watch.perform(_, deed, _) {
+  if deed is :wind_anyway { dialog.confirm returned true }
+}
+
 // Every time that a job notes is the clock's.
 claim never uses Watch.perform except [bench.perform]
 claim before Job.wind(_, now) { Clock.now returned now }

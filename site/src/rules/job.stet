@@ -15,7 +15,7 @@ pub Rest is Json { omits_defaults = true }
 pub type Stage = in_hand | resting(Rest) | timed(Rest)
 pub Stage is Json
 
-pub type Refusal = not_wound | not_settled | moved | out_of_hours
+pub type Refusal = not_wound | not_settled | moved | out_of_hours | loses_wait
 
 // Other files can read these fields, but can change them only by the steps below.
 pub type Job {

@@ -28,7 +28,7 @@ test "whatever she has done, the save loads as it was" (moves: List<Move>) {
   for move in moves {
     match move {
       :time(position) => if bench.watches[1].job.round.includes(:full_wind, position) {
-        bench.perform(2, :wind, now)
+        bench.perform(2, :wind_anyway, now)
         bench.perform(2, :lay(position), now)
         bench.perform(2, :record(Rest { position, since: now }, 40, 270), now + 1h)
       }

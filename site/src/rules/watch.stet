@@ -1,18 +1,20 @@
 // One watch, and all that can be done to it.
 import json { Json }
-import ./job { Job, Rest }
+import ./job { Job, Refusal, Rest }
 import ./kinds { Kind, is_in_hours }
 import ./limits { Limits }
 import ./positions { Position }
 import ./practice { Lever, Practice }
 import ./round { Adjustment, Work, is_timed, keeps_readings }
 import ./units { Amplitude, Rate }
+import ./waiting { wait_at }
 
 pub data Details { name: Text, limits: Limits }
 
 // What a view may ask for. None holds a job or the present time, so a view can't supply its own.
 pub type Deed =
   | wind
+  | wind_anyway
   | lay(Position)
   | pick_up
   | record(rest: Rest, rate: Rate, amplitude: Amplitude)
@@ -58,6 +60,10 @@ spec fn has_settled(job: Job, since: Moment, now: Moment) -> Bool {
   now.micros() - since.micros() >= job.round.limits.settling_seconds * 1_000_000
 }
 
+spec fn has_wait_to_lose(job: Job, now: Moment) -> Bool {
+  wait_at(job, now) is some(wait) and wait is not :missed
+}
+
 pub fn Watch.new(id: Int, name: Str, limits: Limits, practice: Practice?) -> Watch {
   claim result.id == id and result.job == Job(limits) and result.practice == practice
 
@@ -69,6 +75,7 @@ pub fn Watch.with_id(self, id: Int) -> Watch { Watch { ..self, id } }
 pub fn Watch.perform(edit self, deed: Deed, now: Moment) {
   claim if fails { identical(self, old self) }
   claim succeeds == match deed {
+    :wind => not has_wait_to_lose(old @job, now)
     :lay(_) => any kind: Kind { (old @job).could_time(kind, now) }
     :record(rest, _, _) => (old @job).awaits(rest, now)
       and (has_settled(old @job, rest.since, now) or (old @job).has_plotted(rest))
@@ -78,7 +85,7 @@ pub fn Watch.perform(edit self, deed: Deed, now: Moment) {
   // Each deed does what it says, and any time that it notes is `now`.
   claim if succeeds {
     match deed {
-      :wind => @job.wound_at == now and @job.stage is :in_hand
+      :wind | :wind_anyway => @job.wound_at == now and @job.stage is :in_hand
       :lay(position) => @job.stage is :resting(rest)
         and (rest.position, rest.since) == (position, now)
         and @job.could_time(rest.kind, now)
@@ -110,7 +117,8 @@ pub fn Watch.perform(edit self, deed: Deed, now: Moment) {
   }
 
   claim if deed is not :adjust(_, _) | :adjust_practice(_, _) {
-    stays_in_round(old @job, @job) and (deed is :wind or @job.wound_at == old @job.wound_at)
+    stays_in_round(old @job, @job)
+      and (deed is :wind | :wind_anyway or @job.wound_at == old @job.wound_at)
   }
 
   // Whatever the deed, no countdown is backdated.
@@ -144,7 +152,8 @@ pub fn Watch.perform(edit self, deed: Deed, now: Moment) {
   }
 
   match deed {
-    :wind => @job.wind(now)
+    :wind if wait_at(@job, now) is some(:running_down(_) | :due) => fail Refusal.loses_wait
+    :wind | :wind_anyway => @job.wind(now)
     :lay(position) => @job.lay(position, now)
     :pick_up => @job.pick_up()
     :record(rest, rate, amplitude) => @job.record(rest, rate, amplitude, now)

@@ -1,5 +1,6 @@
 // Shows how the watch should lie, and the one thing to do next.
 import tab
+import widgets/dialog
 import ../bench
 import ../rules/watch { Watch }
 import ../chime
@@ -55,10 +56,19 @@ pub view Guide(watch: Watch, now: Moment, on.adjust) {
     }
   }
 
-  fn wind() {
+  action wind() {
+    skip if running
+
     // A position that she picked for the next day mustn't be timed at full wind instead.
     if @step.is_for_next_day() { @picked = none }
-    bench.perform(watch.id, :wind)
+    if bench.perform(watch.id, :wind) != :loses_wait { return }
+    is_sure = await dialog.confirm(
+      "Record a winding?",
+      detail: "The 24 hours until its next-day check will start over. Your readings all stay.",
+      accept: "Yes, I’ve wound it",
+      decline: "No, keep waiting",
+    )
+    if is_sure { bench.perform(watch.id, :wind_anyway) } else { @picked = none }
   }
 
   fn lay(position: Position) {

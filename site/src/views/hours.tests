@@ -1,6 +1,6 @@
 import test_tabs { css, role, wait }
 import ./steps {
-  advice, lay, leave_until, open_checked_watch, open_new_watch, plot, step, switch_check,
+  adjust, advice, lay, leave_until, open_checked_watch, open_new_watch, plot, step, switch_check,
   time_next_day, time_position, time_round, wind,
 }
 
@@ -64,4 +64,40 @@ test "the guide lets it run for a day, and then goes through the positions again
 
   expect step(tab) == "Put the tweezers down"
   expect tab.texts(css(".last-reading")) == ["Crown up read 0.0 s/day at 205° the next day."]
+}
+
+test "a winding that would lose the wait takes a yes" {
+  set_time_limit(120s)
+  tab = open_checked_watch()
+  leave_until(tab, 10h)
+  for name in ["I’ve wound it again", "No, keep waiting"] { tab.click(name) }
+  expect tab.has_text(css(".advice"), "due on Mar 2, 2027, 9:00 AM")
+  for name in ["I’ve wound it again", "Yes, I’ve wound it"] { tab.click(name) }
+  expect tab.has_text(css(".advice"), "due on Mar 2, 2027, 7:00 PM")
+  leave_until(tab, 14h)
+  expect advice(tab)[1] == "Running down" and tab.count(css(".dot")) == 5
+  leave_until(tab, 24h)
+  for name in ["I’ve wound it again", "No, keep waiting"] { tab.click(name) }
+  expect advice(tab)[1] == "Check due"
+  adjust(tab)
+  expect tab.texts(css(".logbook .badge")) == ["Unfinished", "Unfinished"]
+  expect step(tab) == "Top it up for round 2"
+}
+
+test "a tab that missed the check being switched on still asks before a winding" {
+  tab = open_checked_watch()
+  checked = tab.stored(:unsent, "regulating-a-watch")
+  switch_check(tab)
+  tab.store(:unsent, "regulating-a-watch", checked, is_heard: false)
+  for name in ["I’ve wound it again", "No, keep waiting"] { tab.click(name) }
+  expect advice(tab)[1] == "Running down" and tab.stored(:unsent, "regulating-a-watch") == checked
+}
+
+test "being asked about a winding loses nothing that couldn't be saved" {
+  tab = open_new_watch()
+  tab.set_storage_full(true)
+  switch_check(tab)
+  time_round(tab, ["1"; 5])
+  for name in ["I’ve wound it again", "No, keep waiting"] { tab.click(name) }
+  expect advice(tab)[1] == "Running down"
 }

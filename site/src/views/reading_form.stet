@@ -12,9 +12,9 @@ table Field | hint: Str {
 }
 
 table explain(refusal: Refusal) -> Str {
-  :not_settled         => "That wasn’t recorded, because the watch hasn’t settled yet."
-  :out_of_hours        => "That wasn’t recorded, because the hours for this reading have run out."
-  :moved or :not_wound => "That wasn’t recorded, because this watch has moved on in another tab."
+  :not_settled  => "That wasn’t recorded, because the watch hasn’t settled yet."
+  :out_of_hours => "That wasn’t recorded, because the hours for this reading have run out."
+  else          => "That wasn’t recorded, because this watch has moved on in another tab."
 }
 
 pub view ReadingForm(watch: Watch, rest: Rest) {
