@@ -1,5 +1,6 @@
 // Puts a round's verdict into words.
 import ./kinds { Kind }
+import ./limits { Limits }
 import ./positions { Position }
 import ./round { Round }
 import ./units { signed, unsigned }
@@ -7,6 +8,14 @@ import ./verdict { Slide, Verdict, judge }
 import ./waiting { Wait }
 
 pub const short_mark = "needs to settle longer"
+
+pub fn check_limits(limits: Limits) -> List<Text> {
+  if not limits.checks_next_day { return [] }
+  [
+    "next day at least {limits.min_next_day_amplitude}°",
+    "drift up to {unsigned(limits.max_drift)} s/day",
+  ]
+}
 
 pub fn headline(round: Round) -> Text {
   match judge(round) {

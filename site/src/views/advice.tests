@@ -157,6 +157,7 @@ test "a missed check keeps its readings, and asks for the rest a day after the n
   expect advice(tab)[1] == "Check missed" and step(tab) == "Wind it, and wait another day"
   tab.click("Fix a typo")
   plot(tab, "2.5", "205")
+  expect tab.texts(css(".logbook .drift")) == ["drift −1.0", "drift −1.0", "drift −0.5"]
   wind(tab)
   expect advice(tab)[1] == "Running down" and step(tab) == "Let it run, without winding"
   expect tab.texts(css(".strip button > b")) == ["+1.0", "+2.0", "+3.0", "+4.0", "+5.0"]

@@ -50,7 +50,7 @@ view PositionLine(scale: Scale, round: Round, position: Position, shift: Tenths)
       }
     </Track>
     if found is some(reading) {
-      <Figures round={round} reading={reading}/>
+      <Figures round={round} kind={:full_wind} reading={reading}/>
     }
   </div>
 }

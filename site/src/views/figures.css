@@ -1,4 +1,5 @@
 .beyond { color: var(--destructive); text-decoration: underline dotted; text-underline-offset: 0.25em }
+.drift { color: var(--muted-foreground); font-size: 0.875em }
 
 .uncounted { color: var(--muted-foreground) }
 .uncounted:not(:last-child) { margin-bottom: 0.4rem }

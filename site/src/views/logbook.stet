@@ -4,15 +4,28 @@ import icons { Icon }
 import locale
 import extra/data_table { Column, Query, column }
 import ../rules/job { Job }
+import ../rules/kinds { Kind }
 import ../rules/limits { Limits }
 import ../rules/positions { Position }
 import ../rules/round { Round }
 import ../rules/verdict { judge }
+import ../rules/wording { check_limits, short_mark }
 import ./advice { VerdictBadge }
-import ./figures { Figures, ReplacedFigures, ShortFigures }
+import ./figures { Drift, Figures, ReplacedFigures, UncountedFigures }
 
-data Entry { number: Int }
+data Entry { number: Int, kind: Kind }
 pub Entry is fields.Fields
+
+fn entries_for(rounds: [Round]) -> List<Entry> {
+  var entries = List<Entry>()
+  for index, round in rounds {
+    number = index + 1
+    entries.push(Entry { number, kind: :full_wind })
+    if not round.next_day_readings.is_empty() { entries.push(Entry { number, kind: :next_day }) }
+  }
+
+  entries
+}
 
 fn columns_for(rounds: [Round]) -> List<Column> {
   var columns: List<Column> = [column("number", "Round")]
@@ -32,11 +45,11 @@ pub view Logbook(job: Job) {
   var query = Query { page_size: u32.max_value() }
 
   live rounds = job.rounds()
-  live entries = List.filled_by(@rounds.size, index => Entry { number: index + 1 })
+  live entries = entries_for(@rounds)
   live columns = columns_for(@rounds)
   live table = data_table.table(
     @entries,
-    entry => "{entry.number}",
+    entry => "{entry.number} {entry.kind.name}",
     @columns,
     query: @query,
     default_sort: "-number",
@@ -54,13 +67,16 @@ pub view Logbook(job: Job) {
       view cell(entry, field) {
         round = @rounds.get(entry.number - 1) else return
         match field {
+          "number" if entry.kind is :next_day => "Round {entry.number}, next day"
           "number" => "Round {entry.number}"
-          "time" => if round.last_reading_at(:full_wind) is some(moment) {
+          "time" => if round.last_reading_at(entry.kind) is some(moment) {
             "{locale.date_time(moment)}"
           }
-          "verdict" => <VerdictCell round={round} current={job.round.limits}/>
+          "verdict" => if entry.kind is :full_wind {
+            <VerdictCell round={round} current={job.round.limits}/>
+          }
           else => if Position.from_name(field) is some(position) {
-            <ReadingCell round={round} position={position}/>
+            <ReadingCell round={round} kind={entry.kind} position={position}/>
           }
         }
       }
@@ -68,23 +84,33 @@ pub view Logbook(job: Job) {
   </section>
 }
 
-// The sheet's heading gives the current settling time, which an earlier round may not have had.
+// The sheet's heading gives the current settling time and check, which an earlier round may not
+// have had.
 view VerdictCell(round: Round, current: Limits) {
   <VerdictBadge verdict={judge(round)}/>
   if round.limits.settling_seconds != current.settling_seconds {
     <div class="muted"><small>"{round.limits.settling_seconds} s to settle"</small></div>
   }
+  if check_limits(round.limits) != check_limits(current) {
+    for limit in check_limits(round.limits) { <div class="muted"><small>{limit}</small></div> }
+    if not round.limits.checks_next_day {
+      <div class="muted"><small>"no next-day check"</small></div>
+    }
+  }
 }
 
-view ReadingCell(round: Round, position: Position) {
-  for index, reading in round.replaced_in(:full_wind, position) key index {
+view ReadingCell(round: Round, kind: Kind, position: Position) {
+  for index, reading in round.replaced_in(kind, position) key index {
     <ReplacedFigures reading={reading}/>
   }
-  if round.readings.get(position) is some(reading) {
-    if round.is_short(reading) {
-      <ShortFigures reading={reading}/>
+  if round.newest(kind).get(position) is some(reading) {
+    if not round.judges(kind) {
+      <UncountedFigures reading={reading} why="not judged"/>
+    } else if round.is_short(reading) {
+      <UncountedFigures reading={reading} why={short_mark}/>
     } else {
-      <Figures round={round} reading={reading}/>
+      <Figures round={round} kind={kind} reading={reading}/>
+      if kind is :next_day { <Drift round={round} position={position}/> }
     }
   } else {
     "–"

@@ -4,8 +4,8 @@ import ../rules/limits { everyday }
 import ../rules/watches { Bench }
 import ../rules/wording { short_mark }
 import ./steps {
-  adjust, advice, open_new_watch, open_quiet_tab, plot, set_settling_time, time_position,
-  time_round,
+  adjust, advice, leave_until, open_checked_watch, open_new_watch, open_quiet_tab, plot, set_limit,
+  set_settling_time, switch_check, time_next_day, time_position, time_round,
 }
 
 with test_tabs
@@ -133,4 +133,67 @@ test "a short reading that's replaced never counts again" {
   set_settling_time(tab, 30)
   expect advice(tab)[1] == "It passes!"
   expect under_crown_up(tab) == ["+30.0 270° replaced +5.0 270°"]
+}
+
+test "next-day readings have their own line, and replace only their own kind" {
+  set_time_limit(120s)
+  tab = open_checked_watch()
+  leave_until(tab, 24h)
+  time_next_day(tab, ["-9", "12", "3", "4"])
+  time_position(tab, "5", "190")
+  for _ in 0..2 {
+    expect advice(tab)[1] == "It passes!" and tab.texts(css(".spread")) == ["4.0 wide"]
+    expect tab.texts(css(".logbook tbody tr", showing: "Round")) == [
+      "Round 1 +1.0 270° +2.0 270° +3.0 270° +4.0 270° +5.0 270° Mar 1, 2027, 9:02 AM Passed",
+      "Round 1, next day −9.0 205° drift −10.0 +12.0 205° drift +10.0 +3.0 205° drift 0.0 +4.0 205° drift 0.0 +5.0 190° drift 0.0 Mar 2, 2027, 9:02 AM",
+    ]
+    expect tab.count(css(".beyond")) == 0
+    tab.reload()
+  }
+
+  leave_until(tab, 25h)
+  tab.click("Time crown up again")
+  time_next_day(tab, ["6"])
+  both: List<Text> = ["+5.0 270°", "+5.0 190° replaced +6.0 205° drift +1.0"]
+  expect advice(tab)[1] == "It passes!" and under_crown_up(tab) == both
+  adjust(tab)
+  switch_check(tab)
+  expect under_crown_up(tab)[1..] == both and tab.count(css(".logbook .drift")) == 5
+  expect tab.texts(css(".logbook td.card-top"))[..2]
+    == ["Unfinished", "Passed next day at least 190° drift up to 10.0 s/day"]
+}
+
+test "next-day readings follow her limits, and aren't judged with the check off" {
+  set_time_limit(120s)
+  tab = open_checked_watch(after: 61s)
+  leave_until(tab, 24h)
+  time_next_day(tab, ["0", "1", "2", "3", "4"])
+  expect advice(tab)[1] == "It passes!"
+  set_settling_time(tab, 60)
+  expect advice(tab)[1] == "Check due" and not tab.is_visible("Fix a typo")
+  expect under_crown_up(tab) == ["+5.0 270°", "+4.0 205° {short_mark}"]
+  for marks in [".strip small", ".strip .next-day small", ".logbook small"] {
+    expect tab.texts(css(marks)) == [short_mark; 5]
+  }
+
+  set_settling_time(tab, 30)
+  set_limit(tab, "Greatest drift (s/day)", "0.9")
+  fault = "Drift is beyond your limit of 0.9 s/day: −1.0 dial up, −1.0 dial down, −1.0 crown down, −1.0 crown left, −1.0 crown up."
+  expect advice(tab)[2..] == [fault] and tab.texts(css(".logbook .beyond")) == ["−1.0"; 5]
+  switch_check(tab)
+  expect advice(tab)[1] == "It passes!" and tab.count(css(".dot")) == 5
+  expect tab.texts(css(".logbook small")) == ["not judged"; 5]
+  expect tab.count(css(".drift, .beyond, .next-day")) == 0
+  switch_check(tab)
+  expect advice(tab)[2..] == [fault]
+  set_limit(tab, "Next-day minimum amplitude (°)", "206")
+  expect tab.texts(css(".logbook .beyond"))[..2] == ["205°", "−1.0"]
+}
+
+test "an earlier pass that had no check says so, on a sheet whose heading has one" {
+  tab = open_new_watch()
+  time_round(tab, ["1"; 5])
+  adjust(tab)
+  switch_check(tab)
+  expect tab.texts(css(".logbook td.card-top")) == ["Unfinished", "Passed no next-day check"]
 }

@@ -4,7 +4,8 @@ import ../bench
 import ../rules/watch { Details, Watch }
 import ../chime
 import ../rules/limits { Limits }
-import ../rules/units { signed, unsigned }
+import ../rules/units { signed }
+import ../rules/wording { check_limits }
 import ./adjustment_dialog { AdjustmentDialog }
 import ./advice { Advice }
 import ./chart { Chart }
@@ -94,18 +95,13 @@ view ChimeSwitch() {
 }
 
 fn describe(limits: Limits) -> List<Text> {
-  var words: List<Text> = [
+  words: List<Text> = [
     "{signed(limits.band.low)} to {signed(limits.band.high)} s/day",
     "at least {limits.min_amplitude}°",
     limits.positions.size.with_noun("position", "positions"),
     "{limits.settling_seconds} s to settle",
   ]
-  if limits.checks_next_day {
-    words.push("next day at least {limits.min_next_day_amplitude}°")
-    words.push("drift up to {unsigned(limits.max_drift)} s/day")
-  }
-
-  words
+  words + check_limits(limits)
 }
 
 view LimitsLine(limits: Limits) {
