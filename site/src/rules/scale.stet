@@ -1,4 +1,5 @@
 // The chart's axis of rates.
+import ./kinds { Kind }
 import ./round { Round }
 import ./units { Tenths }
 
@@ -16,7 +17,9 @@ pub fn Scale.around(rounds: [Round]) -> Scale {
   for round in rounds {
     rates.push(round.limits.band.low)
     rates.push(round.limits.band.high)
-    for _, reading in round.counted(:full_wind) { rates.push(reading.rate) }
+    for kind in Kind.all {
+      for _, reading in round.counted(kind) { rates.push(reading.rate) }
+    }
   }
 
   rates.sort()

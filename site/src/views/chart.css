@@ -14,10 +14,14 @@
 
 .axis, .earlier, .divider { color: var(--muted-foreground) }
 .divider { margin: 0; padding: 0.45rem 0; border-block: 1px dashed var(--input); font-size: 0.85rem; text-align: center; overflow-wrap: anywhere }
-.earlier { height: 4rem }
+.earlier :global(.track) { min-height: 4rem; padding-block: 0.3rem }
 .earlier :global(.band) { opacity: 0.45 }
 .no-history { margin: 0; padding: 1.2rem; border: 1px dashed var(--input); border-radius: 14px; color: var(--muted-foreground); font-size: 0.9rem; text-align: center }
 .zoom { font-size: 0.9rem }
+
+.key { display: flex; flex-wrap: wrap; justify-content: center; column-gap: 1.4rem; margin: 0; color: var(--muted-foreground); font-size: 0.85rem }
+.key span::before { content: ""; display: inline-block; width: 0.75rem; height: 0.75rem; margin-inline-end: 0.4rem; border-radius: 50%; background: currentColor; vertical-align: -0.08rem }
+.key [data-kind="next_day"]::before { border-radius: 1px; transform: rotate(45deg) scale(0.85) }
 
 @media (width < 36rem) {
   .chart { font-size: 0.8rem }

@@ -1,6 +1,7 @@
 // Every round's rates against the target band, with the current round on top.
 import locale
 import ../rules/job { Job }
+import ../rules/kinds { Kind }
 import ../rules/limits { Band }
 import ../rules/positions { Position }
 import ../rules/round { Round }
@@ -25,6 +26,7 @@ pub view Chart(job: Job) {
       <EarlierRound scale={@scale} round={rounds[index]} number={index + 1}/>
     }
   </div>
+  if job.rounds().any(round => not round.counted(:next_day).is_empty()) { <Key/> }
   if job.earlier.is_empty() {
     <p class="no-history screen-only">
       "After an adjustment, this round’s dots will move down here and turn pale."
@@ -36,6 +38,12 @@ pub view Chart(job: Job) {
       "Zoom in on this round"
     </label>
   }
+}
+
+view Key() {
+  <p class="key">
+    for kind in Kind.all { <span data-kind={kind.name}>"{kind.label} rate"</span> }
+  </p>
 }
 
 view Axis(scale: Scale, band: Band) {
@@ -70,8 +78,10 @@ view EarlierRound(scale: Scale, round: Round, number: Int) {
     <span>"Round {number}"</span>
     <Track scale={scale} band={round.limits.band}>
       for position in Position.all {
-        reading = round.counted(:full_wind).get(position) else continue
-        <Dot scale={scale} position={position} reading={reading} is_pale={true}/>
+        for kind in Kind.all {
+          reading = round.counted(kind).get(position) else continue
+          <Dot scale={scale} kind={kind} position={position} reading={reading} is_pale={true}/>
+        }
       }
     </Track>
     <span class="spread">

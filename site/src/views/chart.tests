@@ -1,5 +1,8 @@
 import test_tabs { BrowserTab, css, role, wait }
-import ./steps { adjust, open_new_watch, set_settling_time, time_position, time_round, wind }
+import ./steps {
+  adjust, open_new_watch, open_twice_checked_watch, switch_check, set_settling_time, time_position,
+  time_round, wind,
+}
 
 with test_tabs
 
@@ -148,4 +151,40 @@ test "whatever a short reading says, the advice and the chart are as if it weren
   set_time_limit(120s)
   numbers = each(("2", "270"), ("12", "270"), ("-900", "270"), ("2", "100"))
   expect results_with(numbers) == results_with(none)
+}
+
+test "next-day rates are drawn with a key, by each round's own switch" {
+  set_time_limit(120s)
+  tab = open_twice_checked_watch([-400, 120, 30, 40, 50])
+  for marks in [".current .diamond:not(.pale)", ".earlier .diamond.pale"] {
+    expect drawn_rates(tab, marks) == [-40.0, 12.0, 3.0, 4.0, 5.0]
+  }
+
+  expect tab.texts(css(".key span")) == ["Full-wind rate", "Next-day rate"]
+  expect tab.texts(css(".spread")) == ["4.0 wide"; 2] and tab.count(css(".chart .beyond")) == 0
+  expect tab.count(role(:img, "Dial down, next day: +12.0 s/day, 205°")) == 2
+
+  // With no drift, neither mark hides the other.
+  pair = tab.bounding_boxes(css(".current .dot[data-position=crown_up]"))
+  expect pair[1].y - pair[0].y > pair[0].height / 2.0
+
+  switch_check(tab)
+  expect (tab.count(css(".current .dot")), tab.count(css(".pale"))) == (5, 10)
+}
+
+test "a sheet with next-day readings prints, and fits a phone" {
+  set_time_limit(120s)
+  tab = open_twice_checked_watch([-9999, 9999, 30, 40, 50])
+  for (width, is_printing) in [(340, false), (700, true)] {
+    tab.resize(width, 900)
+    tab.set_printing(is_printing)
+    expect tab.texts(css(".logbook .figures")).size == 20 and tab.texts(css(".drift")).size == 10
+    expect tab.is_visible(css(".key")) and tab.is_visible(css(".diamond"))
+    expect not tab.overflows_horizontally(css("html, .halves .panel, .strip button"))
+
+    // The table's frame overhangs it, so in print, where panels have no padding, it overhangs
+    // those.
+    (table, panel) = (tab.bounding_box(css(".logbook table")), tab.bounding_box(css(".logbook")))
+    expect panel.x <= table.x and table.x + table.width <= panel.x + panel.width
+  }
 }

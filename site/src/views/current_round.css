@@ -1,4 +1,5 @@
 .position > :first-child { padding-inline-start: 0.4rem; border-inline-start: 4px solid var(--hue); line-height: 1.15 }
+.readings:has(> :nth-child(2)) { padding-block: 0.35rem }
 
 .cluster { color: var(--muted-foreground) }
 .too-wide { color: var(--destructive) }
@@ -12,7 +13,7 @@
 .trial input { width: calc(100% + 16px); max-width: none; margin-inline: -8px }
 
 @media (width >= 36rem) {
-  .current .position { height: 2.9rem }
+  .current .line.position { min-height: 2.9rem }
   .position > :first-child { white-space: nowrap }
 }
 

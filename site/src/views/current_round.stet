@@ -1,5 +1,6 @@
 // The chart's lines for the round in hand. Rings show where a slide of the regulator would put the
 // dots, and she can drag them, which makes it plain why a wide cluster will never fit.
+import ../rules/kinds { Kind }
 import ../rules/positions { Position }
 import ../rules/round { Round }
 import ../rules/scale { Scale }
@@ -37,21 +38,23 @@ pub view CurrentRound(scale: Scale, round: Round) {
 }
 
 view PositionLine(scale: Scale, round: Round, position: Position, shift: Tenths) {
-  found = round.counted(:full_wind).get(position)
-
   <div class="line position" data-position={position.name}>
     <span>{position.label}</span>
     <Track scale={scale} band={round.limits.band}>
-      if found is some(reading) {
-        if shift != 0 {
+      for kind in Kind.all {
+        reading = round.counted(kind).get(position) else continue
+        if shift != 0 and kind is :full_wind {
           <Ring scale={scale} rate={reading.rate} shift={shift}/>
         }
-        <Dot scale={scale} position={position} reading={reading}/>
+        <Dot scale={scale} kind={kind} position={position} reading={reading}/>
       }
     </Track>
-    if found is some(reading) {
-      <Figures round={round} kind={:full_wind} reading={reading}/>
-    }
+    <div class="readings">
+      for kind in Kind.all {
+        reading = round.counted(kind).get(position) else continue
+        <Figures round={round} kind={kind} reading={reading}/>
+      }
+    </div>
   </div>
 }
 

@@ -67,7 +67,7 @@ pub view Logbook(job: Job) {
       view cell(entry, field) {
         round = @rounds.get(entry.number - 1) else return
         match field {
-          "number" if entry.kind is :next_day => "Round {entry.number}, next day"
+          "number" if entry.kind is :next_day => <div>"Round {entry.number}, "<br/>"next day"</div>
           "number" => "Round {entry.number}"
           "time" => if round.last_reading_at(entry.kind) is some(moment) {
             "{locale.date_time(moment)}"

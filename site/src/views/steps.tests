@@ -1,6 +1,12 @@
 // What a repairer does on the page, for the page tests to share.
+import json
 import test_tabs { BrowserTab, css, open_blank_tab, role, wait }
 import time
+import ../rules/job { Rest }
+import ../rules/kinds { Kind }
+import ../rules/limits { Limits, everyday }
+import ../rules/units { Rate }
+import ../rules/watches { Bench }
 
 // Sound would move a test to Chromium, where waiting out the countdowns is far slower.
 pub fn open_quiet_tab(browser: Str = "tab") -> BrowserTab {
@@ -95,4 +101,33 @@ pub fn open_checked_watch(after: Duration = 31s) -> BrowserTab {
 
 pub fn time_next_day(tab: BrowserTab, rates: [Str]) {
   for rate in rates { time_position(tab, rate, "205") }
+}
+
+// Times two rounds through the rules, since Chromium is slow to wait out a day. Both have +1 to +5
+// at full wind, and these rates the next day.
+pub fn open_twice_checked_watch(next_day: [Rate]) -> BrowserTab {
+  var bench = Bench()
+  id = bench.add("Seamaster", Limits { ..everyday, checks_next_day: true })
+  for days_ago in [4, 2] {
+    wound_at = Clock.now() - 24h * days_ago
+    if days_ago == 2 {
+      bench.perform(id, :adjust(work: :slowed, note: ""), wound_at)
+    }
+
+    bench.perform(id, :wind, wound_at)
+    for kind in Kind.all {
+      for index, position in everyday.positions {
+        since = wound_at + kind.opens + 1m * index
+        rate = if kind is :next_day { next_day[index] } else { 10 + 10 * index }
+        amplitude = if kind is :next_day { 205 } else { 270 }
+        bench.perform(id, :lay(position), since)
+        bench.perform(id, :record(Rest { position, since, kind }, rate, amplitude), since + 31s)
+      }
+    }
+  }
+
+  tab = open_quiet_tab()
+  tab.store(:unsent, "regulating-a-watch", json.encode(bench))
+  tab.click("Seamaster")
+  tab
 }

@@ -24,12 +24,17 @@
   background: color-mix(in oklab, var(--hue) 35%, var(--card));
 }
 
+.diamond:not(.off-left, .off-right) { border-radius: 2px; transform: rotate(45deg) scale(0.85) }
+
 .trail { border-top: 2px dotted var(--hue) }
 .landing { position: absolute; width: 1.05rem; height: 1.05rem; border: 3px solid var(--hue); border-radius: 50%; background: var(--card); translate: -50% 0 }
+.track:has(.diamond) :is(.trail, .landing) { margin-bottom: 1.4rem }
 
 .off-left, .off-right { border-radius: 0 }
 .off-left { clip-path: polygon(0 50%, 100% 0, 100% 100%) }
 .off-right { clip-path: polygon(100% 50%, 0 0, 0 100%) }
+.diamond.off-left { clip-path: polygon(0 50%, 100% 0, 55% 50%, 100% 100%) }
+.diamond.off-right { clip-path: polygon(100% 50%, 0 0, 45% 50%, 0 100%) }
 
 @media (prefers-reduced-motion: no-preference) {
   .dot:not(.pale) { animation: land 0.5s cubic-bezier(0.3, 1.5, 0.6, 1) }

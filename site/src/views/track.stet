@@ -1,5 +1,6 @@
 // The parts that every line of the chart is made of. They're HTML that's placed by percentages, so
 // that dots and labels keep their size on a narrow screen.
+import ../rules/kinds { Kind }
 import ../rules/limits { Band }
 import ../rules/positions { Position }
 import ../rules/round { Reading }
@@ -26,11 +27,19 @@ pub view Stretch(scale: Scale, from: Tenths, to: Tenths, ...div) {
   ></div>
 }
 
-pub view Dot(scale: Scale, position: Position, reading: Reading, is_pale: Bool = false) {
-  description = "{position.label}: {signed(reading.rate)} s/day, {reading.amplitude}°"
+pub view Dot(
+  scale: Scale,
+  kind: Kind,
+  position: Position,
+  reading: Reading,
+  is_pale: Bool = false,
+) {
+  when = if kind is :next_day { ", next day" } else { "" }
+  description = "{position.label}{when}: {signed(reading.rate)} s/day, {reading.amplitude}°"
 
   <div
     class="dot"
+    class.diamond={kind is :next_day}
     class.pale={is_pale}
     class.off-left={reading.rate < scale.low}
     class.off-right={reading.rate > scale.high}
