@@ -170,3 +170,17 @@ test "a missed check keeps its readings, and asks for the rest a day after the n
 
   expect advice(tab)[1] == "It passes!"
 }
+
+test "after a fault partway through, the guide says that the tiles will time the rest" {
+  is_next_day = each(false, true)
+  tab = if is_next_day { open_checked_watch() } else { open_new_watch() }
+  if is_next_day { leave_until(tab, 24h) } else { wind(tab) }
+  time_position(tab, "1", "150")
+  for name in ["dial down", "crown down", "crown left", "crown up"] {
+    expect tab.has_text(css(".step"), "The tiles above will time the rest")
+    tab.click("Time {name}")
+    time_position(tab, "1")
+  }
+
+  expect step(tab) == "Inspect the movement" and not tab.has_text(css(".step"), "tiles")
+}

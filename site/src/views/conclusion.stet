@@ -1,8 +1,9 @@
 // The guide's last step in a round, which says what to do about the verdict.
+import ../rules/job { Job }
 import ../rules/units { signed }
 import ../rules/verdict { Faults, Verdict }
 
-pub view Conclusion(verdict: Verdict, on.adjust) {
+pub view Conclusion(job: Job, verdict: Verdict, on.adjust) {
   match verdict {
     :regulate(slide) => {
       (way, marks) = if slide.best < 0 { ("slower", "−, S or R") } else { ("faster", "+, F or A") }
@@ -16,6 +17,11 @@ pub view Conclusion(verdict: Verdict, on.adjust) {
     :inspect(faults) => {
       <h2>"Inspect the movement"</h2>
       <Suspects faults={faults}/>
+      if not job.round.missing(:full_wind).is_empty() {
+        <p>"The tiles above will time the rest, if you’d like to see them first."</p>
+      } else if job.takes(:next_day) and not job.round.missing(:next_day).is_empty() {
+        <p>"The tiles above will time the rest, from 24 to 28 hours after winding."</p>
+      }
       <button class="primary big" on.click={on.adjust()}>"Record the repair"</button>
     }
     :pass => {

@@ -113,7 +113,11 @@ pub view Guide(watch: Watch, now: Moment, on.adjust) {
           on.restart={start_over(rest)}
         />
         :run_down(due) => <RunDown due={due}/>
-        :conclude(verdict) => <Conclusion verdict={verdict} on.adjust={on.adjust()}/>
+        :conclude(verdict) => <Conclusion
+          job={watch.job}
+          verdict={verdict}
+          on.adjust={on.adjust()}
+        />
       }
       if @follows_pick {
         <button class="link" on.click={@picked = none}>"Never mind"</button>
