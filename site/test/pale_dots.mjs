@@ -11,14 +11,14 @@ const looks = {
 };
 
 // A dot's ink is how far the red, green and blue at its middle are from the panel's.
-async function readDots(page, { media, scheme }) {
+async function readDots(page, { media, scheme }, selector = ".chart .dot") {
   const features = [
     { name: "prefers-color-scheme", value: scheme },
     { name: "prefers-reduced-motion", value: "reduce" },
   ];
   await page.send("Emulation.setEmulatedMedia", { media, features });
   const { data } = await page.send("Page.captureScreenshot");
-  return page.run(async (png) => {
+  return page.run(async (png, selector) => {
     const bytes = Uint8Array.from(atob(png), (it) => it.charCodeAt(0));
     const picture = await createImageBitmap(new Blob([bytes]));
     const pen = new OffscreenCanvas(picture.width, picture.height).getContext("2d");
@@ -26,12 +26,12 @@ async function readDots(page, { media, scheme }) {
     const colorAt = (x, y) => [...pen.getImageData(x, y, 1, 1).data].slice(0, 3);
     const panel = document.querySelector('[aria-label="Results"]').getBoundingClientRect();
     const blank = colorAt(panel.x + panel.width / 2, panel.y + 6);
-    return [...document.querySelectorAll(".chart .dot")].map((dot) => {
+    return [...document.querySelectorAll(selector)].map((dot) => {
       const box = dot.getBoundingClientRect();
       const color = colorAt(box.x + box.width / 2, box.y + box.height / 2);
       return { position: dot.dataset.position, ink: color.map((part, i) => part - blank[i]) };
     });
-  }, data);
+  }, data, selector);
 }
 
 const strength = (ink) => Math.hypot(...ink);
@@ -62,6 +62,18 @@ function checkPale(look, before, [fresh, ...earlier]) {
   }
 }
 
+// Gives each saved reading a next-day twin.
+function repeatTheNextDay() {
+  const key = Object.keys(localStorage).find((it) => it.endsWith("regulating-a-watch"));
+  const bench = JSON.parse(localStorage[key]);
+  const { earlier, round } = bench.watches[0].job;
+  for (const each of [...earlier, round]) {
+    each.limits.checks_next_day = true;
+    each.next_day_readings = each.readings;
+  }
+  localStorage[key] = JSON.stringify(bench);
+}
+
 await withPage(async (page) => {
   await startWatch(page);
   await timePositions(page, 6);
@@ -77,4 +89,13 @@ await withPage(async (page) => {
   await click(page, "It’s fully wound");
   await timePositions(page, 1);
   for (const look in looks) checkPale(look, before[look], await readDots(page, looks[look]));
+
+  await page.run(repeatTheNextDay);
+  await page.send("Page.navigate", { url: await page.run(() => location.href) });
+  await click(page, "Chime when settled"); // This waits for the page.
+  for (const look in looks) {
+    const dots = await readDots(page, looks[look], ".dot:not(.diamond)");
+    checkPale(look, before[look], dots);
+    assert.deepEqual(await readDots(page, looks[look], ".diamond"), dots, `${look}: a diamond's color is off`);
+  }
 });

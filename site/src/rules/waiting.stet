@@ -17,7 +17,10 @@ pub fn wait_at(job: Job, now: Moment) -> Wait? {
   }
 
   if not is_waiting(job) { return none }
-  wound_at = try job.wound_at
+  wait_since(try job.wound_at, now)
+}
+
+pub fn wait_since(wound_at: Moment, now: Moment) -> Wait {
   if now - wound_at < Kind.next_day.opens { return :running_down(wound_at + Kind.next_day.opens) }
   if Kind.next_day.covers(now - wound_at) { :due } else { :missed }
 }

@@ -167,6 +167,7 @@ test "next-day rates are drawn with a key, by each round's own switch" {
   // With no drift, neither mark hides the other.
   pair = tab.bounding_boxes(css(".current .dot[data-position=crown_up]"))
   expect pair[1].y - pair[0].y > pair[0].height / 2.0
+  expect pair[1].width > pair[0].width * 1.1  // It's a square that stands on its corner.
 
   switch_check(tab)
   expect (tab.count(css(".current .dot")), tab.count(css(".pale"))) == (5, 10)

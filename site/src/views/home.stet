@@ -4,11 +4,10 @@ import locale
 import router
 import widgets/dialog
 import ../bench
-import ../rules/job { Job }
 import ../rules/positions { Position }
 import ../rules/practice { Lesson }
 import ../rules/verdict { judge }
-import ../rules/waiting { is_waiting, wait_at }
+import ../rules/waiting { Wait, is_waiting, wait_since }
 import ../rules/watch { Details, Watch }
 import ../rules/wording
 import ./advice { VerdictBadge }
@@ -20,6 +19,9 @@ import ./watch_drawing { WatchDrawing }
 
 pub view Home() {
   var is_adding = false
+
+  live waiting = bench.watches.filter(watch => is_waiting(watch.job))
+  live hours = hours_since(@waiting.map(watch => watch.job.wound_at))
 
   action start(lesson: Lesson) {
     skip if running
@@ -56,7 +58,7 @@ pub view Home() {
       <section class="stack">
         <h2>"On your bench"</h2>
         <ul class="list panel watches" tabindex="-1">
-          for watch in bench.watches { <WatchRow watch={watch}/> }
+          for watch in bench.watches { <WatchRow watch={watch} hours={@hours}/> }
         </ul>
       </section>
     }
@@ -85,7 +87,11 @@ pub view Home() {
 
 fn open(id: Int) { router.push("?watch={id}") }
 
-view WatchRow(watch: Watch) {
+view WatchRow(watch: Watch, hours: hours_since) {
+  // These are apart so that a tick of the clock doesn't judge every watch again.
+  live waiting_since = if is_waiting(watch.job) { watch.job.wound_at } else { none }
+  live wait = @waiting_since.map(wound_at => wait_since(wound_at, hours.now))
+
   action ask_to_remove() {
     skip if running
 
@@ -103,8 +109,8 @@ view WatchRow(watch: Watch) {
     <div>
       <a href="?watch={watch.id}">{watch.name}</a><small>"Round {watch.job.round_number()}"</small>
     </div>
-    if is_waiting(watch.job) {
-      <WaitBadge job={watch.job}/>
+    if @wait is some(wait) {
+      <WaitBadge wait={wait}/>
     } else {
       <VerdictBadge verdict={judge(watch.job.round)}/>
     }
@@ -114,12 +120,7 @@ view WatchRow(watch: Watch) {
   </li>
 }
 
-view WaitBadge(job: Job) {
-  live hours = hours_since(job.wound_at)
-  live found = wait_at(job, @hours.now)
-
-  wait = @found else return
-
+view WaitBadge(wait: Wait) {
   <span class="wait">
     <span class="badge {wording.wait_tone(wait)}">{wording.wait_title(wait)}</span>
     if wait is :running_down(due) { " " <small>"Due {locale.date_time(due)}"</small> }

@@ -1,20 +1,25 @@
 // Keeps up with the clock, for what depends on the hours since a winding.
 import tab
+import ../rules/kinds { Kind }
 
-pub helper hours_since(wound_at: Moment?) {
+pub helper hours_since(windings: List<Moment?>) {
   pub var now = Clock.now()
 
   // It looks often, since one long sleep would miss a clock that's been set, or a device that has
-  // slept. Its ticks count from the winding, so one falls on the very moment that a check is due.
+  // slept. It also looks at the very moment that a check could fall due.
   task tick {
-    restart on wound_at, tab.visible
+    run while windings.any(winding => winding is not none)
+    restart on windings, tab.visible
 
-    start = wound_at else return
-    period = if tab.visible { 1s } else { 1m }
+    due_times = windings.filter_map(winding => (try winding) + Kind.next_day.opens)
     loop {
       @now = Clock.now()
-      run = @now - start
-      await sleep(run.round_down(period) + period - run)
+      var pause = if tab.visible { 1s } else { 1m }
+      for due in due_times {
+        if due > @now { pause = min(pause, due - @now) }
+      }
+
+      await sleep(pause)
     }
   }
 }

@@ -18,7 +18,7 @@ import ./practice_dialog { PracticeDialog }
 pub view Workbench(watch: Watch) {
   var is_adjusting = false
 
-  live hours = hours_since(watch.job.wound_at)
+  live hours = hours_since([watch.job.wound_at])
 
   <main>
     <Heading watch={watch} on.adjust={@is_adjusting = true}/>
