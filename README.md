@@ -55,7 +55,7 @@ Both kinds belong to one round, and these rules hold for each kind separately.
 
 ### A damaged save
 
-- A saved watch that can't be read is set aside, with no guess at a repair, and the others work as usual. A save that can't be split into watches is set aside whole. Damaged defaults go back to the everyday ones.
+- A saved watch that can't be read is set aside, with no guess at a repair, and the others work as usual. A save that can't be split into watches is set aside whole. Damaged defaults go back to the everyday ones. Damaged text that an older page saved over isn't offered.
 - The first screen then says so, and offers to download the text, or to discard it after a yes. Until then, the notice and the text outlast saves, reloads and further damage.
 
 ### Two limits
@@ -67,18 +67,21 @@ Both kinds belong to one round, and these rules hold for each kind separately.
 
 These are **proved**, in site/src/rules.
 
-- A reading is accepted exactly when it's for the countdown in hand, and that countdown has run out. A refused one changes nothing, and the bench reports the refusal. Laying the watch down again starts the countdown over, and nothing is timed in a round until the watch has been wound for it.
+- A countdown can begin exactly when it would both begin and end within one kind's hours, and it's for that kind. A next-day one also takes the check to be on, and the full-wind readings to pass by themselves.
+- A new reading is accepted exactly when it's for the countdown in hand, that countdown has run out, and its kind's hours haven't. A correction is accepted at any hour, so long as its reading counts. A refused one changes nothing, and the bench reports the refusal. Laying the watch down again starts the countdown over, and nothing is timed in a round until the watch has been wound for it.
 - An adjustment starts a round with no readings and no countdown, and keeps the earlier rounds as they were. Nothing else ends a round, and nothing that you do to a watch changes an earlier round or another watch.
-- Nothing that you do to a watch loses a reading or changes its time. Timing a position again puts its last reading, unchanged, at the end of the replaced ones. A reading's numbers change only once Fix a typo has reopened it, and never while it's short. That takes the clock never to give two layings of one position the very same instant.
+- Nothing that you do to a watch loses a reading, or changes its time or its kind. Timing a position again puts its last reading of that kind, unchanged, at the end of the replaced ones, and leaves the other kind alone. A reading's numbers change only once Fix a typo has reopened it, and never while it's short. That takes the clock never to give two layings of one position the very same instant.
 - A watch leaves the bench only when it's removed.
 - When a damaged save is split into watches, each one that can be read is put on the bench with its name and its rounds, and the text of each other is set aside. One that can't be split is set aside whole. Which texts can be split or read is only tested.
-- The time of the last winding is set by winding, and cleared by an adjustment. Nothing else changes it.
-- A reading counts exactly when it's its position's newest, and waited at least its round's settling time. The rates and amplitudes below are those that count.
-- A round passes exactly when it has every position that you ask for, no position's newest reading is short, every rate is in the band, and no amplitude is below your minimum.
-- The verdict is to inspect exactly when two rates are further apart than the band is wide, or an amplitude is too low. If the amplitudes are fine, that never happens when some slide would have fitted.
-- A slide is advised only for a complete round. It centers the dots in the band to within a tenth of a second, and the range given with it is exactly the slides that fit. This takes the regulator to move every position equally. A real one does so only roughly, which is why the next round decides.
+- The time of the last winding is set by winding, and cleared by an adjustment. Nothing else changes it. A plain winding is refused exactly while the watch is running down or due.
+- A reading counts exactly when it's its position's newest, and waited at least its round's settling time. A next-day one also takes the check to be on. The rates and amplitudes below are those that count.
+- The full-wind readings pass by themselves exactly when they have every position that you ask for, no position's newest reading is short, every rate is in the band, and no amplitude is below your minimum.
+- With the check off, the verdict is theirs alone. With it on, a round passes exactly when they do, the next-day readings have every position that you ask for with none short, and no next-day amplitude or drift is outside your limits.
+- A watch is running down, due or missed exactly when its pass waits only for next-day readings. Which of those it is, and when it's due, go by the hours since its last winding.
+- The verdict is to inspect exactly when two full-wind rates are further apart than the band is wide, an amplitude is below its kind's minimum, or a drift is too great. If the amplitudes and drifts are fine, that never happens when some slide would have fitted.
+- A slide is advised only once the full-wind readings are complete. It centers their dots in the band to within a tenth of a second, and the range given with it is exactly the slides that fit. This takes the regulator to move every position equally. A real one does so only roughly, which is why the next round decides.
 - The advised slide is slower only if a dot is too fast, and faster only if one is too slow.
-- The next step is to wind exactly when the round has had no winding, and to wait or read exactly when there's a countdown in hand. No step is about a position that's no part of the round, and unless you pick one, you're sent only to one that has no reading that counts.
+- The next step is to wind if the round has had no winding, and to wait or read exactly when there's a countdown in hand. No step is about a position that's no part of the round, and you're told to lay the watch down only when a countdown can begin. Unless you pick a position, you're sent only to one that has no reading of that kind that counts, and are never told to wind a watch that could be timed, or that's running down.
 - New limits end a countdown exactly when its position is no longer part of the round, and close a correction exactly when its reading is short.
 - Limits are accepted exactly when they make sense, and are the numbers that were read from the form. They become the watch's limits, unless another tab has changed those since the form opened. How two tabs' changes combine is only tested.
 - Nothing else that you do to a watch changes its name or its limits, and the defaults change only when they're set.
@@ -88,40 +91,46 @@ A view can't touch a saved watch. It names a deed, such as `:lay(position)`, and
 - Nothing saves but the chime's switch and seven functions in `bench.stet`. A fresh job is made only for a new watch.
 - The time of a winding, a laying down, a reading or an adjustment is one that the clock gave.
 - A reading's rate and amplitude are the numbers that were read from text, unchanged.
-- A watch is removed only after a yes. That includes a practice watch whose lesson is started over. What the bench has set aside is discarded only after a yes, too.
+- A watch is removed only after a yes. That includes a practice watch whose lesson is started over. What the bench has set aside is discarded only after a yes, too, and so is the wait of a watch that's running down or due.
 
 ### Where the proofs stop
 
 - Six of those functions each call one proved method on the saved bench. That they do, and that the browser keeps the result, is only tested. So is the spare copy of what's set aside, which the seventh makes.
-- No claim says that a button asks for the right deed on the right watch, or that a view shows what the rules gave it.
+- No claim says that a button asks for the right deed on the right watch, that a view shows what the rules gave it, or that it keeps up with the clock.
 - The claims on handlers rest on Stet's experimental model of a page, and none says that the device's clock is right.
 - The claims on the rules are about calls that return. Only choosing the next step and numbering the loaded watches are proved never to panic.
 
 ### Checked at run time
 
-Saved watches are checked as they load. One is set aside if it has a number out of range, a field that the page doesn't know, a reading from before its countdown ended, or a round that was timed unwound.
+Saved watches are checked as they load. One is set aside if it has a number out of range, a field that the page doesn't know, a reading from before its countdown ended, or a round that was timed unwound. A saved reading's hours aren't checked again, since only the last winding is kept.
 
 ### Only tested
 
 - By Stet's tests: what each button does; reading what you type; the words, the chart and the logbook; which way the watch, the regulator's lever and its arrow point; the practice watches; saving, reloading and working in two tabs; damaged defaults; and that the notice and its text last.
-- By the scripts in site/test, on the built page: that each position has its own color, and that earlier dots are pale, in light, dark and print; that the lever moves the advised way; that changing the clock under a countdown doesn't cut it short; that a damaged save of nearly 5 MB is rescued; and that the chime's tones start only as a countdown ends. Nothing checks that they can be heard.
+- By the scripts in site/test, on the built page: that each position has its own color for both kinds of reading, and that earlier dots are pale, in light, dark and print; that the lever moves the advised way; that changing the clock under a countdown doesn't cut it short; that a damaged save of nearly 5 MB is rescued; that as large a bench falls due and is missed as the clock moves on; and that the chime's tones start only as a countdown ends. Nothing checks that they can be heard.
 
 ## Where the brief was silent
 
 - A value on the edge of a limit is within it. One minimum amplitude serves for every position.
-- A fault is reported as soon as it shows, even partway through a round. You can still time the rest.
+- A fault is reported as soon as it shows, even partway through a round. You can still time the rest, and the guide says so.
 - An adjustment can be recorded at any time, even against advice, since an unrecorded nudge would mix two rounds. It can't be undone.
 - New limits apply at once to the current round and its countdown. Dropping a position doesn't drop a reading that it already has.
 - Saving the limits changes only what you changed in the form, so another tab's changes stand. The band counts as one setting, and so do the positions.
 - A click beside a form doesn't close it. What's typed isn't kept across a reload until it's been saved or plotted.
 - The printed sheet has every round, and has rings only for the advised slide.
-- **Fix a typo** reopens the latest reading with no new wait, until you lay the watch down, wind it or adjust it. It closes if new limits make that reading short.
+- **Fix a typo** reopens the latest reading with no new wait, until you lay the watch down, wind it or adjust it. It closes if new limits make that reading short. For a next-day reading, it's offered only while the check is on.
 - A replaced reading is marked only "replaced", even if it was short too.
 - A reading that an earlier version of the page corrected keeps the time of that correction, since its first wasn't saved. So its wait can look longer than it was.
 - The text of damaged defaults is set aside too, so that your limits never change without a notice.
 - If saved watches' ids clash, all of them stay on the bench, and get new addresses.
 - What's set aside is kept twice if there's room. If that fills the browser's storage, saves fail until you discard it.
-- The countdown goes by the device's clock, so that it outlasts a reload or a locked phone. It starts over if that clock leaps forward by over half a second while the page is showing, or goes back to before it began.
+- The countdown goes by the device's clock, so that it outlasts a reload or a locked phone. It starts over if that clock leaps forward by over half a second while the page is showing, or goes back to before it began. If that leaves it outside its hours, it ends.
+- A time before the last winding is in neither kind's hours. So if the clock is set back that far, a watch has to be wound before it's timed.
+- A countdown that couldn't finish within its hours never begins, so the guide says to wind one settling time before they end. A check is still "Check due" until 28 hours.
+- A position that you drop keeps its full-wind reading, but needs no next-day one unless it already has one.
+- Next-day readings go on being judged if the full-wind ones stop passing, and a drift follows its newest full-wind rate.
+- The logbook gives an earlier round's check, or says that it had none, where that isn't the heading's.
+- With the check off, a short next-day reading is marked only "not judged", and a replaced one only "replaced". The check's two numbers still have to make sense.
 
 ## The code
 
