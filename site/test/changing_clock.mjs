@@ -43,29 +43,30 @@ async function keepsCountdown({ isLocked }) {
 await withPage(async (page) => {
   for (const name of ["Practice on Hasty Harriet", "It’s fully wound"]) await click(page, name);
 
-  // Winds the watch and lets it settle, at a time from which the jump stays within its 2 hours.
-  async function settleBefore(jumpMs) {
+  // Winds the watch and lays it down, at a time from which the jump stays within its 2 hours.
+  async function layBefore(jumpMs) {
     await click(page, "I’ve wound it again");
     await page.run((aheadMs) => {
       const { now } = Date;
       Date.now = () => now() + aheadMs;
     }, Math.max(0, -jumpMs));
-    for (const name of ["It’s in place", "Type them for me"]) await click(page, name);
+    await click(page, "It’s in place");
   }
 
   const cutShort = [];
   for (const jumpMs of [-3_600_000, -1000, 1000, 3_600_000]) {
     for (const afterMs of [200, 1200]) {
-      await settleBefore(jumpMs);
+      await layBefore(jumpMs);
       const waited = await page.run(timeCountdown, { afterMs, jumpMs });
       if (waited < settlingMs - roundingMs) cutShort.push({ afterMs, jumpMs, waited });
     }
   }
   assert.deepEqual(cutShort, [], "it asked for a reading before the watch had settled");
 
-  await settleBefore(3_600_000);
+  await layBefore(3_600_000);
+  await click(page, "Type them for me");
   assert.ok(await page.run(keepsCountdown, { isLocked: false }), "a settled watch stays settled");
-  await settleBefore(3_600_000);
+  await layBefore(3_600_000);
   await click(page, "Bumped it? Restart the countdown");
   assert.ok(await page.run(keepsCountdown, { isLocked: true }), "time passes on a locked phone");
 

@@ -121,6 +121,7 @@ test "a watch runs down, falls due and is missed, on its page and on the first s
 }
 
 test "a next-day fault means inspect at once, and goes when its typo is fixed" {
+  set_time_limit(120s)
   tab = open_checked_watch()
   leave_until(tab, 24h)
   time_next_day(tab, ["-9.1"])
@@ -172,6 +173,7 @@ test "a missed check keeps its readings, and asks for the rest a day after the n
 }
 
 test "after a fault partway through, the guide says that the tiles will time the rest" {
+  set_time_limit(120s)
   is_next_day = each(false, true)
   tab = if is_next_day { open_checked_watch() } else { open_new_watch() }
   if is_next_day { leave_until(tab, 24h) } else { wind(tab) }

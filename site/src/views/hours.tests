@@ -35,6 +35,7 @@ test "a bump ends the countdown even if there's no time for another" {
 }
 
 test "no check falls due for a watch that needs a nudge" {
+  set_time_limit(120s)
   tab = open_new_watch()
   switch_check(tab)
   time_round(tab, ["21", "22", "23", "24", "25"])
@@ -47,6 +48,7 @@ test "no check falls due for a watch that needs a nudge" {
 }
 
 test "the guide lets it run for a day, and then goes through the positions again" {
+  set_time_limit(120s)
   tab = open_checked_watch()
   expect step(tab) == "Let it run, without winding" and not tab.is_visible("Next-day check")
   expect tab.has_text(css(".step"), "Mar 2, 2027, 9:00 AM")

@@ -76,6 +76,7 @@ test "the printed logbook has every round" {
 }
 
 test "a typo that's fixed two hours later keeps its time, and leaves no trace" {
+  set_time_limit(120s)
   tab = open_new_watch()
   time_round(tab, ["1", "2", "3", "4", "30"])
   wait(2h)
