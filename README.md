@@ -5,7 +5,7 @@ A bench guide that times a serviced watch in each position, and shows whether mo
 ## Using it
 
 1. Choose **Time a watch**, and set its target band, minimum amplitude, settling time and positions. Or try one of the three practice watches, which settle in three seconds.
-2. Wind it, lay it as the drawing shows, and wait for the chime. Type the rate and amplitude from your timing machine. Click a position's tile to time it again, or out of turn.
+2. Wind it, lay it as the drawing shows, and wait for the chime. Type the rate and amplitude from your timing machine. If they go on creeping, choose **Read it again**. Click a position's tile to time it again, or out of turn.
 3. The round ends in one of three ways: it **passes**, you're shown how far to **slide** the dots with the regulator, or you're sent to **inspect** the movement.
 4. If the **next-day check** is switched on in its limits, a pass waits until you've let it run for 24 hours and timed it again.
 5. Record whatever you do to the watch. That starts a fresh round, and the earlier dots turn pale.
@@ -19,7 +19,7 @@ Watches are kept in this browser only. If a save fails, the page says so, and th
 
 ## The rules
 
-Six things must always hold.
+Eight things must always hold.
 
 - A round passes only if every reading that it's judged on waited at least the settling time that its sheet shows.
 - No plotted reading leaves the logbook or changes its time, unless you remove the watch. Only Fix a typo changes its numbers.
@@ -27,6 +27,8 @@ Six things must always hold.
 - With the check on, a watch passes only on one round whose full-wind and next-day readings are both complete and within your limits.
 - A reading is accepted only once settled, and within its kind's hours since the last winding.
 - A reading never changes its kind, or replaces one of the other kind.
+- Reading it again never changes the numbers or the time of a reading that's already plotted.
+- Reading it again leaves every other position's readings, and every earlier round, as they were.
 
 ### Two kinds of reading
 
@@ -45,6 +47,13 @@ Both kinds belong to one round, and these rules hold for each kind separately.
 - Dropping a position that has no reading in this round ends its countdown.
 - You may time a position again as often as you like, and only the newest reading is judged or drawn. The logbook keeps the others, short or not, on screen and in print: oldest first, struck through and marked "replaced". They never count again.
 
+### Reading it again
+
+- **Read it again** is offered from when you plot a reading until you lay the watch down, wind it or adjust it, whatever the verdict, and for practice watches too. It opens an empty form for that position at once, with no countdown or chime. The offer and the form both outlast a reload.
+- What you plot is a new reading of the same kind, with its own time. Its wait runs from the laying down. It replaces the last one just as timing the position again does, as often as you like, and Fix a typo then changes only the newest.
+- "Never mind" closes the form and changes nothing. "Bumped it?" starts a whole countdown.
+- It's a new reading, so the rules above come first. It isn't offered outside its kind's hours, nor for a next-day reading while the check is off or the full-wind readings don't pass. If you've raised the settling time beyond how long the watch has lain, what's left of that time is counted down first, and ends with the chime.
+
 ### The next-day check
 
 - It has a switch, its own minimum amplitude (190° at first, 1 to 360) and a greatest drift (10.0 s/day at first, 0.0 to 999.9). It begins switched off. The three can become defaults, and the suggested limits leave them alone. Practice watches don't offer it.
@@ -53,15 +62,21 @@ Both kinds belong to one round, and these rules hold for each kind separately.
 - With the check off, next-day readings are neither judged nor drawn, and stay in the logbook marked "not judged".
 - A next-day rate is drawn as a diamond in its position's color. The logbook gives those readings their own line, with their drifts.
 
+### The chart
+
+- An adjustment's line gives its date and time.
+- On a phone, once there are next-day readings, each position's numbers are set apart from the next position's.
+
 ### A damaged save
 
 - A saved watch that can't be read is set aside, with no guess at a repair, and the others work as usual. A save that can't be split into watches is set aside whole. Damaged defaults go back to the everyday ones. Damaged text that an older page saved over isn't offered.
 - The first screen then says so, and offers to download the text, or to discard it after a yes. Until then, the notice and the text outlast saves, reloads and further damage.
 
-### Two limits
+### Three limits
 
 - A countdown goes on running while the page is hidden or closed, so a clock that leaps forward just then shortens it.
 - If two tabs save within a few milliseconds of each other, one change can be lost.
+- An older version of the page, after a rollback or in a tab that was left open, may set aside a watch that uses something newer. That's the next-day check, or a Read it again form that was opened and neither plotted nor closed. Its text can be downloaded, but the newer page doesn't put it back on the bench.
 
 ## How the rules are checked
 
