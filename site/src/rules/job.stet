@@ -3,15 +3,21 @@ import json { Json }
 import ./kinds { Kind, is_in_hours }
 import ./limits { Limits }
 import ./positions { Position }
-import ./round { Adjustment, Reading, Round, is_timed, keeps_readings }
+import ./round { Adjustment, Reading, Round, is_timed, keeps_readings, logged }
 import ./units { Amplitude, Rate }
 import ./verdict { judge_full_wind }
 
-// One spell of lying still in one position, and the kind of reading that it's for.
-pub data Rest { position: Position, since: Moment, kind: Kind = :full_wind }
+// One spell of lying still in one position, and the kind of reading that it's for. `is_again` asks
+// for another reading from a spell that has given one, so it's never taken for a correction.
+pub data Rest { position: Position, since: Moment, kind: Kind = :full_wind, is_again: Bool = false }
 pub Rest is Json { omits_defaults = true }
 
-// After its reading a watch is still lying as it was, so a typo can be mended without a new wait.
+pub fn Rest.again(self) -> Rest { Rest { ..self, is_again: true } }
+
+pub fn Rest.as_laid(self) -> Rest { Rest { ..self, is_again: false } }
+
+// After its reading a watch is still lying as it was, so a typo can be mended, or the machine read
+// again, without a new wait.
 pub type Stage = in_hand | resting(Rest) | timed(Rest)
 pub Stage is Json
 
@@ -44,16 +50,23 @@ pub type Job {
   claim every method except [set_limits] { @round.limits == old @round.limits }
   // Only laying the watch down says when a countdown began.
   claim every method except [lay] {
-    if @stage is :resting(rest) | :timed(rest) {
-      old @stage == :resting(rest) or old @stage == :timed(rest)
-    }
+    if @stage is :resting(rest) | :timed(rest) { (old self).lies_in(rest.as_laid()) }
   }
 
 pub Job is Json
 
 pub spec fn Job.has_plotted(self, rest: Rest) -> Bool {
-  @round.newest(rest.kind).get(rest.position) is some(reading) and reading.laid_at == rest.since
+  not rest.is_again
+    and @round.newest(rest.kind).get(rest.position) is some(reading)
+    and reading.laid_at == rest.since
 }
+
+pub spec fn Job.lies_in(self, rest: Rest) -> Bool {
+  @stage is :resting(current) | :timed(current) and current.as_laid() == rest
+}
+
+// This rest has given a reading, and the watch hasn't been moved since.
+pub spec fn Job.lies_as_read(self, rest: Rest) -> Bool { @lies_in(rest) and @has_plotted(rest) }
 
 // A watch that's laid down at `since` could give this kind of reading.
 pub spec fn Job.could_time(self, kind: Kind, since: Moment) -> Bool {
@@ -75,6 +88,12 @@ pub spec fn Job.awaits(self, rest: Rest, now: Moment) -> Bool {
   @stage == :resting(rest)
     and @has_use_for(rest)
     and (@has_plotted(rest) or is_in_hours(rest.kind, @wound_at, now.micros()))
+}
+
+pub spec fn Job.could_read_again(self, rest: Rest, now: Moment) -> Bool {
+  @lies_as_read(rest)
+    and @could_time(rest.kind, rest.since)
+    and is_in_hours(rest.kind, @wound_at, now.micros())
 }
 
 pub fn Job.new(limits: Limits) -> Job {
@@ -103,6 +122,7 @@ pub fn Job.lay(edit self, position: Position, now: Moment) {
     @stage is :resting(rest)
       and rest.position == position
       and rest.since == now
+      and not rest.is_again
       and @could_time(rest.kind, now)
   }
 
@@ -185,7 +205,7 @@ pub fn Job.record(edit self, rest: Rest, rate: Rate, amplitude: Amplitude, now: 
       and reading.rate == rate
       and reading.amplitude == amplitude
       and reading.laid_at == rest.since
-      and @stage == :timed(rest)
+      and @stage == :timed(rest.as_laid())
       and if not is_correction {
         reading.taken_at == now and reading.settling_seconds == @round.limits.settling_seconds
       }
@@ -198,12 +218,24 @@ pub fn Job.record(edit self, rest: Rest, rate: Rate, amplitude: Amplitude, now: 
     }
   }
 
+  // A new reading joins the end of its position's list, and a correction replaces nothing.
+  claim every kind: Kind {
+    every position: Position {
+      if succeeds and not is_correction and (kind, position) == (rest.kind, rest.position) {
+        @round.replaced_in(kind, position) == logged(old @round, kind, position)
+      } else {
+        @round.replaced_in(kind, position) == (old @round).replaced_in(kind, position)
+      }
+    }
+  }
+
   claim identical(@earlier, old @earlier) and @round.limits == old @round.limits
 
   if @stage != :resting(rest) or not @can_use(rest) { fail Refusal.moved }
   if @rest_in_hand(now) is none { fail Refusal.out_of_hours }
   if @time_left(rest, now) > 0s { fail Refusal.not_settled }
-  reading = if @reading_from(rest) is some(mistyped) {
+  plotted = @reading_from(rest)
+  reading = if plotted is some(mistyped) {
     Reading { ..mistyped, rate, amplitude }
   } else {
     Reading {
@@ -215,20 +247,28 @@ pub fn Job.record(edit self, rest: Rest, rate: Rate, amplitude: Amplitude, now: 
     }
   }
 
-  @round.plot(rest.kind, rest.position, reading)
-  @stage = :timed(rest)
+  @round.plot(rest.kind, rest.position, reading, plotted is not none)
+  @stage = :timed(rest.as_laid())
 }
 
 // The reading that this rest has already given, if it has been reopened.
 pub fn Job.reading_from(self, rest: Rest) -> Reading? {
   reading = try @round.newest(rest.kind).get(rest.position)
-  if reading.laid_at == rest.since { reading } else { none }
+  if reading.laid_at == rest.since and not rest.is_again { reading } else { none }
+}
+
+// The rest that gave the latest reading, until the watch is moved.
+pub fn Job.last_read(self) -> Rest? {
+  claim every rest: Rest { (result == rest) == @lies_as_read(rest) }
+
+  :resting(rest) | :timed(rest) = @stage else return none
+  if @reading_from(rest.as_laid()) is none { none } else { rest.as_laid() }
 }
 
 // Lets the latest reading be typed again, so long as it counts and the watch hasn't been moved.
 pub fn Job.reopen(edit self) {
   claim @stage
-    == if old @stage is :timed(rest) and is_timed(@round, rest.kind, rest.position) {
+    == if (old self).last_read() is some(rest) and is_timed(@round, rest.kind, rest.position) {
       :resting(rest)
     } else {
       old @stage
@@ -236,9 +276,40 @@ pub fn Job.reopen(edit self) {
 
   claim identical(self, Job { ..old self, stage: @stage })
 
-  if @stage is :timed(rest) and @round.counted(rest.kind).has(rest.position) {
+  if @last_read() is some(rest) and @round.counted(rest.kind).has(rest.position) {
     @stage = :resting(rest)
   }
+}
+
+// What she'd plot is a new reading, so unlike a correction it needs its kind's hours.
+pub fn Job.can_read_again(self, now: Moment) -> Bool {
+  claim result == any rest: Rest { @could_read_again(rest, now) }
+
+  rest = @last_read() else return false
+  wound_at = @wound_at else return false
+  @can_time(rest.kind, rest.since) and rest.kind.covers(now - wound_at)
+}
+
+// Asks for another reading, whose wait runs from the same laying down.
+pub fn Job.read_again(edit self, now: Moment) {
+  claim succeeds == any rest: Rest { (old self).could_read_again(rest, now) }
+  claim if succeeds {
+    (old self).last_read() is some(rest) and @awaits(rest.again(), now)
+  }
+
+  claim identical(self, Job { ..old self, stage: @stage })
+
+  rest = @last_read() else fail Refusal.moved
+  if not @can_read_again(now) { fail Refusal.out_of_hours }
+  @stage = :resting(rest.again())
+}
+
+// Closes the form of a correction or of another reading, and leaves the watch lying as it is.
+pub fn Job.close_form(edit self) {
+  claim @stage == if (old self).last_read() is some(rest) { :timed(rest) } else { old @stage }
+  claim identical(self, Job { ..old self, stage: @stage })
+
+  if @last_read() is some(rest) { @stage = :timed(rest) }
 }
 
 pub fn Job.adjust(edit self, adjustment: Adjustment) {
@@ -268,6 +339,6 @@ pub fn Job.set_limits(edit self, limits: Limits) {
 
   @round.limits = limits
   if @stage is :resting(rest) and not @can_use(rest) {
-    @stage = if @reading_from(rest) is none { :in_hand } else { :timed(rest) }
+    @stage = if @last_read() is some(plotted) { :timed(plotted) } else { :in_hand }
   }
 }

@@ -161,3 +161,81 @@ test "a next-day countdown ends for good once new limits rule its reading out" {
   job.set_limits(was)
   expect job.record(rest, 20, 205, at(27h)) fails :moved
 }
+
+fn rates_logged(job: Job) -> List<Rate> {
+  readings = job.round.replaced_in(:full_wind, :dial_up) + job.round.readings.values()
+  readings.map(reading => reading.rate)
+}
+
+test "reading it again adds a reading, even at the same instant and with the same numbers" {
+  var job = resting_job()
+  job.record(dial_up, 40, 270, at(30s))
+  for _ in 0..2 {
+    job.read_again(at(30s))
+    job.record(dial_up.again(), 40, 270, at(30s))
+  }
+
+  expect rates_logged(job) == [40, 40, 40] and job.stage == :timed(dial_up)
+}
+
+test "numbers that were typed for a correction are never taken as a new reading, or the reverse" {
+  var job = resting_job()
+  job.record(dial_up, 40, 270, at(30s))
+  job.read_again(at(1m))
+  expect job.record(dial_up, 50, 270, at(1m)) fails :moved
+  job.reopen()
+  expect job.record(dial_up.again(), 50, 270, at(1m)) fails :moved
+  expect rates_logged(job) == [40]
+}
+
+test "closing the form puts the job back as it was, and leaves a first countdown alone" {
+  var job = resting_job()
+  job.close_form()
+  expect job == resting_job()
+  expect job.read_again(at(1m)) fails :moved
+  job.record(dial_up, 40, 270, at(30s))
+  saved = json.encode(job)
+  job.read_again(at(1m))
+  expect json.try_decode<Job>(json.encode(job)) == job
+  job.close_form()
+  expect json.encode(job) == saved
+}
+
+test "reading it again waits out a settling time that was raised" {
+  var job = resting_job()
+  job.record(dial_up, 40, 270, at(30s))
+  job.set_limits(Limits { ..limits.everyday, settling_seconds: 60 })
+  job.read_again(at(50s))
+  expect job.record(dial_up.again(), 50, 270, at(60s - 1us)) fails :not_settled
+  job.record(dial_up.again(), 50, 270, at(60s))
+  expect job.round.counted(:full_wind).get(:dial_up)?.rate == 50
+}
+
+test "it's read again up to the very end of its own kind's hours" {
+  var job = checked_job()
+  end = each(2h, 28h)
+  rest = lay_dial_up(edit job, end - 1m)
+  job.record(rest, 20, 270, at(2h + end))
+  for run in [-1us, end + 1us, if end == 2h { 25h } else { 1h }, 1_000_000h] {
+    expect job.read_again(at(2h + run)) fails :out_of_hours
+  }
+
+  job.read_again(at(2h + end))
+  expect job.record(rest.again(), 30, 270, at(2h + end + 1us)) fails :out_of_hours
+  job.record(rest.again(), 30, 270, at(2h + end))
+  expect job.round.newest(rest.kind).get(:dial_up)?.rate == 30
+}
+
+test "new limits that rule out a next-day reading close its form, and leave the watch lying" {
+  var job = checked_job()
+  rest = lay_dial_up(edit job, 24h)
+  job.record(rest, 20, 205, at(27h))
+  job.read_again(at(27h))
+  was = job.round.limits
+  job.set_limits(
+    each(Limits { ..was, checks_next_day: false }, Limits { ..was, min_amplitude: 271 })
+  )
+  expect job.stage == :timed(rest) and not job.can_read_again(at(27h))
+  job.set_limits(was)
+  expect job.can_read_again(at(27h))
+}

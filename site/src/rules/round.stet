@@ -51,10 +51,10 @@ pub fn Round.replaced_in(self, kind: Kind, position: Position) -> List<Reading> 
 }
 
 // A reading replaces its position's newest of the same kind, unless it's a correction of that one.
-pub fn Round.plot(edit self, kind: Kind, position: Position, reading: Reading) {
+pub fn Round.plot(edit self, kind: Kind, position: Position, reading: Reading, is_correction: Bool) {
   edit newest = if kind is :full_wind { @readings } else { @next_day_readings }
   edit replaced = if kind is :full_wind { @replaced } else { @next_day_replaced }
-  if newest.get(position) is some(previous) and previous.laid_at != reading.laid_at {
+  if newest.get(position) is some(previous) and not is_correction {
     replaced.get_or_insert(position, []).push(previous)
   }
 
@@ -79,6 +79,12 @@ pub spec fn is_complete(round: Round, kind: Kind) -> Bool {
   }
 }
 
+// All of a position's readings of one kind, oldest first.
+pub spec fn logged(round: Round, kind: Kind, position: Position) -> [Reading] {
+  newest = round.newest(kind).get(position) else return round.replaced_in(kind, position)
+  round.replaced_in(kind, position) + [newest]
+}
+
 // No reading has been lost or re-dated, or has changed its kind. Each position's newest is either
 // still there, with at most its numbers changed, or has gone as it was to the end of the replaced
 // ones.
@@ -92,8 +98,8 @@ spec fn keeps_readings_in(was: Round, round: Round, kind: Kind, position: Positi
   (had, has) = (was.replaced_in(kind, position), round.replaced_in(kind, position))
   previous = was.newest(kind).get(position) else return has == had
   newest = round.newest(kind).get(position) else return false
-  if newest.laid_at != previous.laid_at { return has == had + [previous] }
-  has == had
+  if has != had { return has == had + [previous] }
+  newest.laid_at == previous.laid_at
     and newest.taken_at == previous.taken_at
     and newest.settling_seconds == previous.settling_seconds
 }

@@ -5,7 +5,7 @@ import ./kinds { Kind, is_in_hours }
 import ./limits { Limits }
 import ./positions { Position }
 import ./practice { Lever, Practice }
-import ./round { Adjustment, Work, is_timed, keeps_readings }
+import ./round { Adjustment, Work, is_timed, keeps_readings, logged }
 import ./units { Amplitude, Rate }
 import ./waiting { wait_at }
 
@@ -19,6 +19,8 @@ pub type Deed =
   | pick_up
   | record(rest: Rest, rate: Rate, amplitude: Amplitude)
   | reopen
+  | read_again
+  | close_form
   | adjust(work: Work, note: Text)
   | adjust_practice(lever: Lever, looks_inside: Bool)
   | revise(shown: Details, chosen: Details)
@@ -79,6 +81,7 @@ pub fn Watch.perform(edit self, deed: Deed, now: Moment) {
     :lay(_) => any kind: Kind { (old @job).could_time(kind, now) }
     :record(rest, _, _) => (old @job).awaits(rest, now)
       and (has_settled(old @job, rest.since, now) or (old @job).has_plotted(rest))
+    :read_again => any rest: Rest { (old @job).could_read_again(rest, now) }
     else => true
   }
 
@@ -94,9 +97,12 @@ pub fn Watch.perform(edit self, deed: Deed, now: Moment) {
           is some(reading)
         and (reading.rate, reading.amplitude) == (rate, amplitude)
         and (reading.taken_at == now or (old @job).has_plotted(rest))
-      :reopen => if @job.stage is :timed(rest) {
-        not is_timed(@job.round, rest.kind, rest.position)
+        and @job.lies_as_read(rest.as_laid())
+      :reopen => if (old @job).last_read() is some(rest) {
+        if is_timed(@job.round, rest.kind, rest.position) { @job.stage == :resting(rest) }
       }
+      :read_again => (old @job).last_read() is some(rest) and @job.awaits(rest.again(), now)
+      :close_form => if (old @job).last_read() is some(rest) { @job.stage == :timed(rest) }
       :adjust(work, note) => starts_fresh_round(old @job, @job)
         and @job.round.opened_by == Adjustment { work, note, made_at: now }
       :adjust_practice(lever, looks_inside) => {
@@ -123,7 +129,31 @@ pub fn Watch.perform(edit self, deed: Deed, now: Moment) {
 
   // Whatever the deed, no countdown is backdated.
   claim if @job.stage is :resting(rest) | :timed(rest) {
-    rest.since == now or old @job.stage == :resting(rest) or old @job.stage == :timed(rest)
+    rest.since == now or (old @job).lies_in(rest.as_laid())
+  }
+
+  // The latest reading stays at hand, to correct or to read again, until the watch is disturbed.
+  claim if deed is :reopen | :read_again | :close_form | :revise(_, _) {
+    @job.last_read() == (old @job).last_read()
+  }
+
+  // Opening or closing the form to read it again changes no reading.
+  claim if deed is :read_again | :close_form { identical(@job.round, old @job.round) }
+
+  // What she then plots is added to the logbook, where all else stays just as it was.
+  claim if succeeds and deed is :record(rest, _, _) and rest.is_again {
+    identical(@job.earlier, old @job.earlier) and every kind: Kind {
+      every position: Position {
+        if (kind, position) == (rest.kind, rest.position) {
+          @job.round.replaced_in(kind, position) == logged(old @job.round, kind, position)
+            and @job.round.newest(kind).get(position) is some(reading)
+            and (reading.laid_at, reading.taken_at) == (rest.since, now)
+        } else {
+          @job.round.replaced_in(kind, position) == (old @job).round.replaced_in(kind, position)
+            and @job.round.newest(kind).get(position) == (old @job).round.newest(kind).get(position)
+        }
+      }
+    }
   }
 
   // Nor does a reading get into a round before it has settled, or outside its kind's hours. So a
@@ -133,7 +163,7 @@ pub fn Watch.perform(edit self, deed: Deed, now: Moment) {
       if (old @job).round.newest(kind).get(position) != reading {
         deed is :record(rest, _, _)
           and old @job.stage == :resting(rest)
-          and rest == Rest { position, since: reading.laid_at, kind }
+          and rest.as_laid() == Rest { position, since: reading.laid_at, kind }
           and if (old @job).has_plotted(rest) {
             is_timed(old @job.round, kind, position)
           } else {
@@ -158,6 +188,8 @@ pub fn Watch.perform(edit self, deed: Deed, now: Moment) {
     :pick_up => @job.pick_up()
     :record(rest, rate, amplitude) => @job.record(rest, rate, amplitude, now)
     :reopen => @job.reopen()
+    :read_again => @job.read_again(now)
+    :close_form => @job.close_form()
     :adjust(work, note) => @job.adjust(Adjustment { work, note, made_at: now })
     :adjust_practice(lever, looks_inside) => if edit @practice is some(practice) {
       @job.adjust(practice.work_on(lever, looks_inside, now) else return)
