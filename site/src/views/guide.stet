@@ -86,9 +86,21 @@ pub view Guide(watch: Watch, now: Moment, on.adjust) {
     @picked = rest.position
   }
 
+  fn read_again() {
+    chime.prepare()
+
+    // Nothing has ticked since the last form closed, and an old tick could flash up a countdown.
+    @ticked_at = Clock.now()
+    bench.perform(watch.id, :read_again)
+  }
+
+  // A pick ends a countdown. A watch that has been read stays as it lies until she lays it down.
   fn pick(position: Position) {
     if @step.position() == position { return }
-    if @step is :settle(_) { bench.perform(watch.id, :pick_up) }
+    if @step is :settle(_) {
+      bench.perform(watch.id, if watch.job.last_read() is none { :pick_up } else { :close_form })
+    }
+
     @picked = position
   }
 
@@ -106,7 +118,7 @@ pub view Guide(watch: Watch, now: Moment, on.adjust) {
         :wind(need) => <Wind key={need} job={watch.job} need={need} on.done={wind()}/>
         :place(_, position) => <Place key={position} position={position} on.done={lay(position)}/>
         :settle(rest) => <Settle
-          key={rest.since.ms()}
+          key={(rest.since.ms(), rest.is_again)}
           watch={watch}
           rest={rest}
           time_left={@time_left}
@@ -124,7 +136,7 @@ pub view Guide(watch: Watch, now: Moment, on.adjust) {
       }
     </div>
     <footer>
-      <LastReading watch={watch}/>
+      <LastReading watch={watch} now={now} on.read_again={read_again()}/>
       <Winding job={watch.job} on.wind={wind()}/>
     </footer>
   </section>

@@ -52,6 +52,12 @@ pub fn time_round(tab: BrowserTab, rates: [Str], after: Duration = 31s) {
   for rate in rates { time_position(tab, rate, after: after) }
 }
 
+pub fn read_again(tab: BrowserTab, rate: Str, amplitude: Str = "270", after: Duration = 20s) {
+  wait(after)
+  tab.click("Read it again")
+  plot(tab, rate, amplitude)
+}
+
 pub fn adjust(tab: BrowserTab, work: Str = "Nudged slower", note: Str = "") {
   tab.click("Record an adjustment")
   tab.click(role(:radio, work))
