@@ -2,7 +2,7 @@
 // Checks two things that a page test can't: when the chime sounds, and which way the lever moves.
 import assert from "node:assert/strict";
 import { withPage } from "./support/chromium.mjs";
-import { click, startWatch, timePositions } from "./support/steps.mjs";
+import { click, setSettlingTime, startWatch, timePositions } from "./support/steps.mjs";
 
 // For each tone, this notes how many milliseconds had passed since the watch was laid down.
 function listenForTones() {
@@ -18,6 +18,17 @@ function listenForTones() {
     window.tones.push(Date.now() - laidAt);
     start.call(this, when);
   };
+}
+
+// Saves what a second tab would, if she chose Read it again there after this long.
+async function readAgainElsewhere(afterMs) {
+  await new Promise((resolve) => setTimeout(resolve, afterMs));
+  const key = Object.keys(localStorage).find((it) => it.endsWith("regulating-a-watch"));
+  const bench = JSON.parse(localStorage[key]);
+  const { job } = bench.watches[0];
+  job.stage = { resting: { ...job.stage.timed, is_again: true } };
+  const newValue = (localStorage[key] = JSON.stringify(bench));
+  dispatchEvent(new StorageEvent("storage", { key, newValue, storageArea: localStorage }));
 }
 
 // How far the lever is from the minus mark as its movement starts, and as it ends.
@@ -45,6 +56,16 @@ await withPage(async (page) => {
   const tones = await page.run(() => window.tones);
   assert.equal(tones.length, 6, "three countdowns should end in two gongs each");
   assert.ok(tones.every((waited) => waited >= 1000), `it rang too soon: ${tones}`);
+
+  for (const name of ["Read it again", "Type them for me", "Plot it"]) await click(page, name);
+  assert.deepEqual(await page.run(() => window.tones), tones, "it rang for Read it again");
+
+  // The page's last tick is now from before the watch had settled, and a second tab opens the form.
+  await setSettlingTime(page, 4);
+  await page.run(readAgainElsewhere, 4000);
+  for (const name of ["Type them for me", "Plot it"]) await click(page, name);
+  assert.deepEqual(await page.run(() => window.tones), tones, "it rang for another tab's form");
+  await setSettlingTime(page, 1);
 
   await click(page, "Chime when settled");
   await timePositions(page, 3);

@@ -87,10 +87,7 @@ pub view Guide(watch: Watch, now: Moment, on.adjust) {
   }
 
   fn read_again() {
-    chime.prepare()
-
-    // Nothing has ticked since the last form closed, and an old tick could flash up a countdown.
-    @ticked_at = Clock.now()
+    chime.prepare()  // Some of a countdown may be left, if she has raised the settling time.
     bench.perform(watch.id, :read_again)
   }
 

@@ -194,3 +194,14 @@ test "two tabs that read it again at once plot one reading, and change none" {
   expect one.is_visible("That wasn’t recorded, because this watch has moved on in another tab.")
   expect under_dial_up(one) == ["+1.0 270° replaced +2.0 270°"]
 }
+
+test "another tab shows no countdown either, however long ago it last ticked" {
+  one = open_new_watch()
+  time_round(one, ["1"])
+  other = open_quiet_tab()
+  other.click("Seamaster")
+  set_settling_time(one, 60)
+  wait(1m)
+  always(() => not other.is_visible(role(:timer)), () => one.click("Read it again"))
+  expect has_empty_form(other)
+}

@@ -20,14 +20,21 @@ export async function timePositions(page, count) {
   }
 }
 
-// Winds a practice watch that has all six positions, and a second's wait in each.
-export async function startWatch(page) {
-  for (const name of ["Practice on Hasty Harriet", "Limits", "Fine"]) await click(page, name);
-  await page.run(() => {
+// `choices` are other buttons to click while the limits are open.
+export async function setSettlingTime(page, seconds, choices = []) {
+  for (const name of ["Limits", ...choices]) await click(page, name);
+  await page.run((seconds) => {
     const labels = [...document.querySelectorAll("label")];
     const field = labels.find((it) => it.textContent.startsWith("Settling time")).control;
-    field.value = "1";
+    field.value = seconds;
     field.dispatchEvent(new Event("input", { bubbles: true }));
-  });
-  for (const name of ["Save", "It’s fully wound"]) await click(page, name);
+  }, seconds);
+  await click(page, "Save");
+}
+
+// Winds a practice watch that has all six positions, and a second's wait in each.
+export async function startWatch(page) {
+  await click(page, "Practice on Hasty Harriet");
+  await setSettlingTime(page, 1, ["Fine"]);
+  await click(page, "It’s fully wound");
 }
