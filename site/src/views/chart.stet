@@ -65,7 +65,7 @@ view Divider(before: Round, after: Round) {
 
   <p class="divider">
     <b>{adjustment.work.label}</b>
-    " at {locale.moment_time(adjustment.made_at)}"
+    " on {locale.date_time(adjustment.made_at)}"
     if not adjustment.note.is_empty() { " · “{adjustment.note}”" }
     if after.average_move_from(before) is some(moved) {
       " · the dots moved {signed(moved)} s/day on average"

@@ -1,7 +1,7 @@
 import test_tabs { BrowserTab, css, role, wait }
 import ./steps {
-  adjust, open_new_watch, open_twice_checked_watch, switch_check, set_settling_time, time_position,
-  time_round, wind,
+  adjust, advice, leave_until, time_next_day, open_new_watch, open_twice_checked_watch,
+  switch_check, set_settling_time, time_position, time_round, wind,
 }
 
 with test_tabs
@@ -50,8 +50,8 @@ test "earlier rounds stay as smaller dots, newest first" {
 
   expect tab.texts(css(".earlier > span")) == ["Round 2", "0.0 wide", "Round 1", "4.0 wide"]
   expect tab.texts(css(".divider")) == [
-    "Nudged faster at 9:01 AM · the dots moved +24.0 s/day on average",
-    "Nudged slower at 9:01 AM · the dots moved −60.0 s/day on average",
+    "Nudged faster on Mar 1, 2027, 9:01 AM · the dots moved +24.0 s/day on average",
+    "Nudged slower on Mar 1, 2027, 9:01 AM · the dots moved −60.0 s/day on average",
   ]
 
   tab.click("Zoom in on this round")
@@ -68,7 +68,7 @@ test "a nudge's effect is measured only where both rounds have a reading" {
   time_position(tab, "0")
   expect not tab.has_text(css(".divider"), "moved")
   for rate in ["10", "3"] { time_position(tab, rate) }
-  expect tab.has_text(css(".divider"), "Nudged slower at 9:01")
+  expect tab.has_text(css(".divider"), "Nudged slower on Mar 1, 2027, 9:01")
   expect tab.has_text(css(".divider"), "“a hair” · the dots moved −18.5 s/day on average")
   expect tab.is_visible(role(:img, "Crown down: +25.0 s/day, 270°"))
 }
@@ -181,6 +181,7 @@ test "a sheet with next-day readings prints, and fits a phone" {
     tab.set_printing(is_printing)
     expect tab.texts(css(".logbook .figures")).size == 20 and tab.texts(css(".drift")).size == 10
     expect tab.is_visible(css(".key")) and tab.is_visible(css(".diamond"))
+    expect tab.has_text(css(".divider"), "Nudged slower on Feb 27, 2027, 9:00 AM")
     expect not tab.overflows_horizontally(css("html, .halves .panel, .strip button"))
 
     // The table's frame overhangs it, so in print, where panels have no padding, it overhangs
@@ -188,4 +189,16 @@ test "a sheet with next-day readings prints, and fits a phone" {
     (table, panel) = (tab.bounding_box(css(".logbook table")), tab.bounding_box(css(".logbook")))
     expect panel.x <= table.x and table.x + table.width <= panel.x + panel.width
   }
+}
+
+test "a day later, an adjustment's line still gives its own date and time" {
+  set_time_limit(120s)
+  tab = open_new_watch()
+  switch_check(tab)
+  adjust(tab)
+  time_round(tab, ["1", "2", "3", "4", "5"])
+  leave_until(tab, 24h)
+  time_next_day(tab, ["0"; 5])
+  expect advice(tab)[1] == "It passes!" and tab.has_text(css(".logbook"), "Mar 2, 2027")
+  expect tab.texts(css(".divider")) == ["Nudged slower on Mar 1, 2027, 9:00 AM"]
 }
