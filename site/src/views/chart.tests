@@ -202,3 +202,15 @@ test "a day later, an adjustment's line still gives its own date and time" {
   expect advice(tab)[1] == "It passes!" and tab.has_text(css(".logbook"), "Mar 2, 2027")
   expect tab.texts(css(".divider")) == ["Nudged slower on Mar 1, 2027, 9:00 AM"]
 }
+
+test "on a phone, each position's four numbers are set apart from the next position's" {
+  set_time_limit(120s)
+  tab = open_twice_checked_watch([-40, 120, 30, 40, 50])
+  tab.resize(390, 900)
+  numbers = tab.bounding_boxes(css(".position .figures > *"))
+  expect numbers.size == 20
+  for at in 1..20 {
+    gap = numbers[at].y - (numbers[at - 1].y + numbers[at - 1].height)
+    expect if at % 4 == 0 { gap > numbers[at].height } else { gap < numbers[at].height / 3.0 }
+  }
+}

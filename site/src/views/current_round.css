@@ -1,5 +1,4 @@
 .position > :first-child { padding-inline-start: 0.4rem; border-inline-start: 4px solid var(--hue); line-height: 1.15 }
-.readings:has(> :nth-child(2)) { padding-block: 0.35rem }
 
 .cluster { color: var(--muted-foreground) }
 .too-wide { color: var(--destructive) }
@@ -15,6 +14,13 @@
 @media (width >= 36rem) {
   .current .line.position { min-height: 2.9rem }
   .position > :first-child { white-space: nowrap }
+}
+
+/* A phone has the numbers in one column. With next-day ones there, a rule runs under each position,
+   and its numbers get a bar in its color. */
+@media (width < 36rem) {
+  .has-next-day .position { border-bottom: 1px solid var(--input) }
+  .has-next-day .readings { display: grid; gap: 0.2rem; margin-block: 0.6rem; margin-inline-start: -0.5rem; padding-inline-end: 0.25rem; border-inline-end: 4px solid var(--hue) }
 }
 
 /* With no slider beside them, the rings of a slide that she's only trying would pass for advice. */

@@ -26,7 +26,11 @@ pub view CurrentRound(scale: Scale, round: Round) {
     @tried = none
   }
 
-  <div class="current" class.trying={@shift != @first_shift}>
+  <div
+    class="current"
+    class.trying={@shift != @first_shift}
+    class.has-next-day={not round.counted(:next_day).is_empty()}
+  >
     for position in round.positions(:full_wind) {
       <PositionLine scale={scale} round={round} position={position} shift={@shift else 0}/>
     }
