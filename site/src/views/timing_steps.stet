@@ -98,10 +98,12 @@ pub view Settle(watch: Watch, rest: Rest, time_left: Duration, on.restart) {
   } else {
     <ReadingForm watch={watch} rest={rest}/>
   }
-  <button class="link" on.click={on.restart()}>"Bumped it? Restart the countdown"</button>
+
+  // On a phone, a double tap on Read it again lands on the first of these, so that one is harmless.
   if rest.is_again {
     <button class="link" on.click={bench.perform(watch.id, :close_form)}>"Never mind"</button>
   }
+  <button class="link" on.click={on.restart()}>"Bumped it? Restart the countdown"</button>
 }
 
 pub view LastReading(watch: Watch, now: Moment, on.read_again) {
