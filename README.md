@@ -74,7 +74,7 @@ Both kinds belong to one round, and these rules hold for each kind separately.
 
 ### Three limits
 
-- A countdown goes on running while the page is hidden or closed, so a clock that leaps forward just then shortens it.
+- A countdown goes on running while the page is hidden or closed, so a clock that leaps forward just then shortens it. So does a leap between a reading and Read it again, if you've raised the settling time.
 - If two tabs save within a few milliseconds of each other, one change can be lost.
 - An older version of the page, after a rollback or in a tab that was left open, may set aside a watch that uses something newer. That's the next-day check, or a Read it again form that was opened and neither plotted nor closed. Its text can be downloaded, but the newer page doesn't put it back on the bench.
 
@@ -86,6 +86,8 @@ These are **proved**, in site/src/rules.
 - A new reading is accepted exactly when it's for the countdown in hand, that countdown has run out, and its kind's hours haven't. A correction is accepted at any hour, so long as its reading counts. A refused one changes nothing, and the bench reports the refusal. Laying the watch down again starts the countdown over, and nothing is timed in a round until the watch has been wound for it.
 - An adjustment starts a round with no readings and no countdown, and keeps the earlier rounds as they were. Nothing else ends a round, and nothing that you do to a watch changes an earlier round or another watch.
 - Nothing that you do to a watch loses a reading, or changes its time or its kind. Timing a position again puts its last reading of that kind, unchanged, at the end of the replaced ones, and leaves the other kind alone. A reading's numbers change only once Fix a typo has reopened it, and never while it's short. That takes the clock never to give two layings of one position the very same instant.
+- The form to read it again opens exactly when the watch still lies as it did for its latest reading, and a reading of that kind could be taken from that laying down at this hour. Opening or closing it changes no reading. Neither of those, nor Fix a typo or new limits, counts as moving the watch. That picking a tile doesn't, and when the button shows, are only tested.
+- What you plot in that form is accepted only once the settling time has run from the laying down. It has its own time, and the last reading goes unchanged to the end of the replaced ones. Every other position, the other kind and every earlier round stay as they were.
 - A watch leaves the bench only when it's removed.
 - When a damaged save is split into watches, each one that can be read is put on the bench with its name and its rounds, and the text of each other is set aside. One that can't be split is set aside whole. Which texts can be split or read is only tested.
 - The time of the last winding is set by winding, and cleared by an adjustment. Nothing else changes it. A plain winding is refused exactly while the watch is running down or due.
@@ -122,7 +124,7 @@ Saved watches are checked as they load. One is set aside if it has a number out 
 ### Only tested
 
 - By Stet's tests: what each button does; reading what you type; the words, the chart and the logbook; which way the watch, the regulator's lever and its arrow point; the practice watches; saving, reloading and working in two tabs; damaged defaults; and that the notice and its text last.
-- By the scripts in site/test, on the built page: that each position has its own color for both kinds of reading, and that earlier dots are pale, in light, dark and print; that the lever moves the advised way; that changing the clock under a countdown doesn't cut it short; that a damaged save of nearly 5 MB is rescued; that as large a bench falls due and is missed as the clock moves on; and that the chime's tones start only as a countdown ends. Nothing checks that they can be heard.
+- By the scripts in site/test, on the built page: that each position has its own color for both kinds of reading, and that earlier dots are pale, in light, dark and print; that the lever moves the advised way; that changing the clock under a countdown doesn't cut it short; that a damaged save of nearly 5 MB is rescued; that as large a bench falls due and is missed as the clock moves on; and that the chime's tones start only as a countdown ends, and not as the form to read it again opens. Nothing checks that they can be heard.
 
 ## Where the brief was silent
 
@@ -134,6 +136,7 @@ Saved watches are checked as they load. One is set aside if it has a number out 
 - A click beside a form doesn't close it. What's typed isn't kept across a reload until it's been saved or plotted.
 - The printed sheet has every round, and has rings only for the advised slide.
 - **Fix a typo** reopens the latest reading with no new wait, until you lay the watch down, wind it or adjust it. It closes if new limits make that reading short. For a next-day reading, it's offered only while the check is on.
+- **Read it again** is offered for a short reading, and while a typo is being fixed. Picking a tile closes either form, and takes neither offer away. A bump ends both, even when it's too late for a new countdown.
 - A replaced reading is marked only "replaced", even if it was short too.
 - A reading that an earlier version of the page corrected keeps the time of that correction, since its first wasn't saved. So its wait can look longer than it was.
 - The text of damaged defaults is set aside too, so that your limits never change without a notice.
