@@ -99,7 +99,10 @@ test "each button changes the open watch, and neither of its neighbors" {
   wait(61s)  // That's long enough for the Fine limits too.
   tab.type("Rate (s/day)", "4")
   tab.type("Amplitude (°)", "150")
-  for control in ["Plot it", "Read it again", "Never mind", "Fix a typo"] { expect changed_by(tab, control) == [2] }
+  for control in ["Plot it", "Read it again", "Never mind", "Fix a typo"] {
+    expect changed_by(tab, control) == [2]
+  }
+
   for control in ["Limits", "Fine"] { tab.click(control) }
   expect changed_by(tab, "Save") == [2]
   tab.click("Record an adjustment")

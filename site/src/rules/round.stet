@@ -51,7 +51,13 @@ pub fn Round.replaced_in(self, kind: Kind, position: Position) -> List<Reading> 
 }
 
 // A reading replaces its position's newest of the same kind, unless it's a correction of that one.
-pub fn Round.plot(edit self, kind: Kind, position: Position, reading: Reading, is_correction: Bool) {
+pub fn Round.plot(
+  edit self,
+  kind: Kind,
+  position: Position,
+  reading: Reading,
+  is_correction: Bool,
+) {
   edit newest = if kind is :full_wind { @readings } else { @next_day_readings }
   edit replaced = if kind is :full_wind { @replaced } else { @next_day_replaced }
   if newest.get(position) is some(previous) and not is_correction {
