@@ -80,42 +80,61 @@ Both kinds belong to one round, and these rules hold for each kind separately.
 
 ## How the rules are checked
 
-These are **proved**, in site/src/rules.
+These are **proved**, in site/src/rules. "Where the proofs stop", below, has the gaps that they share.
 
-- A countdown can begin exactly when it would both begin and end within one kind's hours, and it's for that kind. A next-day one also takes the check to be on, and the full-wind readings to pass by themselves.
-- A new reading is accepted exactly when it's for the countdown in hand, that countdown has run out, and its kind's hours haven't. A correction is accepted at any hour, so long as its reading counts. A refused one changes nothing, and the bench reports the refusal. Laying the watch down again starts the countdown over, and nothing is timed in a round until the watch has been wound for it.
-- An adjustment starts a round with no readings and no countdown, and keeps the earlier rounds as they were. Nothing else ends a round, and nothing that you do to a watch changes an earlier round or another watch.
-- Nothing that you do to a watch loses a reading, or changes its time or its kind. Timing a position again puts its last reading of that kind, unchanged, at the end of the replaced ones, and leaves the other kind alone. A reading's numbers change only once Fix a typo has reopened it, and never while it's short. That takes the clock never to give two layings of one position the very same instant.
-- The form to read it again opens exactly when the watch still lies as it did for its latest reading, and a reading of that kind could be taken from that laying down at this hour. Opening or closing it changes no reading. Neither of those, nor Fix a typo or new limits, counts as moving the watch. That picking a tile doesn't, and when the button shows, are only tested.
-- What you plot in that form is accepted only once the settling time has run from the laying down. It has its own time, and the last reading goes unchanged to the end of the replaced ones. Every other position, the other kind and every earlier round stay as they were.
-- A watch leaves the bench only when it's removed.
-- When a damaged save is split into watches, each one that can be read is put on the bench with its name and its rounds, and the text of each other is set aside. One that can't be split is set aside whole. Which texts can be split or read is only tested.
-- The time of the last winding is set by winding, and cleared by an adjustment. Nothing else changes it. A plain winding is refused exactly while the watch is running down or due.
-- A reading counts exactly when it's its position's newest, and waited at least its round's settling time. A next-day one also takes the check to be on. The rates and amplitudes below are those that count.
+### Timing
+
+- Nothing is timed in a round until the watch has been wound for it. Only winding sets the time of the last winding, and only an adjustment clears it.
+- A countdown can begin exactly when it would both begin and end within one kind's hours, and it's for that kind. For a next-day one, the check must also be on, and the full-wind readings must pass by themselves. Laying the watch down again starts the countdown over.
+- A new reading is accepted exactly when it's for the current countdown, that countdown has run out, and its kind's hours haven't. A correction is accepted at any hour, so long as its reading counts. If either is refused, nothing changes, and the page is told.
+- Read it again works exactly when the watch hasn't been moved since its latest reading, and the rules above still allow that kind of reading. What you plot there has its own time, and is accepted only once the settling time has run from the laying down.
+- Opening or closing that form changes no reading. It doesn't count as moving the watch, and nor do Fix a typo and new limits. That picking a tile doesn't, and when the button shows, are only tested.
+- The guide's next step is to wind if the round has had no winding, and to wait or read exactly when there's a current countdown. It never asks for a position that's no part of the round, and says to lay the watch down only when a countdown can begin.
+- Unless you pick a position, the guide never sends you to one whose reading of that kind already counts. Nor does it tell you to wind a watch that could be timed, or that's running down.
+
+### Keeping readings
+
+- An adjustment starts a round with no readings and no countdown. Nothing else ends a round.
+- Nothing that you do to a watch changes an earlier round or another watch, and only removing it takes it off the bench.
+- Nothing that you do to a watch loses a reading, or changes its time or its kind.
+- Timing a position again, or reading it again, puts its last reading of that kind, unchanged, at the end of the replaced ones. Every other position, and the other kind, stay as they were.
+- A reading's numbers change only by Fix a typo, and never while it's short. This assumes that the clock never gives the very same instant for laying the watch in one position twice.
+- The rescue of a damaged save puts each watch that can be read on the bench, with its name and its rounds, and sets aside the text of each other. A save that can't be split into watches is set aside whole.
+
+### Verdicts
+
+- A reading counts exactly when it's its position's newest, and waited at least its round's settling time. For a next-day one, the check must also be on. The rates and amplitudes below are those that count.
 - The full-wind readings pass by themselves exactly when they have every position that you ask for, no position's newest reading is short, every rate is in the band, and no amplitude is below your minimum.
 - With the check off, the verdict is theirs alone. With it on, a round passes exactly when they do, the next-day readings have every position that you ask for with none short, and no next-day amplitude or drift is outside your limits.
 - A watch is running down, due or missed exactly when its pass waits only for next-day readings. Which of those it is, and when it's due, go by the hours since its last winding.
 - The verdict is to inspect exactly when two full-wind rates are further apart than the band is wide, an amplitude is below its kind's minimum, or a drift is too great. If the amplitudes and drifts are fine, that never happens when some slide would have fitted.
-- A slide is advised only once the full-wind readings are complete. It centers their dots in the band to within a tenth of a second, and the range given with it is exactly the slides that fit. This takes the regulator to move every position equally. A real one does so only roughly, which is why the next round decides.
+- A slide is advised only once the full-wind readings are complete. It centers their dots in the band to within a tenth of a second, and the range given with it is exactly the slides that fit. This assumes that the regulator moves every position equally. A real one does so only roughly, which is why the next round decides.
 - The advised slide is slower only if a dot is too fast, and faster only if one is too slow.
-- The next step is to wind if the round has had no winding, and to wait or read exactly when there's a countdown in hand. No step is about a position that's no part of the round, and you're told to lay the watch down only when a countdown can begin. Unless you pick a position, you're sent only to one that has no reading of that kind that counts, and are never told to wind a watch that could be timed, or that's running down.
-- New limits end a countdown exactly when its position is no longer part of the round, and close a correction exactly when its reading is short.
+
+### Changing the limits
+
 - Limits are accepted exactly when they make sense, and are the numbers that were read from the form. They become the watch's limits, unless another tab has changed those since the form opened. How two tabs' changes combine is only tested.
-- Nothing else that you do to a watch changes its name or its limits, and the defaults change only when they're set.
+- New limits end a countdown, or close the form for a new reading, exactly when they no longer allow that reading. That's when its position has left the round, or its settling time would run past its hours. For a next-day reading, it's also when the check is off, or the full-wind readings no longer pass.
+- They close a correction exactly when its reading no longer counts.
+- Nothing else that you do to a watch changes its name or its limits. Nothing that you do changes the defaults, apart from setting them.
 
-A view can't touch a saved watch. It names a deed, such as `:lay(position)`, and `bench.perform` carries that out. So these are **proved of every handler and task**, including any that's added later, by the claims in `app.stet`.
+### Every button and timer
 
-- Nothing saves but the chime's switch and seven functions in `bench.stet`. A fresh job is made only for a new watch.
+The screens can't change a saved watch themselves. They ask `bench.perform` to. So the claims in `app.stet` prove these of **every button and timer**, including any that's added later.
+
+- Nothing saves but the chime's switch and seven functions in `bench.stet`, and only a new watch starts with an empty logbook.
 - The time of a winding, a laying down, a reading or an adjustment is one that the clock gave.
 - A reading's rate and amplitude are the numbers that were read from text, unchanged.
-- A watch is removed only after a yes. That includes a practice watch whose lesson is started over. What the bench has set aside is discarded only after a yes, too, and so is the wait of a watch that's running down or due.
+- It takes a yes to remove a watch, to start a practice watch over, or to discard what the bench has set aside.
+- It takes a yes to record a winding while the watch is running down or due. That protects its wait only from a winding. An adjustment or new limits can end the wait too.
 
 ### Where the proofs stop
 
-- Six of those functions each call one proved method on the saved bench. That they do, and that the browser keeps the result, is only tested. So is the spare copy of what's set aside, which the seventh makes.
-- No claim says that a button asks for the right deed on the right watch, that a view shows what the rules gave it, or that it keeps up with the clock.
-- The claims on handlers rest on Stet's experimental model of a page, and none says that the device's clock is right.
-- The claims on the rules are about calls that return. Only choosing the next step and numbering the loaded watches are proved never to panic.
+- The proofs are about the bench while the page holds it. **Saving it and loading it again are only tested.** That covers whether those seven functions do the right thing, whether the browser keeps the result, whether a sound save comes back whole, and whether a damaged one reaches the rescue. It also covers which texts can be split or read, and the spare copy of what's set aside.
+- No claim says that a button asks for the right thing on the right watch, or that a yes was the answer to the right question. None says that the screen shows what the rules gave it, or that it keeps up with the clock.
+- Every wait and hour is by the device's clock, and no claim says that it's right.
+- The claims on buttons and timers rest on Stet's experimental model of a page.
+- A claim says nothing about a step that crashes. Only choosing the next step and numbering the loaded watches are proved never to crash.
 
 ### Checked at run time
 
