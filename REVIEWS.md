@@ -2,7 +2,7 @@
 
 ## 2027-01-08, of fb124bc
 
-I tried the built page in Chromium: Read it again with each verdict, both kinds of reading, new limits and a form left open for a day; double clicks and taps on the guide's links; the phone's chart and the printed sheet; odd names; eleven damaged saves; full storage; two tabs; a clock that leaps; and the build from before Read it again. I also compared some 3,400 random steps with a separate model of the logbook, the hours and the verdicts. No verdict was wrong, and no proved rule failed.
+I tried the built page in Chromium: Read it again with each verdict, both kinds of reading, new limits and a form left open for a day; double clicks and taps on the guide's links; the phone's chart and the printed sheet; odd names; eleven damaged saves; full storage; two tabs; a clock that leaps; and the build from before Read it again. I also compared some 3,400 random steps with a separate model of the logbook, the hours and the verdicts. No verdict was wrong, and nothing that I saw broke a claim.
 
 ### Bugs
 
