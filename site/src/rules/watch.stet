@@ -74,6 +74,8 @@ pub fn Watch.new(id: Int, name: Str, limits: Limits, practice: Practice?) -> Wat
 
 pub fn Watch.with_id(self, id: Int) -> Watch { Watch { ..self, id } }
 
+pub fn Watch.as_copy(self) -> Watch { Watch { ..self, name: "{@name} (copy)" } }
+
 pub fn Watch.perform(edit self, deed: Deed, now: Moment) {
   claim if fails { identical(self, old self) }
   claim succeeds == match deed {

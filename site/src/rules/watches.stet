@@ -142,3 +142,124 @@ pub fn Bench.perform(edit self, id: Int, deed: Deed, now: Moment) {
   index = @watches.find_where(watch => watch.id == id) else return
   @watches[index].perform(deed, now)
 }
+
+proof fn ids_fall(bench: Bench, from: Int, to: Int) {
+  require 0 <= from < to < bench.watches.size
+  claim bench.watches[to].id < bench.watches[from].id
+
+  if from < to - 1 { ids_fall(bench, from, to - 1) }
+}
+
+pub fn Bench.find(self, id: Int) -> Watch? {
+  claim if result is some(found) {
+    found.id == id and any watch in @watches { identical(watch, found) }
+  }
+
+  claim every watch in @watches {
+    if watch.id == id { identical(result, some(watch)) }
+  }
+
+  prove every to in 0..@watches.size {
+    every from in 0..to { @watches[to].id < @watches[from].id }
+  } by {
+    ids_fall(self, from, to)
+  }
+
+  watch = try @watches.get(@watches.partition_point(watch => watch.id > id))
+  if watch.id == id { watch } else { none }
+}
+
+// An unsaved watch that's now a copy, or whose id another tab had given to a watch of its own.
+pub data Moved { old_id: Int, id: Int, is_copy: Bool }
+
+pub data Combined { bench: Bench, moved: List<Moved> }
+
+// It's the other tabs' work, or else this tab has it, and has worked on it if they've removed it.
+spec fn is_wanted(kept: Watch, saved: Bench, base: Bench, own: Bench) -> Bool {
+  (saved.watches.has(kept) and not base.watches.has(kept)) or any watch in own.watches {
+    identical(kept.job, watch.job)
+      and (not base.watches.has(watch) or any other in saved.watches { other.id == watch.id })
+  }
+}
+
+// Adds one tab's unsaved work to this bench, which other tabs have saved. That tab has `own`, and
+// made it from `base`. Where both have changed a watch, theirs stands, and its own becomes a copy.
+pub fn Bench.with_unsaved(self, base: Bench, own: Bench) -> Combined {
+  // No unsaved reading is lost, whatever the other tabs did.
+  claim every watch in own.watches {
+    base.watches.has(watch) or any kept in result.bench.watches { kept.job == watch.job }
+  }
+
+  // Their watches stand, at the same addresses, but for those that this tab alone has touched.
+  claim every watch in @watches {
+    result.bench.watches.has(watch) or (base.watches.has(watch) and not own.watches.has(watch))
+  }
+
+  // Nothing else is on the bench, so a removal is undone only for the other side's work.
+  claim every kept in result.bench.watches { is_wanted(kept, self, base, own) }
+
+  claim result.bench.defaults == if @defaults == base.defaults { own.defaults } else { @defaults }
+
+  var bench = @with_undisputed(base, own), moved = List<Moved>()
+  spec undisputed = bench.watches
+  for at, watch in reverse own.watches {
+    invariant bench.defaults == @with_undisputed(base, own).defaults
+    invariant every kept in undisputed { bench.watches.has(kept) }
+    invariant every done in own.watches[at..] {
+      base.watches.has(done) or any kept in bench.watches { kept.job == done.job }
+    }
+
+    invariant every kept in bench.watches { is_wanted(kept, self, base, own) }
+
+    was = base.find(watch.id)
+    is_copy = was is not none
+    if was == watch or (is_copy and bench.find(watch.id) == watch) { continue }
+    id = bench.put_first(if is_copy { watch.as_copy() } else { watch })
+    if is_copy or id != watch.id { moved.push(Moved { old_id: watch.id, id, is_copy }) }
+  }
+
+  Combined { bench: Bench { ..bench, next_id: max(bench.next_id, own.next_id) }, moved }
+}
+
+// Takes the tab's changes to whatever the other tabs have left as it was in `base`.
+fn Bench.with_undisputed(self, base: Bench, own: Bench) -> Bench {
+  claim every watch in @watches {
+    result.watches.has(watch) or (base.watches.has(watch) and not own.watches.has(watch))
+  }
+
+  claim every kept in result.watches { is_wanted(kept, self, base, own) }
+
+  var watches = List<Watch>()
+  for at, watch in @watches {
+    invariant every i in 1..watches.size { watches[i].id < watches[i - 1].id }
+    invariant every kept in watches {
+      kept.id < @next_id and at > 0 and kept.id >= @watches[at - 1].id
+    }
+
+    invariant every kept in watches { is_wanted(kept, self, base, own) }
+
+    if base.find(watch.id) != watch {
+      prove not base.watches.has(watch)
+      watches.push(watch)
+    } else if own.find(watch.id) is some(kept) {
+      watches.push(kept)
+    }
+  }
+
+  Bench {
+    watches,
+    next_id: @next_id,
+    defaults: if @defaults == base.defaults { own.defaults } else { @defaults },
+    set_aside: @set_aside.filter(text => own.set_aside.has(text) or not base.set_aside.has(text)),
+  }
+}
+
+// The watch keeps its id if this bench has never used it. This returns the one that it gets.
+fn Bench.put_first(edit self, watch: Watch) -> Int {
+  claim identical(@watches, [watch.with_id(result)] + old @watches)
+
+  id = max(watch.id, @next_id)
+  @next_id = id + 1
+  @watches.insert(0, watch.with_id(id))
+  id
+}

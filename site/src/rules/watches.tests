@@ -1,4 +1,5 @@
 import json
+import ./limits { fine, vintage }
 import ./watch { Details }
 
 const start = Moment.epoch()
@@ -32,4 +33,61 @@ test "a saved bench loads, unless its ids could mix two watches up" {
   expect json.try_decode<Bench>(saved) == bench
   expect json.try_decode<Bench>(saved.replace(`"id":2`, `"id":1`)) is none
   expect json.try_decode<Bench>(saved.replace(`"next_id":3`, `"next_id":2`)) is none
+}
+
+fn describe(bench: Bench) -> List<Text> {
+  bench.watches.map(watch => "{watch.id} {watch.name}, round {watch.job.round_number()}")
+}
+
+fn adjusted(take bench: Bench, id: Int) -> Bench {
+  bench.perform(id, :adjust(work: :slowed, note: ""), start)
+  bench
+}
+
+fn without(take bench: Bench, id: Int) -> Bench {
+  bench.remove(id)
+  bench
+}
+
+test "unsaved work joins another tab's, where they changed different watches" {
+  base = bench_of(["A", "B", "C", "D"])
+  combined = without(adjusted(base, 2), 4).with_unsaved(base, without(adjusted(base, 1), 3))
+  expect describe(combined.bench) == ["2 B, round 2", "1 A, round 2"] and combined.moved.is_empty()
+}
+
+test "where both changed a watch, the other tab's stands, and the unsaved one becomes a copy" {
+  base = bench_of(["A"])
+  own = adjusted(adjusted(base, 1), 1)
+  changed = adjusted(base, 1).with_unsaved(base, own)
+  expect describe(changed.bench) == ["2 A (copy), round 3", "1 A, round 2"]
+  removed = without(base, 1).with_unsaved(base, own)
+  expect describe(removed.bench) == ["2 A (copy), round 3"]
+  expect changed.moved == [Moved { old_id: 1, id: 2, is_copy: true }]
+  expect removed.moved == changed.moved
+  expect own.with_unsaved(base, own).bench == own
+}
+
+test "an unsaved removal gives way to another tab's work on that watch" {
+  base = bench_of(["A"])
+  expect adjusted(base, 1).with_unsaved(base, without(base, 1)).bench == adjusted(base, 1)
+}
+
+test "an unsaved watch keeps its id unless another tab has used it, and no id is used again" {
+  base = bench_of(["A"])
+  own = without(bench_of(["A", "Mine", "Gone"]), 3)
+  var alone = adjusted(base, 1).with_unsaved(base, own)
+  expect describe(alone.bench) == ["2 Mine, round 1", "1 A, round 2"] and alone.moved.is_empty()
+  expect alone.bench.add("Next", everyday) == 4
+  clash = bench_of(["A", "Theirs"]).with_unsaved(base, own)
+  expect describe(clash.bench) == ["3 Mine, round 1", "2 Theirs, round 1", "1 A, round 1"]
+  expect clash.moved == [Moved { old_id: 2, id: 3, is_copy: false }]
+}
+
+test "unsaved defaults and discards are kept, unless another tab has set the defaults too" {
+  base = Bench.restore([], none, everyday, ["old", "kept"])
+  own = Bench.restore([], none, fine, ["kept"])
+  theirs = each(everyday, vintage)
+  bench = Bench.restore([], none, theirs, ["old", "kept", "new"]).with_unsaved(base, own).bench
+  expect bench.defaults == (if theirs == everyday { fine } else { vintage })
+  expect bench.set_aside == ["kept", "new"]
 }
