@@ -19,7 +19,7 @@ Watches are kept in this browser only. If a save fails, the page says so, and th
 
 ## The rules
 
-Eight things must always hold.
+Nine things must always hold.
 
 - A round passes only if every reading that it's judged on waited at least the settling time that its sheet shows.
 - No plotted reading leaves the logbook or changes its time, unless you remove the watch. Only Fix a typo changes its numbers.
@@ -29,6 +29,7 @@ Eight things must always hold.
 - A reading never changes its kind, or replaces one of the other kind.
 - Reading it again never changes the numbers or the time of a reading that's already plotted.
 - Reading it again leaves every other position's readings, and every earlier round, as they were.
+- While its tab stays open, a reading that couldn't be saved is never dropped without telling you.
 
 ### Two kinds of reading
 
@@ -67,6 +68,13 @@ Both kinds belong to one round, and these rules hold for each kind separately.
 - An adjustment's line gives its date and time.
 - On a phone, once there are next-day readings, each position's numbers are set apart from the next position's.
 
+### A save that fails
+
+- The tab keeps your work, and saves all of it once there's room, by your next change at the latest. What other tabs have saved meanwhile stands.
+- **If another tab changed or removed a watch that has unsaved work, that stands too, and this tab's version is kept as a new watch**, with "(copy)" after its name. The tab goes on with the copy, and says so until you dismiss the message.
+- If another tab set the defaults too, its defaults stand. If it worked on a watch whose removal wasn't saved, the watch stays.
+- If both tabs added a watch, the unsaved one gets a new address. A yes does nothing if a watch got a new address while the question was open, and the page says so.
+
 ### A damaged save
 
 - A saved watch that can't be read is set aside, with no guess at a repair, and the others work as usual. A save that can't be split into watches is set aside whole. Damaged defaults go back to the everyday ones. Damaged text that an older page saved over isn't offered.
@@ -100,6 +108,7 @@ These are **proved**, in site/src/rules. "Where the proofs stop", below, has the
 - Timing a position again, or reading it again, puts its last reading of that kind, unchanged, at the end of the replaced ones. Every other position, and the other kind, stay as they were.
 - A reading's numbers change only by Fix a typo, and never while it's short. This assumes that the clock never gives the very same instant for laying the watch in one position twice.
 - The rescue of a damaged save puts each watch that can be read on the bench, with its name and its rounds, and sets aside the text of each other. A save that can't be split into watches is set aside whole.
+- When a tab's unsaved work is joined to what other tabs have saved, each watch that it added or changed is on the bench with all its rounds. Each that they added or changed is there as they left it. A removed watch comes back only if the other side worked on it. Which save the work began from, when it's joined, and telling you of a copy, are only tested.
 
 ### Verdicts
 
@@ -122,7 +131,7 @@ These are **proved**, in site/src/rules. "Where the proofs stop", below, has the
 
 The screens can't change a saved watch themselves. They ask `bench.perform` to. So the claims in `app.stet` prove these of **every button and timer**, including any that's added later.
 
-- Nothing saves but the chime's switch and seven functions in `bench.stet`, and only a new watch starts with an empty logbook.
+- Nothing saves but the chime's switch and eight functions in `bench.stet`, and only a new watch starts with an empty logbook.
 - The time of a winding, a laying down, a reading or an adjustment is one that the clock gave.
 - A reading's rate and amplitude are the numbers that were read from text, unchanged.
 - It takes a yes to remove a watch, to start a practice watch over, or to discard what the bench has set aside.
@@ -130,7 +139,7 @@ The screens can't change a saved watch themselves. They ask `bench.perform` to. 
 
 ### Where the proofs stop
 
-- The proofs are about the bench while the page holds it. **Saving it and loading it again are only tested.** That covers whether those seven functions do the right thing, whether the browser keeps the result, whether a sound save comes back whole, and whether a damaged one reaches the rescue. It also covers which texts can be split or read, and the spare copy of what's set aside.
+- The proofs are about the bench while the page holds it. **Saving it and loading it again are only tested.** That covers whether those eight functions do the right thing, whether the browser keeps the result, whether a sound save comes back whole, and whether a damaged one reaches the rescue. It also covers which texts can be split or read, and the spare copy of what's set aside.
 - No claim says that a button asks for the right thing on the right watch, or that a yes was the answer to the right question. None says that the screen shows what the rules gave it, or that it keeps up with the clock.
 - Every wait and hour is by the device's clock, and no claim says that it's right.
 - The claims on buttons and timers rest on Stet's experimental model of a page.
@@ -142,7 +151,7 @@ Saved watches are checked as they load. One is set aside if it has a number out 
 
 ### Only tested
 
-- By Stet's tests: what each button does; reading what you type; the words, the chart and the logbook; which way the watch, the regulator's lever and its arrow point; the practice watches; saving, reloading and working in two tabs; damaged defaults; and that the notice and its text last.
+- By Stet's tests: what each button does; reading what you type; the words, the chart and the logbook; which way the watch, the regulator's lever and its arrow point; the practice watches; saving, reloading and working in two tabs, with room and without; damaged defaults; and that the notice and its text last.
 - By the scripts in site/test, on the built page: that each position has its own color for both kinds of reading, and that earlier dots are pale, in light, dark and print; that the lever moves the advised way; that changing the clock under a countdown doesn't cut it short; that a damaged save of nearly 5 MB is rescued; that as large a bench falls due and is missed as the clock moves on; and that the chime's tones start only as a countdown ends, and not as the form to read it again opens. Nothing checks that they can be heard.
 
 ## Where the brief was silent

@@ -26,14 +26,15 @@ claim never uses Storage.set except [
   bench.set_defaults,
   bench.perform,
   bench.discard,
+  bench.catch_up,
   bench.copy_to_spare,
   chime.toggle,
 ]
 
 // The bench is never started over, and a job begins only with a new watch. It takes a yes to remove
 // one, or to discard what was set aside.
-claim never uses Bench.new except [bench.saved]
-claim never uses Bench.restore except [bench.saved]
+claim never uses Bench.new except [bench.saved, bench.bench_in]
+claim never uses Bench.restore except [bench.saved, bench.bench_in]
 claim never uses Job.new except [Bench.add]
 claim before Bench.remove(_, _) { dialog.confirm returned true }
 claim before Bench.discard(_, _) { dialog.confirm returned true }

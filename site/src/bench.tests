@@ -1,9 +1,12 @@
 // Two tabs, one of which has work that it couldn't save.
 import json
+import random
 import test_tabs { BrowserTab, css, wait }
 import ./rules/limits { everyday }
 import ./rules/units { signed }
-import ./views/steps { advice, open_new_watch, open_quiet_tab, time_position, time_round }
+import ./views/steps {
+  advice, open_new_watch, open_quiet_tab, read_again, time_position, time_round,
+}
 
 with test_tabs
 
@@ -49,6 +52,71 @@ test "a tab saves again after another has added a watch, and both watches keep t
   expect advice(second)[1] == "1 of 5 timed" and rates(second) == ["+7.0"]
 }
 
+test "a tab that missed the other's save catches up at her next change" {
+  first = open_with_unsaved_reading()
+  var theirs = load(first.stored(:unsent, bench_key) else "")
+  _ = theirs.add("Other", everyday)
+  first.store(:unsent, bench_key, json.encode(theirs), is_heard: false)
+  first.click("I’ve wound it again")
+  first.reload()
+  expect rates(first) == ["+1.0", "+2.0"] and first.browser_messages().is_empty()
+  first.click("All watches")
+  expect names(first) == ["Other", "New"]
+}
+
+test "if another tab changed or removed the same watch, she's told, and goes on with a copy" {
+  first = open_with_unsaved_reading()
+  second = open_quiet_tab()
+  is_removed = each(false, true)
+  if is_removed {
+    for name in ["Remove New", "Remove"] { second.click(name) }
+  } else {
+    second.click("New")
+    read_again(second, "9")
+  }
+
+  time_position(first, "3")
+  wait(1m)
+  expect first.texts(css(".toast")).size == 1
+  expect first.has_text(css(".toast"), "What you did here is kept as “New (copy)”.")
+  for tab in [first, second] { tab.reload() }
+  expect first.texts(css("h1")) == ["New (copy)"] and rates(first) == ["+1.0", "+2.0", "+3.0"]
+  if is_removed { expect names(second) == ["New (copy)"] } else { expect rates(second) == ["+9.0"] }
+}
+
+// Only this tab has Mine, whose id another tab will give to its next watch.
+fn open_with_unsaved_watch() -> BrowserTab {
+  tab = open_quiet_tab()
+  tab.set_storage_full(true)
+  tab.click("Time a watch")
+  tab.type("Name or ticket number", "Mine")
+  tab.click("Put it on the bench")
+  time_round(tab, ["1"])
+  tab.set_storage_full(false)
+  tab
+}
+
+test "if both tabs add a watch, each goes on with its own" {
+  first = open_with_unsaved_watch()
+  second = open_new_watch("Theirs")
+  time_round(second, ["7"])
+  time_position(first, "2")
+  expect first.count(css(".toast")) == 0
+  for tab in [first, second] { tab.reload() }
+  expect first.texts(css("h1")) == ["Mine"] and rates(first) == ["+1.0", "+2.0"]
+  expect second.texts(css("h1")) == ["Theirs"] and rates(second) == ["+7.0"]
+}
+
+test "a question about removing an unsaved watch never comes to be about another tab's" {
+  first = open_with_unsaved_watch()
+  for name in ["All watches", "Remove Mine"] { first.click(name) }
+  open_new_watch("Theirs").close()
+  wait(1s)
+  first.click("Remove")
+  expect first.is_visible("Nothing was done, because another tab has just changed the bench.")
+  expect names(first) == ["Mine", "Theirs"]
+}
+
 test "a discard is saved, even if this tab had no room for the spare copy and another tab had" {
   first = open_quiet_tab()
   first.store(:unsent, bench_key, "not a save", is_heard: false)
@@ -63,9 +131,7 @@ test "a discard is saved, even if this tab had no room for the spare copy and an
 }
 
 type Row = top | bottom
-type Work = time | add_and_time | open_and_time(Row) | remove(Row)
-data Turn { is_first_tab: Bool, is_full: Bool, work: Work }
-type Turns = List<Turn> where it.size <= 6
+type Work = time | add_and_time | open_and_time | remove
 
 fn go_home(tab: BrowserTab) {
   if tab.is_visible("All watches") { tab.click("All watches") }
@@ -100,8 +166,9 @@ fn time_dial_up(tab: BrowserTab, rate: Str) {
 }
 
 // Each reading has a rate of its own. She gives one up only by removing a watch that shows it.
-test "whatever two tabs do, full or not, every reading is saved once there's room" (turns: Turns) {
-  set_time_limit(240s)
+test "whatever two tabs do, full or not, every reading is saved once there's room" {
+  set_time_limit(120s)
+  var dice = random.new(each(0..12))  // A run takes seconds, so there are only a few.
   var bench = Bench()
   bench.set_defaults(Limits { ..everyday, settling_seconds: 1 })
   for name in ["A", "B"] { _ = bench.add(name, bench.defaults) }
@@ -109,15 +176,15 @@ test "whatever two tabs do, full or not, every reading is saved once there's roo
   tabs[0].store(:unsent, bench_key, json.encode(bench))
   for tab in tabs { tab.reload() }
   var wanted = List<Text>()
-  for index, turn in turns {
-    for tab in tabs { tab.set_storage_full(turn.is_full) }
-    tab = tabs[if turn.is_first_tab { 0 } else { 1 }]
+  for turn in 1..=6 {
+    (tab, row, is_full) = (tabs[dice.below(2)], Row.all[dice.below(2)], dice.below(2) == 0)
+    for either in tabs { either.set_storage_full(is_full) }
     wait(1s)
-    match turn.work {
+    match Work.all[dice.below(Work.all.size)] {
       :time => {}
       :add_and_time => add_watch(tab)
-      :open_and_time(row) => open_row(tab, row)
-      :remove(row) => {
+      :open_and_time => open_row(tab, row)
+      :remove => {
         open_row(tab, row)
         shown = logged_in(tab)
         wanted.retain(rate => not shown.has(rate))
@@ -127,8 +194,8 @@ test "whatever two tabs do, full or not, every reading is saved once there's roo
       }
     }
 
-    time_dial_up(tab, signed(index + 1))
-    wanted.push(signed(index + 1))
+    time_dial_up(tab, signed(turn))
+    wanted.push(signed(turn))
   }
 
   for tab in tabs { tab.set_storage_full(false) }

@@ -1,12 +1,12 @@
 // Shows how the watch should lie, and the one thing to do next.
 import tab
-import widgets/dialog
 import ../bench
 import ../rules/watch { Watch }
 import ../chime
 import ../rules/job { Rest }
 import ../rules/positions { Position }
 import ../rules/step { next_step }
+import ./asking
 import ./conclusion { Conclusion }
 import ./picture { Picture }
 import ./position_strip { PositionStrip }
@@ -62,7 +62,7 @@ pub view Guide(watch: Watch, now: Moment, on.adjust) {
     // A position that she picked for the next day mustn't be timed at full wind instead.
     if @step.is_for_next_day() { @picked = none }
     if bench.perform(watch.id, :wind) != :loses_wait { return }
-    is_sure = await dialog.confirm(
+    is_sure = await asking.confirm(
       "Record a winding?",
       detail: "The 24 hours until its next-day check will start over. Your readings all stay.",
       accept: "Yes, I’ve wound it",

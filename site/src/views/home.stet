@@ -2,7 +2,6 @@
 import icons { Icon }
 import locale
 import router
-import widgets/dialog
 import ../bench
 import ../rules/positions { Position }
 import ../rules/practice { Lesson }
@@ -11,6 +10,7 @@ import ../rules/waiting { Wait, is_waiting, wait_since }
 import ../rules/watch { Details, Watch }
 import ../rules/wording
 import ./advice { VerdictBadge }
+import ./asking
 import ./damage_notice { DamageNotice }
 import ./hours { hours_since }
 import ./lesson_card { LessonCard }
@@ -28,7 +28,7 @@ pub view Home() {
 
     if bench.watches.first_where(watch => watch.practice?.lesson == lesson) is some(earlier) {
       id = earlier.id
-      is_sure = await dialog.confirm(
+      is_sure = await asking.confirm(
         "Start {earlier.name} over?",
         detail: "It’s already on your bench, and all of its readings will be erased.",
         accept: "Start over",
@@ -96,7 +96,7 @@ view WatchRow(watch: Watch, hours: hours_since) {
     skip if running
 
     id = watch.id
-    is_sure = await dialog.confirm(
+    is_sure = await asking.confirm(
       "Remove {watch.name}?",
       detail: "All of its readings will be erased.",
       accept: "Remove",
