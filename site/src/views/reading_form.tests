@@ -1,0 +1,48 @@
+// A form that's left open in a tab which is frozen, or which she leaves and comes Back to.
+import test_tabs { BrowserTab, css }
+import ./steps { open_new_watch, open_quiet_tab, plot, read_again, time_round }
+
+with test_tabs
+
+const key = "regulating-a-watch"
+
+fn form(tab: BrowserTab) -> (Text, Text) { (tab.value("Rate (s/day)"), tab.value("Amplitude (°)")) }
+
+fn under_dial_up(tab: BrowserTab) -> List<Text> { tab.texts(css(".logbook td:nth-child(2)")) }
+
+// It's in another browser, so that the first tab hears nothing until the test hands it the save.
+fn open_second_tab(first: BrowserTab) -> BrowserTab {
+  second = open_quiet_tab(browser: "second")
+  second.store(:unsent, key, first.stored(:unsent, key))
+  second.click("Seamaster")
+  second
+}
+
+// The tab is left correcting +1.0, while another reads +12.0 and opens a correction of that.
+fn open_overtaken_correction(is_heard: Bool) -> BrowserTab {
+  first = open_new_watch()
+  time_round(first, ["1"])
+  first.click("Fix a typo")
+  second = open_second_tab(first)
+  read_again(second, "12", "280")
+  second.click("Fix a typo")
+  first.store(:unsent, key, second.stored(:unsent, key), is_heard: is_heard)
+  first
+}
+
+test "a correction catches up with the reading that it would change" {
+  tab = open_overtaken_correction(is_heard: true)
+  expect form(tab) == ("+12.0", "280")
+  tab.click("Plot it")
+  expect under_dial_up(tab) == ["+1.0 270° replaced +12.0 280°"]
+}
+
+test "a correction that hasn't caught up is refused, and she's told why" {
+  tab = open_overtaken_correction(is_heard: false)
+  tab.click("Plot it")
+  expect under_dial_up(tab) == ["+1.0 270° replaced +12.0 280°"]
+  expect tab.is_visible("That wasn’t recorded, because this reading has changed in another tab.")
+  expect form(tab) == ("+12.0", "280")
+  plot(tab, "11", "280")
+  expect under_dial_up(tab) == ["+1.0 270° replaced +11.0 280°"]
+}
