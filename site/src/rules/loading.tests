@@ -13,7 +13,7 @@ fn three_watches() -> Bench {
     id = bench.add(name, fine)
     bench.perform(id, :wind, start)
     bench.perform(id, :lay(:dial_up), start)
-    bench.perform(id, :record(Rest { position: :dial_up, since: start }, id, 270), start + 60s)
+    bench.perform(id, :record(Rest { position: :dial_up, since: start }, none, id, 270), start + 60s)
   }
 
   bench
@@ -30,7 +30,7 @@ test "whatever she has done, the save loads as it was" (moves: List<Move>) {
       :time(position) => if bench.watches[1].job.round.includes(:full_wind, position) {
         bench.perform(2, :wind_anyway, now)
         bench.perform(2, :lay(position), now)
-        bench.perform(2, :record(Rest { position, since: now }, 40, 270), now + 1h)
+        bench.perform(2, :record(Rest { position, since: now }, none, 40, 270), now + 1h)
       }
       :other(deed) => bench.perform(2, deed, now) catch _ { continue }
     }

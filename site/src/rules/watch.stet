@@ -5,19 +5,20 @@ import ./kinds { Kind, is_in_hours }
 import ./limits { Limits }
 import ./positions { Position }
 import ./practice { Lever, Practice }
-import ./round { Adjustment, Work, is_timed, keeps_readings, logged }
+import ./round { Adjustment, Reading, Work, is_timed, keeps_readings, logged }
 import ./units { Amplitude, Rate }
 import ./waiting { wait_at }
 
 pub data Details { name: Text, limits: Limits }
 
 // What a view may ask for. None holds a job or the present time, so a view can't supply its own.
+// `shown` is what a form opened with, which for a new reading is nothing.
 pub type Deed =
   | wind
   | wind_anyway
   | lay(Position)
   | pick_up
-  | record(rest: Rest, rate: Rate, amplitude: Amplitude)
+  | record(rest: Rest, shown: Reading?, rate: Rate, amplitude: Amplitude)
   | reopen
   | read_again
   | close_form
@@ -81,7 +82,7 @@ pub fn Watch.perform(edit self, deed: Deed, now: Moment) {
   claim succeeds == match deed {
     :wind => not has_wait_to_lose(old @job, now)
     :lay(_) => any kind: Kind { (old @job).could_time(kind, now) }
-    :record(rest, _, _) => (old @job).awaits(rest, now)
+    :record(rest, _, _, _) => (old @job).awaits(rest, now)
       and (has_settled(old @job, rest.since, now) or (old @job).has_plotted(rest))
     :read_again => any rest: Rest { (old @job).could_read_again(rest, now) }
     else => true
@@ -95,7 +96,7 @@ pub fn Watch.perform(edit self, deed: Deed, now: Moment) {
         and (rest.position, rest.since) == (position, now)
         and @job.could_time(rest.kind, now)
       :pick_up => @job.stage is :in_hand
-      :record(rest, rate, amplitude) => @job.round.newest(rest.kind).get(rest.position)
+      :record(rest, _, rate, amplitude) => @job.round.newest(rest.kind).get(rest.position)
           is some(reading)
         and (reading.rate, reading.amplitude) == (rate, amplitude)
         and (reading.taken_at == now or (old @job).has_plotted(rest))
@@ -143,7 +144,7 @@ pub fn Watch.perform(edit self, deed: Deed, now: Moment) {
   claim if deed is :read_again | :close_form { identical(@job.round, old @job.round) }
 
   // What she then plots is added to the logbook, where all else stays just as it was.
-  claim if succeeds and deed is :record(rest, _, _) and rest.is_again {
+  claim if succeeds and deed is :record(rest, _, _, _) and rest.is_again {
     identical(@job.earlier, old @job.earlier) and every kind: Kind {
       every position: Position {
         if (kind, position) == (rest.kind, rest.position) {
@@ -163,7 +164,7 @@ pub fn Watch.perform(edit self, deed: Deed, now: Moment) {
   claim every kind: Kind {
     every position, reading in @job.round.newest(kind) {
       if (old @job).round.newest(kind).get(position) != reading {
-        deed is :record(rest, _, _)
+        deed is :record(rest, _, _, _)
           and old @job.stage == :resting(rest)
           and rest.as_laid() == Rest { position, since: reading.laid_at, kind }
           and if (old @job).has_plotted(rest) {
@@ -173,6 +174,16 @@ pub fn Watch.perform(edit self, deed: Deed, now: Moment) {
               and is_in_hours(kind, @job.wound_at, rest.since.micros())
               and is_in_hours(kind, @job.wound_at, now.micros())
           }
+      }
+    }
+  }
+
+  // Whatever the deed, a reading leaves the logbook only for a correction of the one that she saw.
+  claim if deed is not :adjust(_, _) | :adjust_practice(_, _) {
+    every kind: Kind {
+      every position, was in (old @job).round.newest(kind) {
+        logged(@job.round, kind, position).has(was)
+          or (deed is :record(_, shown, _, _) and shown == was)
       }
     }
   }
@@ -188,7 +199,7 @@ pub fn Watch.perform(edit self, deed: Deed, now: Moment) {
     :wind | :wind_anyway => @job.wind(now)
     :lay(position) => @job.lay(position, now)
     :pick_up => @job.pick_up()
-    :record(rest, rate, amplitude) => @job.record(rest, rate, amplitude, now)
+    :record(rest, _, rate, amplitude) => @job.record(rest, rate, amplitude, now)
     :reopen => @job.reopen()
     :read_again => @job.read_again(now)
     :close_form => @job.close_form()

@@ -18,8 +18,9 @@ table explain(refusal: Refusal) -> Str {
 }
 
 pub view ReadingForm(watch: Watch, rest: Rest) {
-  var typed_rate = watch.job.reading_from(rest).map(it => signed(it.rate)) else ""
-  var typed_amplitude = watch.job.reading_from(rest).map(it => "{it.amplitude}") else ""
+  var shown = watch.job.reading_from(rest)
+  var typed_rate = @shown.map(it => signed(it.rate)) else ""
+  var typed_amplitude = @shown.map(it => "{it.amplitude}") else ""
   var wrong: Field? = none
 
   fn point_out(field: Field) {
@@ -30,7 +31,7 @@ pub view ReadingForm(watch: Watch, rest: Rest) {
   fn submit() {
     rate = read_rate(@typed_rate) else return point_out(:rate)
     amplitude = read_amplitude(@typed_amplitude) else return point_out(:amplitude)
-    if bench.perform(watch.id, :record(rest, rate, amplitude)) is some(refusal) {
+    if bench.perform(watch.id, :record(rest, @shown, rate, amplitude)) is some(refusal) {
       toasts.show(explain(refusal), kind: :error)
     }
   }

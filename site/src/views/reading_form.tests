@@ -1,6 +1,6 @@
 // A form that's left open in a tab which is frozen, or which she leaves and comes Back to.
-import test_tabs { BrowserTab, css }
-import ./steps { open_new_watch, open_quiet_tab, plot, read_again, time_round }
+import test_tabs { BrowserTab, css, wait }
+import ./steps { lay, open_new_watch, open_quiet_tab, plot, read_again, time_round, wind }
 
 with test_tabs
 
@@ -45,4 +45,29 @@ test "a correction that hasn't caught up is refused, and she's told why" {
   expect form(tab) == ("+12.0", "280")
   plot(tab, "11", "280")
   expect under_dial_up(tab) == ["+1.0 270° replaced +11.0 280°"]
+}
+
+test "whichever form is left open, and whatever another tab plots, only what it shows is changed" {
+  set_time_limit(120s)
+  first = open_new_watch()
+  wind(first)
+  lay(first)
+  wait(31s)
+  opener = each("", "Fix a typo", "Read it again")
+  if opener != "" {
+    plot(first, "1")
+    first.click(opener)
+  }
+
+  second = open_second_tab(first)
+  plot(second, "2")
+  if each(false, true) { read_again(second, "3", after: 1s) }
+  second.click("Fix a typo")
+  newest = under_dial_up(second)
+  first.store(:unsent, key, second.stored(:unsent, key), is_heard: each(false, true))
+  is_up_to_date = form(first) == form(second)
+  plot(first, "4")
+  corrected = newest.map(cell => cell.replace(form(second).0, "+4.0"))
+  expect under_dial_up(first) == if is_up_to_date { corrected } else { newest }
+  expect first.is_visible(css(".toast")) != is_up_to_date
 }
