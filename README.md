@@ -5,7 +5,7 @@ A bench guide that times a serviced watch in each position, and shows whether mo
 ## Using it
 
 1. Choose **Time a watch**, and set its target band, minimum amplitude, settling time and positions. Or try one of the three practice watches, which settle in three seconds.
-2. Wind it, lay it as the drawing shows, and wait for the chime. Type the rate and amplitude from your timing machine. If they go on creeping, choose **Read it again**. Click a position's tile to time it again, or out of turn.
+2. Wind it, lay it as the drawing shows, and wait for the chime. Type the rate and amplitude from your timing machine. If they go on creeping, choose **Read it again**. Click a position's tile to time it again, or out of turn, unless it's the one that you're timing.
 3. The round ends in one of three ways: it **passes**, you're shown how far to **slide** the dots with the regulator, or you're sent to **inspect** the movement.
 4. If the **next-day check** is switched on in its limits, a pass waits until you've let it run for 24 hours and timed it again.
 5. Record whatever you do to the watch. That starts a fresh round, and the earlier dots turn pale.
@@ -19,7 +19,7 @@ Watches are kept in this browser only. If a save fails, the page says so, and th
 
 ## The rules
 
-Nine things must always hold.
+Ten things must always hold.
 
 - A round passes only if every reading that it's judged on waited at least the settling time that its sheet shows.
 - No plotted reading leaves the logbook or changes its time, unless you remove the watch. Only Fix a typo changes its numbers.
@@ -30,6 +30,7 @@ Nine things must always hold.
 - Reading it again never changes the numbers or the time of a reading that's already plotted.
 - Reading it again leaves every other position's readings, and every earlier round, as they were.
 - While its tab stays open, a reading that couldn't be saved is never dropped without telling you.
+- Fix a typo changes only the reading that its form was showing.
 
 ### Two kinds of reading
 
@@ -44,7 +45,7 @@ Hours run from the last winding, by the device's clock, and edges are within. Wi
 Both kinds belong to one round, and these rules hold for each kind separately.
 
 - A reading's wait runs from laying the watch down to first plotting it. It's **short** while that's less than its round's settling time. It then stays on its tile and in the logbook, marked "needs to settle longer", with no dot and no part in any verdict or advice. Its position is still to be timed, even if you've dropped it. Lower the settling time enough, and it counts again. Earlier rounds go by their own limits, and the logbook gives a round's settling time where that isn't the heading's.
-- **Fix a typo** changes only the rate and the amplitude, and leaves no trace. It works at any hour. It isn't offered for a short reading, and never makes one count.
+- **Fix a typo** changes only the rate and the amplitude, and leaves no trace. It works at any hour. It isn't offered for a short reading, and never makes one count. If another tab changes that reading, the form starts again with the new numbers. If you plot before it has, that's refused, and the page says why.
 - Dropping a position that has no reading in this round ends its countdown.
 - You may time a position again as often as you like, and only the newest reading is judged or drawn. The logbook keeps the others, short or not, on screen and in print: oldest first, struck through and marked "replaced". They never count again.
 
@@ -94,7 +95,7 @@ These are **proved**, in site/src/rules. "Where the proofs stop", below, has the
 
 - Nothing is timed in a round until the watch has been wound for it. Only winding sets the time of the last winding, and only an adjustment clears it.
 - A countdown can begin exactly when it would both begin and end within one kind's hours, and it's for that kind. For a next-day one, the check must also be on, and the full-wind readings must pass by themselves. Laying the watch down again starts the countdown over.
-- A new reading is accepted exactly when it's for the current countdown, that countdown has run out, and its kind's hours haven't. A correction is accepted at any hour, so long as its reading counts. If either is refused, nothing changes, and the page is told.
+- A new reading is accepted exactly when it's for the current countdown, that countdown has run out, and its kind's hours haven't. A correction is accepted at any hour, so long as its reading counts and is the one that the form names. If either is refused, nothing changes, and the page is told.
 - Read it again works exactly when the watch hasn't been moved since its latest reading, and the rules above still allow that kind of reading. What you plot there has its own time, and is accepted only once the settling time has run from the laying down.
 - Opening or closing that form changes no reading. It doesn't count as moving the watch, and nor do Fix a typo and new limits. That picking a tile doesn't, and when the button shows, are only tested.
 - The guide's next step is to wind if the round has had no winding, and to wait or read exactly when there's a current countdown. It never asks for a position that's no part of the round, and says to lay the watch down only when a countdown can begin.
@@ -107,6 +108,7 @@ These are **proved**, in site/src/rules. "Where the proofs stop", below, has the
 - Nothing that you do to a watch loses a reading, or changes its time or its kind.
 - Timing a position again, or reading it again, puts its last reading of that kind, unchanged, at the end of the replaced ones. Every other position, and the other kind, stay as they were.
 - A reading's numbers change only by Fix a typo, and never while it's short. This assumes that the clock never gives the very same instant for laying the watch in one position twice.
+- A correction changes only the reading that its form names. That the form names the one it shows, and catches up with another tab, are only tested.
 - The rescue of a damaged save puts each watch that can be read on the bench, with its name and its rounds, and sets aside the text of each other. A save that can't be split into watches is set aside whole.
 - When a tab's unsaved work is joined to what other tabs have saved, each watch that it added or changed is on the bench with all its rounds. Each that they added or changed is there as they left it. A removed watch comes back only if the other side worked on it. Which save the work began from, when it's joined, and telling you of a copy, are only tested.
 
@@ -164,7 +166,7 @@ Saved watches are checked as they load. One is set aside if it has a number out 
 - A click beside a form doesn't close it. What's typed isn't kept across a reload until it's been saved or plotted.
 - The printed sheet has every round, and has rings only for the advised slide.
 - **Fix a typo** reopens the latest reading with no new wait, until you lay the watch down, wind it or adjust it. It closes if new limits make that reading short. For a next-day reading, it's offered only while the check is on.
-- **Read it again** is offered for a short reading, and while a typo is being fixed. Picking a tile closes either form, and takes neither offer away. A bump ends both, even when it's too late for a new countdown.
+- **Read it again** is offered for a short reading, and while a typo is being fixed. Picking another position's tile closes either form, and takes neither offer away. The tile of the position whose form is open does nothing. A bump ends both, even when it's too late for a new countdown.
 - A replaced reading is marked only "replaced", even if it was short too.
 - A reading that an earlier version of the page corrected keeps the time of that correction, since its first wasn't saved. So its wait can look longer than it was.
 - The text of damaged defaults is set aside too, so that your limits never change without a notice.

@@ -21,7 +21,7 @@ pub fn Rest.as_laid(self) -> Rest { Rest { ..self, is_again: false } }
 pub type Stage = in_hand | resting(Rest) | timed(Rest)
 pub Stage is Json
 
-pub type Refusal = not_wound | not_settled | moved | out_of_hours | loses_wait
+pub type Refusal = not_wound | not_settled | moved | changed | out_of_hours | loses_wait
 
 // Other files can read these fields, but can change them only by the steps below.
 pub type Job {

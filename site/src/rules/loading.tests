@@ -13,7 +13,11 @@ fn three_watches() -> Bench {
     id = bench.add(name, fine)
     bench.perform(id, :wind, start)
     bench.perform(id, :lay(:dial_up), start)
-    bench.perform(id, :record(Rest { position: :dial_up, since: start }, none, id, 270), start + 60s)
+    bench.perform(
+      id,
+      :record(Rest { position: :dial_up, since: start }, none, id, 270),
+      start + 60s,
+    )
   }
 
   bench

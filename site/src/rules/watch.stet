@@ -82,7 +82,8 @@ pub fn Watch.perform(edit self, deed: Deed, now: Moment) {
   claim succeeds == match deed {
     :wind => not has_wait_to_lose(old @job, now)
     :lay(_) => any kind: Kind { (old @job).could_time(kind, now) }
-    :record(rest, _, _, _) => (old @job).awaits(rest, now)
+    :record(rest, shown, _, _) => (old @job).awaits(rest, now)
+      and (old @job).reading_from(rest) == shown
       and (has_settled(old @job, rest.since, now) or (old @job).has_plotted(rest))
     :read_again => any rest: Rest { (old @job).could_read_again(rest, now) }
     else => true
@@ -199,7 +200,10 @@ pub fn Watch.perform(edit self, deed: Deed, now: Moment) {
     :wind | :wind_anyway => @job.wind(now)
     :lay(position) => @job.lay(position, now)
     :pick_up => @job.pick_up()
-    :record(rest, _, rate, amplitude) => @job.record(rest, rate, amplitude, now)
+    :record(rest, shown, rate, amplitude) => {
+      if @job.stage == :resting(rest) and @job.reading_from(rest) != shown { fail Refusal.changed }
+      @job.record(rest, rate, amplitude, now)
+    }
     :reopen => @job.reopen()
     :read_again => @job.read_again(now)
     :close_form => @job.close_form()

@@ -14,6 +14,7 @@ table Field | hint: Str {
 table explain(refusal: Refusal) -> Str {
   :not_settled  => "That wasn’t recorded, because the watch hasn’t settled yet."
   :out_of_hours => "That wasn’t recorded, because the hours for this reading have run out."
+  :changed      => "That wasn’t recorded, because this reading has changed in another tab."
   else          => "That wasn’t recorded, because this watch has moved on in another tab."
 }
 

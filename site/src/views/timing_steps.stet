@@ -96,7 +96,7 @@ pub view Settle(watch: Watch, rest: Rest, time_left: Duration, on.restart) {
   if @is_waiting {
     <div role="timer">{countdown(time_left)}</div>
   } else {
-    <ReadingForm watch={watch} rest={rest}/>
+    <ReadingForm key={watch.job.reading_from(rest)} watch={watch} rest={rest}/>
   }
 
   // On a phone, a double tap on Read it again lands on the first of these, so that one is harmless.
