@@ -1,4 +1,4 @@
-// Two tabs, one of which has work that it couldn't save.
+// A tab that has work which it couldn't save.
 import json
 import random
 import test_tabs { BrowserTab, css, wait }
@@ -115,6 +115,24 @@ test "a question about removing an unsaved watch never comes to be about another
   first.click("Remove")
   expect first.is_visible("Nothing was done, because another tab has just changed the bench.")
   expect names(first) == ["Mine", "Theirs"]
+}
+
+test "at index.html, she can go to All watches to make room, and keep her unsaved readings" {
+  open_new_watch("Old").close()
+  tab = open_new_watch("New")
+  tab.visit("/index.html?watch=2")
+  time_round(tab, ["1"])
+  tab.set_storage_full(true)
+  for rate in ["2", "3"] { time_position(tab, rate) }
+  for name in ["All watches", "New"] { tab.click(name) }
+  expect advice(tab)[1] == "3 of 5 timed"
+  tab.click("All watches")
+  tab.set_storage_full(false)
+  for name in ["Remove Old", "Remove"] { tab.click(name) }
+  tab.reload()
+  expect names(tab) == ["New"]
+  tab.click("New")
+  expect advice(tab)[1] == "3 of 5 timed" and tab.browser_messages().is_empty()
 }
 
 test "a discard is saved, even if this tab had no room for the spare copy and another tab had" {
