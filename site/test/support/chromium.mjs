@@ -9,10 +9,12 @@ import { extname, join } from "node:path";
 const timeLimitMs = 180_000;
 const contentTypes = { ".html": "text/html", ".css": "text/css", ".js": "text/javascript" };
 
+// The site is served both at the top and in /a/folder/.
 async function serve(folder) {
   const server = createServer(async (request, response) => {
     const { pathname } = new URL(request.url, "http://127.0.0.1");
-    const file = join(folder, pathname === "/" ? "index.html" : pathname);
+    const path = pathname.replace(/^\/a\/folder\//, "/");
+    const file = join(folder, path === "/" ? "index.html" : path);
     const body = await readFile(file).catch(() => null);
     const type = contentTypes[extname(file)] ?? "application/octet-stream";
     response.writeHead(body ? 200 : 404, { "content-type": type }).end(body);

@@ -1,0 +1,45 @@
+#!/usr/bin/env node
+// Takes every way from one screen to another, at each kind of address that the page can have. None
+// may load the page afresh, since that would drop whatever couldn't be saved.
+import assert from "node:assert/strict";
+import { withPage } from "./support/chromium.mjs";
+import { click } from "./support/steps.mjs";
+
+const addresses = ["/", "/index.html", "/a/folder/", "/a/folder/index.html", "/index.html?a=b#c"];
+const pause = (ms) => new Promise((resolve) => setTimeout(resolve, ms));
+
+await withPage(async (page) => {
+  await click(page, "Time a watch");
+  const origin = await page.run(() => location.origin);
+  const heading = () => page.run(() => document.querySelector("h1")?.textContent);
+
+  // Makes a move, and fails unless it leads to another screen of the same loaded page.
+  async function move(what, step) {
+    const before = await heading();
+    await step();
+    for (let tries = 0; [before, undefined].includes(await heading()); tries++) {
+      assert.ok(tries < 400, `${what} led nowhere`);
+      await pause(50);
+    }
+    assert.ok(await page.run(() => window.isSameLoad), `${what} loaded the page afresh`);
+  }
+
+  async function followEachLink(address) {
+    const links = await page.run(() => [...document.links].map((it) => it.ariaLabel ?? it.text));
+    assert.ok(links.length > 0);
+    for (const [index, name] of links.entries()) {
+      await move(`${name} at ${address}`, () => page.run((at) => document.links[at].click(), index));
+      await move(`Back from ${name} at ${address}`, () => page.run(() => history.back()));
+    }
+  }
+
+  for (const address of addresses) {
+    await page.send("Page.navigate", { url: origin + address });
+    await click(page, "Time a watch");
+    await page.run(() => (window.isSameLoad = true));
+    await move(`a new watch at ${address}`, () => click(page, "Put it on the bench"));
+    await followEachLink(address);
+    await move(`Back at ${address}`, () => page.run(() => history.back()));
+    await followEachLink(address);
+  }
+});
