@@ -72,6 +72,7 @@ Both kinds belong to one round, and these rules hold for each kind separately.
 ### A save that fails
 
 - The tab keeps your work, and saves all of it once there's room, by your next change at the latest. What other tabs have saved meanwhile stands.
+- Moving between the page's screens keeps that work, with no question, at whichever address and in whichever folder you opened it.
 - **If another tab changed or removed a watch that has unsaved work, that stands too, and this tab's version is kept as a new watch**, with "(copy)" after its name. The tab goes on with the copy, and says so until you dismiss the message.
 - If another tab set the defaults too, its defaults stand. If it worked on a watch whose removal wasn't saved, the watch stays.
 - If both tabs added a watch, the unsaved one gets a new address. A yes does nothing if a watch got a new address while the question was open, and the page says so.
@@ -154,7 +155,7 @@ Saved watches are checked as they load. One is set aside if it has a number out 
 ### Only tested
 
 - By Stet's tests: what each button does; reading what you type; the words, the chart and the logbook; which way the watch, the regulator's lever and its arrow point; the practice watches; saving, reloading and working in two tabs, with room and without; damaged defaults; and that the notice and its text last.
-- By the scripts in site/test, on the built page: that each position has its own color for both kinds of reading, and that earlier dots are pale, in light, dark and print; that the lever moves the advised way; that changing the clock under a countdown doesn't cut it short; that a damaged save of nearly 5 MB is rescued; that as large a bench falls due and is missed as the clock moves on; and that the chime's tones start only as a countdown ends, and not as the form to read it again opens. Nothing checks that they can be heard.
+- By the scripts in site/test, on the built page: that each position has its own color for both kinds of reading, and that earlier dots are pale, in light, dark and print; that the lever moves the advised way; that no link between screens loads the page afresh, at index.html or in a folder; that changing the clock under a countdown doesn't cut it short; that a damaged save of nearly 5 MB is rescued; that as large a bench falls due and is missed as the clock moves on; and that the chime's tones start only as a countdown ends, and not as the form to read it again opens. Nothing checks that they can be heard.
 
 ## Where the brief was silent
 

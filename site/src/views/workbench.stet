@@ -54,7 +54,8 @@ view Heading(watch: Watch, on.adjust) {
   }
 
   <header>
-    <a class="button ghost icon screen-only" href="./" aria-label="All watches">
+    // Only the query changes, since a link to another path would load the page afresh.
+    <a class="button ghost icon screen-only" href="?" aria-label="All watches">
       <Icon name={icons.arrow_left}/>
     </a>
     <hgroup>
