@@ -1,16 +1,16 @@
 // What a repairer does on the page, for the scripts to share.
 
-// Waits for the button to be there and enabled.
+// Waits for the button or link to be there and enabled.
 export function click(page, name) {
   return page.run(async (name) => {
     for (let tries = 0; tries < 600; tries++) {
-      const button = [...document.querySelectorAll("button:enabled")].find(
+      const button = [...document.querySelectorAll("button:enabled, a")].find(
         (it) => (it.ariaLabel ?? it.textContent.trim()) === name,
       );
       if (button) return button.click();
       await new Promise((resolve) => setTimeout(resolve, 50));
     }
-    throw new Error(`there's no button named "${name}"`);
+    throw new Error(`there's no button or link named "${name}"`);
   }, name);
 }
 
@@ -37,4 +37,21 @@ export async function startWatch(page) {
   await click(page, "Practice on Hasty Harriet");
   await setSettlingTime(page, 1, ["Fine"]);
   await click(page, "It’s fully wound");
+}
+
+// Sets the device's clock forward, or back, while no time really passes.
+export function leap(page, ms) {
+  return page.run((ms) => {
+    const { now } = Date;
+    Date.now = () => now() + ms;
+  }, ms);
+}
+
+// Lets time really pass, as far as the page can tell, by moving both of its clocks at once.
+export function skip(page, ms) {
+  return page.run((ms) => {
+    const [date, steady] = [Date.now, performance.now.bind(performance)];
+    Date.now = () => date() + ms;
+    performance.now = () => steady() + ms;
+  }, ms);
 }

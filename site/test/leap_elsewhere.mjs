@@ -1,0 +1,71 @@
+#!/usr/bin/env node
+// Changes the device's clock while a watch is settling and another screen is showing.
+import assert from "node:assert/strict";
+import { withPage } from "./support/chromium.mjs";
+import { click, leap, skip } from "./support/steps.mjs";
+
+const pause = (ms) => new Promise((resolve) => setTimeout(resolve, ms));
+const tickMs = 1100; // The page has looked at the clock by then.
+
+await withPage(async (page) => {
+  const text = (selector) => page.run((it) => document.querySelector(it)?.textContent, selector);
+
+  // Lets this many seconds pass, of which only the last is waited out.
+  async function wait(seconds) {
+    await skip(page, seconds * 1000 - tickMs);
+    await pause(tickMs);
+  }
+
+  async function open(name) {
+    if (await text(".guide")) await click(page, "All watches");
+    if (name) await click(page, name);
+  }
+
+  // Winds the watch, and starts its 30 seconds.
+  async function lay(name) {
+    await open(name);
+    await click(page, (await text(".guide time")) ? "I’ve wound it again" : "It’s fully wound");
+    await click(page, "It’s in place");
+  }
+
+  // Returns the seconds that its countdown shows, or else its step.
+  async function stateOf(name) {
+    await open(name);
+    await pause(50);
+    const timer = await text('[role="timer"]');
+    return timer ? Number(timer.split(":")[1]) : text(".step h2");
+  }
+
+  for (let count = 0; count < 2; count++) {
+    for (const name of ["Time a watch", "Put it on the bench", "All watches"]) await click(page, name);
+  }
+
+  for (const screen of [null, "Watch 2"]) {
+    await lay("Watch 1");
+    await open(screen);
+    await wait(5);
+    await leap(page, 60_000);
+    await pause(tickMs);
+    await wait(3.9);
+    const left = await stateOf("Watch 1");
+    assert.ok(left >= 22 && left <= 26, `it should have started over, but shows ${left}`);
+  }
+
+  for (const leapMs of [0, 60_000]) {
+    await lay("Watch 1");
+    await open(null);
+    await wait(35);
+    await leap(page, leapMs);
+    await pause(tickMs);
+    assert.equal(await stateOf("Watch 1"), "Read the machine, dial up");
+  }
+
+  await page.run(() => {
+    for (const [id, value] of [["rate", "1"], ["amplitude", "270"]]) {
+      const field = Object.assign(document.getElementById(id), { value });
+      field.dispatchEvent(new Event("input", { bubbles: true }));
+    }
+  });
+  await click(page, "Plot it");
+  assert.match(await text(".advice"), /1 of 5 timed/);
+});
