@@ -7,6 +7,16 @@ import { click, leap, skip } from "./support/steps.mjs";
 const pause = (ms) => new Promise((resolve) => setTimeout(resolve, ms));
 const tickMs = 1100; // The page has looked at the clock by then.
 
+// Notes whether the form for a reading is ever drawn, however briefly.
+function lookOutForForm() {
+  window.sawForm = false;
+  const note = (changes) => {
+    const added = changes.flatMap((change) => [...change.addedNodes]);
+    window.sawForm ||= added.some((node) => node.querySelector?.("#rate"));
+  };
+  new MutationObserver(note).observe(document.body, { childList: true, subtree: true });
+}
+
 await withPage(async (page) => {
   const text = (selector) => page.run((it) => document.querySelector(it)?.textContent, selector);
 
@@ -21,11 +31,17 @@ await withPage(async (page) => {
     if (name) await click(page, name);
   }
 
-  // Winds the watch, and starts its 30 seconds.
-  async function lay(name) {
-    await open(name);
-    await click(page, (await text(".guide time")) ? "I’ve wound it again" : "It’s fully wound");
-    await click(page, "It’s in place");
+  // Winds these watches, and then starts their 30 seconds.
+  async function lay(...names) {
+    for (const name of names) {
+      await open(name);
+      await click(page, (await text(".guide time")) ? "I’ve wound it again" : "It’s fully wound");
+    }
+    await skip(page, 120_000); // The clock can then go back a minute, and stay within their hours.
+    for (const name of names) {
+      await open(name);
+      await click(page, "It’s in place");
+    }
   }
 
   // Returns the seconds that its countdown shows, or else its step.
@@ -51,6 +67,28 @@ await withPage(async (page) => {
     assert.ok(left >= 22 && left <= 26, `it should have started over, but shows ${left}`);
   }
 
+  // Whichever screen shows, however far the clock leaps and however soon she looks, every running
+  // countdown starts over. If that's outside its hours, it ends.
+  for (const screen of [null, "Watch 2"]) {
+    for (const leapMs of [2000, 60_000, -60_000, 3 * 3_600_000]) {
+      for (const looksAfterMs of [0, tickMs]) {
+        const what = `${screen ?? "All watches"}, a leap of ${leapMs} ms, ${looksAfterMs} ms later`;
+        await lay("Watch 1", "Watch 2");
+        await page.run(lookOutForForm);
+        await open(screen);
+        await skip(page, 10_000);
+        await leap(page, leapMs);
+        await pause(looksAfterMs);
+        for (const name of ["Watch 1", "Watch 2"]) {
+          const state = await stateOf(name);
+          const isRight = leapMs > 3_600_000 ? state === "Wind it again" : state >= 25;
+          assert.ok(isRight, `${what}: ${name} shows ${state}`);
+        }
+        assert.ok(!(await page.run(() => window.sawForm)), `${what}: it asked for a reading`);
+      }
+    }
+  }
+
   for (const leapMs of [0, 60_000]) {
     await lay("Watch 1");
     await open(null);
@@ -60,6 +98,7 @@ await withPage(async (page) => {
     assert.equal(await stateOf("Watch 1"), "Read the machine, dial up");
   }
 
+  assert.ok(await page.run(() => window.sawForm));
   await page.run(() => {
     for (const [id, value] of [["rate", "1"], ["amplitude", "270"]]) {
       const field = Object.assign(document.getElementById(id), { value });
