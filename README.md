@@ -19,7 +19,7 @@ Watches are kept in this browser only. If a save fails, the page says so, and th
 
 ## The rules
 
-Ten things must always hold.
+Eleven things must always hold.
 
 - A round passes only if every reading that it's judged on waited at least the settling time that its sheet shows.
 - No plotted reading leaves the logbook or changes its time, unless you remove the watch. Only Fix a typo changes its numbers.
@@ -31,6 +31,7 @@ Ten things must always hold.
 - Reading it again leaves every other position's readings, and every earlier round, as they were.
 - While its tab stays open, a reading that couldn't be saved is never dropped without telling you.
 - Fix a typo changes only the reading that its form was showing.
+- While any screen of the page is showing, a leap of the clock never shortens a countdown that's running.
 
 ### Two kinds of reading
 
@@ -155,7 +156,7 @@ Saved watches are checked as they load. One is set aside if it has a number out 
 ### Only tested
 
 - By Stet's tests: what each button does; reading what you type; the words, the chart and the logbook; which way the watch, the regulator's lever and its arrow point; the practice watches; saving, reloading and working in two tabs, with room and without; damaged defaults; and that the notice and its text last.
-- By the scripts in site/test, on the built page: that each position has its own color for both kinds of reading, and that earlier dots are pale, in light, dark and print; that the lever moves the advised way; that no link between screens loads the page afresh, at index.html or in a folder; that changing the clock under a countdown doesn't cut it short; that a damaged save of nearly 5 MB is rescued; that as large a bench falls due and is missed as the clock moves on; and that the chime's tones start only as a countdown ends, and not as the form to read it again opens. Nothing checks that they can be heard.
+- By the scripts in site/test, on the built page: that each position has its own color for both kinds of reading, and that earlier dots are pale, in light, dark and print; that the lever moves the advised way; that no link between screens loads the page afresh, at index.html or in a folder; that changing the clock under a countdown doesn't cut it short, whichever screen is showing; that a damaged save of nearly 5 MB is rescued; that as large a bench falls due and is missed as the clock moves on; and that the chime's tones start only as a countdown ends, and not as the form to read it again opens. Nothing checks that they can be heard.
 
 ## Where the brief was silent
 
@@ -173,7 +174,7 @@ Saved watches are checked as they load. One is set aside if it has a number out 
 - The text of damaged defaults is set aside too, so that your limits never change without a notice.
 - If saved watches' ids clash, all of them stay on the bench, and get new addresses.
 - What's set aside is kept twice if there's room. If that fills the browser's storage, saves fail until you discard it.
-- The countdown goes by the device's clock, so that it outlasts a reload or a locked phone. It starts over if that clock leaps forward by over half a second while the page is showing, or goes back to before it began. If that leaves it outside its hours, it ends.
+- The countdown goes by the device's clock, so that it outlasts a reload or a locked phone. It starts over if that clock leaps forward by over half a second while any of the page's screens is showing, or goes back to before it began. If that leaves it outside its hours, it ends. A watch that had settled before a leap forward stays settled.
 - A time before the last winding is in neither kind's hours. So if the clock is set back that far, a watch has to be wound before it's timed.
 - A countdown that couldn't finish within its hours never begins, so the guide says to wind one settling time before they end. A check is still "Check due" until 28 hours.
 - A position that you drop keeps its full-wind reading, but needs no next-day one unless it already has one.
@@ -183,6 +184,6 @@ Saved watches are checked as they load. One is set aside if it has a number out 
 
 ## The code
 
-site/src/rules has the rules, with no state or views. A new thing to do to a watch is a case of `Deed`, in `watch.stet` there. `loading.stet` there reads a save, `bench.stet` keeps it, and site/src/views draws the page, with each view's styles and tests beside it.
+site/src/rules has the rules, with no state or views. A new thing to do to a watch is a case of `Deed`, in `watch.stet` there. `loading.stet` there reads a save, `bench.stet` keeps it, `countdowns.stet` looks out for leaps of the clock, and site/src/views draws the page, with each view's styles and tests beside it.
 
 The page uses Stet's look, icons, dialogs, toasts, tooltips, relative times and data table. It leaves out the two-thumb slider, because a band's edges are typed to a tenth of a second; tabs, because the position tiles are actions and not panels; shortcuts, because the focus follows the timing steps, so Enter does each; and undo, because undoing an adjustment would bring stale readings back.

@@ -192,6 +192,19 @@ pub fn Job.time_left(self, rest: Rest, now: Moment) -> Duration {
   max(0s, @settling_time() - (now - rest.since))
 }
 
+// The rest whose countdown is still running.
+pub fn Job.countdown_at(self, now: Moment) -> Rest? {
+  claim every rest: Rest {
+    (result == rest)
+      == (@awaits(rest, now)
+        and not @has_plotted(rest)
+        and now.micros() - rest.since.micros() < @round.limits.settling_seconds * 1_000_000)
+  }
+
+  rest = try @rest_in_hand(now)
+  if @time_left(rest, now) > 0s { rest } else { none }
+}
+
 // `rest` is the one that she was looking at as she typed. If the watch has been moved or adjusted
 // since, perhaps in another tab, then the numbers belong to the past and are refused.
 pub fn Job.record(edit self, rest: Rest, rate: Rate, amplitude: Amplitude, now: Moment) {

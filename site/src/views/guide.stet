@@ -3,6 +3,7 @@ import tab
 import ../bench
 import ../rules/watch { Watch }
 import ../chime
+import ../countdowns
 import ../rules/job { Rest }
 import ../rules/positions { Position }
 import ../rules/step { next_step }
@@ -11,9 +12,6 @@ import ./conclusion { Conclusion }
 import ./picture { Picture }
 import ./position_strip { PositionStrip }
 import ./timing_steps { LastReading, Place, RunDown, Settle, Wind, Winding }
-
-// Browsers blur their clocks, so two of them can differ by a little with neither having been set.
-const clock_blur = 500ms
 
 pub view Guide(watch: Watch, now: Moment, on.adjust) {
   var picked: Position? = none
@@ -39,20 +37,13 @@ pub view Guide(watch: Watch, now: Moment, on.adjust) {
 
     :settle(rest) = @step else return
     if watch.job.reading_from(rest) is not none { return }
-    @ticked_at = Clock.now()
     loop {
+      @ticked_at = countdowns.read_clock()
+
       // If the clock is set back, the countdown would otherwise stall until it had caught up.
       if @ticked_at < rest.since { start_over(rest) }
       waited = @ticked_at - rest.since
-      tick_start = Clock.monotonic()
       await sleep(waited.round_down(1s) + 1s - waited)
-      expected = @ticked_at + (Clock.monotonic() - tick_start)
-      @ticked_at = Clock.now()
-
-      // If it's set forward, the countdown would end too soon. A device that has slept shows the
-      // same leap, though that time has really passed, so a hidden page trusts the clock.
-      has_leapt = tab.visible and @ticked_at - expected > clock_blur
-      if has_leapt and waited < @whole_wait { start_over(rest) }
     }
   }
 
@@ -79,11 +70,9 @@ pub view Guide(watch: Watch, now: Moment, on.adjust) {
     if bench.perform(watch.id, :lay(position)) is none { @picked = none }
   }
 
-  // If it's too late for a new countdown, the old one still has to end.
   fn start_over(rest: Rest) {
-    if watch.job.kind_to_time(Clock.now()) == rest.kind { return lay(rest.position) }
-    bench.perform(watch.id, :pick_up)
-    @picked = rest.position
+    chime.prepare()
+    @picked = if countdowns.start_over(watch, rest) { none } else { rest.position }
   }
 
   fn read_again() {

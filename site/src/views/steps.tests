@@ -127,7 +127,11 @@ pub fn open_twice_checked_watch(next_day: [Rate]) -> BrowserTab {
         rate = if kind is :next_day { next_day[index] } else { 10 + 10 * index }
         amplitude = if kind is :next_day { 205 } else { 270 }
         bench.perform(id, :lay(position), since)
-        bench.perform(id, :record(Rest { position, since, kind }, none, rate, amplitude), since + 31s)
+        bench.perform(
+          id,
+          :record(Rest { position, since, kind }, none, rate, amplitude),
+          since + 31s,
+        )
       }
     }
   }
