@@ -1,5 +1,5 @@
 import test_tabs { BrowserTab, css }
-import ./steps { adjust, advice, open_new_watch, open_quiet_tab, time_round }
+import ./steps { adjust, advice, check_switch, open_new_watch, open_quiet_tab, time_round }
 
 with test_tabs
 
@@ -67,6 +67,33 @@ test "a save that can't be split is set aside whole, and outlasts a new watch" {
   open_new_watch("D").close()
   tab.reload()
   expect names(tab) == ["D"] and download(tab) == "not a save"
+}
+
+test "damage to the defaults' own name is reported, and the sound watch stays" {
+  tab = open_quiet_tab()
+  tab.click("Time a watch")
+  tab.type("Name or ticket number", "New")
+  for name in ["Fine", check_switch, "Start new watches with these limits", "Put it on the bench"] {
+    tab.click(name)
+  }
+
+  fine = tab.texts(css(".limits span"))
+  expect fine[..4] == ["−4.0 to +6.0 s/day", "at least 240°", "6 positions", "60 s to settle"]
+  damaged = saved_text(tab).replace(`"defaults"`, `"defaultz"`)
+  tab.close()
+  later = open_with(damaged)
+  expect names(later) == ["New"] and has_notice(later)
+  text = download(later)
+  expect text.starts_with(`{"defaultz":{"band":{"low":-40,"high":60},"min_amplitude":240`)
+  expect text.ends_with(`"checks_next_day":true}}`)
+  later.click("New")
+  expect later.texts(css(".limits span")) == fine and fine.size == 6
+  for name in ["All watches", "Time a watch", "Put it on the bench"] { later.click(name) }
+  expect later.texts(css(".limits"))
+    == ["−5.0 to +10.0 s/day · at least 220° · 5 positions · 30 s to settle"]
+  later.click("All watches")
+  later.reload()
+  expect names(later) == ["Watch 2", "New"] and download(later) == text
 }
 
 test "what was set aside outlasts further damage, whether or not she has saved since" {
