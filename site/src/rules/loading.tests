@@ -64,6 +64,38 @@ test "whichever letter or digit of a watch is changed, its neighbors load and it
   }
 }
 
+test "whichever name in a save is garbled, what it held is set aside" {
+  var bench = three_watches()
+  if each(false, true) {
+    for id in 1..=3 { bench.remove(id) }
+  }
+
+  bench = Bench.restore(
+    bench.watches,
+    bench.next_id,
+    Limits { ..vintage, checks_next_day: true, min_next_day_amplitude: 180, max_drift: 50 },
+    ["earlier"],
+  )
+  saved = json.encode(bench)
+  expect load(saved) == bench
+  for at in 0..saved.size {
+    if not saved[at..].starts_with(`":`) { continue }
+    loaded = load("{saved[..at]}zz{saved[at..]}")
+    expect loaded.set_aside.any(text => text.contains(`zz":` + saved[at + 2..at + 3]))
+    expect load(json.encode(loaded)) == loaded
+  }
+}
+
+test "whichever character of a save is lost, the defaults stay or something is set aside" {
+  bench = three_watches()
+  saved = json.encode(bench)
+  for at, byte in saved.bytes {
+    if byte.is_digit() or byte == '-' { continue }  // Another number in range can't be told apart.
+    loaded = load("{saved[..at]}{saved[at + 1..]}")
+    expect loaded.defaults == vintage or not loaded.set_aside.is_empty()
+  }
+}
+
 test "anything else in a watch's place is set aside as it was written" {
   bench = three_watches()
   damaged = each("null", "7", "[ 1 ]", `{"id":2,"id":2}`, `"\ud83d"`)
