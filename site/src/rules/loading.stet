@@ -10,7 +10,11 @@ data Parts is Json {
   next_id: RawJson?,
   defaults: RawJson?,
   set_aside: RawJson?,
+  strays: json.Unknown,
 }
+
+// The parts of a save whose names the page doesn't know.
+data Strays is Json { parts: json.Unknown }
 
 // An unknown name counts as damage, since skipping a garbled "readings" would lose them all.
 fn read_watch(part: RawJson) -> Watch? {
@@ -40,6 +44,10 @@ fn rescue(text: Str) -> Bench {
   var set_aside = List<Text>()
   earlier = read_or_set_aside<List<Text>>(parts.set_aside, edit set_aside) else []
   defaults = read_or_set_aside<Limits>(parts.defaults, edit set_aside) else everyday
+
+  // One of them may be the defaults, under a garbled name.
+  strays = json.encode(Strays { parts: parts.strays })
+  if strays != `{}` { set_aside.push(strays) }
   var watches = List<Watch>()
   for part in parts.watches {
     if read_watch(part) is some(watch) { watches.push(watch) } else { set_aside.push(part.text()) }

@@ -116,6 +116,15 @@ test "damaged defaults go back to the everyday ones" {
   expect loaded.set_aside == [json.encode(vintage).replace("190", "999")]
 }
 
+test "the defaults are set aside under any other name, or if they're null" {
+  bench = three_watches()
+  name = each("defaultz", "Defaults", "", "strays", "parts", "é")
+  loaded = load(json.encode(bench).replace("defaults", name))
+  expect loaded.watches == bench.watches and loaded.defaults == everyday
+  expect loaded.set_aside == ["\{\"{name}\":{json.encode(vintage)}\}"]
+  expect load(json.encode(bench).replace(json.encode(vintage), "null")).set_aside == ["null"]
+}
+
 test "a garbled name in the defaults doesn't quietly switch the check off" {
   var bench = three_watches()
   bench.set_defaults(Limits { ..vintage, checks_next_day: true })
