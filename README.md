@@ -156,7 +156,7 @@ Saved watches are checked as they load. One is set aside if it has a number out 
 ### Only tested
 
 - By Stet's tests: what each button does; reading what you type; the words, the chart and the logbook; which way the watch, the regulator's lever and its arrow point; the practice watches; saving, reloading and working in two tabs, with room and without; damaged defaults and names; and that the notice and its text last.
-- By the scripts in site/test, on the built page: that each position has its own color for both kinds of reading, and that earlier dots are pale, in light, dark and print; that the lever moves the advised way; that no link between screens loads the page afresh, at index.html or in a folder; that changing the clock under a countdown doesn't cut it short, whichever screen is showing; that a damaged save of nearly 5 MB is rescued; that as large a bench falls due and is missed as the clock moves on; and that the chime's tones start only as a countdown ends, and not as the form to read it again opens. Nothing checks that they can be heard.
+- By the scripts in site/test, on the built page: that each position has its own color for both kinds of reading, and that earlier dots are pale, in light, dark and print; that the lever moves the advised way; that no link between screens loads the page afresh, at index.html or in a folder; that changing the clock under a countdown doesn't cut it short, whichever screen is showing; that a correction catches up after Back; that a second tab can make room for the first on a bench of nearly 5 MB; that a damaged save of that size is rescued; that as large a bench falls due and is missed as the clock moves on; and that the chime's tones start only as a countdown ends, and not as the form to read it again opens. Nothing checks that they can be heard.
 
 ## Where the brief was silent
 

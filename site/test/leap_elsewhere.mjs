@@ -2,7 +2,7 @@
 // Changes the device's clock while a watch is settling and another screen is showing.
 import assert from "node:assert/strict";
 import { withPage } from "./support/chromium.mjs";
-import { click, leap, skip } from "./support/steps.mjs";
+import { click, leap, plot, skip } from "./support/steps.mjs";
 
 const pause = (ms) => new Promise((resolve) => setTimeout(resolve, ms));
 const tickMs = 1100; // The page has looked at the clock by then.
@@ -99,12 +99,6 @@ await withPage(async (page) => {
   }
 
   assert.ok(await page.run(() => window.sawForm));
-  await page.run(() => {
-    for (const [id, value] of [["rate", "1"], ["amplitude", "270"]]) {
-      const field = Object.assign(document.getElementById(id), { value });
-      field.dispatchEvent(new Event("input", { bubbles: true }));
-    }
-  });
-  await click(page, "Plot it");
+  await plot(page, "1");
   assert.match(await text(".advice"), /1 of 5 timed/);
 });

@@ -67,6 +67,7 @@ async function openPage(command, url) {
   return { send, run };
 }
 
+// `check` gets the page, and a function that opens it in another tab.
 export async function withPage(check) {
   const server = await serve(process.env.SITE);
   const profile = await mkdtemp(join(tmpdir(), "regulating-"));
@@ -81,7 +82,9 @@ export async function withPage(check) {
   });
   const closed = once(browser, "close");
   try {
-    await check(await openPage(connect(browser), `http://127.0.0.1:${server.address().port}/`));
+    const command = connect(browser);
+    const openTab = () => openPage(command, `http://127.0.0.1:${server.address().port}/`);
+    await check(await openTab(), openTab);
   } finally {
     browser.kill();
     server.close();

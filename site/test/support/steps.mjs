@@ -20,6 +20,18 @@ export async function timePositions(page, count) {
   }
 }
 
+// Waits for the form, and plots these numbers.
+export async function plot(page, rate, amplitude = "270") {
+  await click(page, "Change the sign");
+  await page.run((typed) => {
+    for (const [id, value] of Object.entries(typed)) {
+      const field = Object.assign(document.getElementById(id), { value });
+      field.dispatchEvent(new Event("input", { bubbles: true }));
+    }
+  }, { rate, amplitude });
+  await click(page, "Plot it");
+}
+
 // `choices` are other buttons to click while the limits are open.
 export async function setSettlingTime(page, seconds, choices = []) {
   for (const name of ["Limits", ...choices]) await click(page, name);
