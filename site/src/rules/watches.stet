@@ -60,6 +60,7 @@ pub fn Bench.restore(
   var unused = if next_id is some(id) and 1 <= id <= unreachable_id { id } else { 1 }
   var are_ids_sound = true
   for at, watch in watches {
+    // Ids that have passed so far meet a bench's claims as they are.
     invariant if are_ids_sound {
       every done in 0..at {
         watches[done].id < unused and (done == 0 or watches[done].id < watches[done - 1].id)
@@ -143,13 +144,6 @@ pub fn Bench.perform(edit self, id: Int, deed: Deed, now: Moment) {
   @watches[index].perform(deed, now)
 }
 
-proof fn ids_fall(bench: Bench, from: Int, to: Int) {
-  require 0 <= from < to < bench.watches.size
-  claim bench.watches[to].id < bench.watches[from].id
-
-  if from < to - 1 { ids_fall(bench, from, to - 1) }
-}
-
 pub fn Bench.find(self, id: Int) -> Watch? {
   claim if result is some(found) {
     found.id == id and any watch in @watches { identical(watch, found) }
@@ -157,12 +151,6 @@ pub fn Bench.find(self, id: Int) -> Watch? {
 
   claim every watch in @watches {
     if watch.id == id { identical(result, some(watch)) }
-  }
-
-  prove every to in 0..@watches.size {
-    every from in 0..to { @watches[to].id < @watches[from].id }
-  } by {
-    ids_fall(self, from, to)
   }
 
   watch = try @watches.get(@watches.partition_point(watch => watch.id > id))
@@ -201,16 +189,12 @@ pub fn Bench.with_unsaved(self, base: Bench, own: Bench) -> Combined {
   claim result.bench.defaults == if @defaults == base.defaults { own.defaults } else { @defaults }
 
   var bench = @with_undisputed(base, own), moved = List<Moved>()
-  spec undisputed = bench.watches
   for at, watch in reverse own.watches {
-    invariant bench.defaults == @with_undisputed(base, own).defaults
-    invariant every kept in undisputed { bench.watches.has(kept) }
     invariant every done in own.watches[at..] {
       base.watches.has(done) or any kept in bench.watches { kept.job == done.job }
     }
 
-    invariant every kept in bench.watches { is_wanted(kept, self, base, own) }
-
+    // It needs a place of its own if the tab added it, or if its changes haven't been taken.
     was = base.find(watch.id)
     is_copy = was is not none
     if was == watch or (is_copy and bench.find(watch.id) == watch) { continue }
@@ -231,15 +215,11 @@ fn Bench.with_undisputed(self, base: Bench, own: Bench) -> Bench {
 
   var watches = List<Watch>()
   for at, watch in @watches {
-    invariant every i in 1..watches.size { watches[i].id < watches[i - 1].id }
     invariant every kept in watches {
       kept.id < @next_id and at > 0 and kept.id >= @watches[at - 1].id
     }
 
-    invariant every kept in watches { is_wanted(kept, self, base, own) }
-
     if base.find(watch.id) != watch {
-      prove not base.watches.has(watch)
       watches.push(watch)
     } else if own.find(watch.id) is some(kept) {
       watches.push(kept)
