@@ -64,6 +64,23 @@ test "a tab that missed the other's save catches up at her next change" {
   expect names(first) == ["Other", "New"]
 }
 
+test "a save that a tab missed before its own failed isn't undone either" {
+  tab = open_new_watch("New")
+  time_round(tab, ["1"])
+  var theirs = load(tab.stored(:unsent, bench_key) else "")
+  _ = theirs.add("Other", everyday)
+  tab.store(:unsent, bench_key, json.encode(theirs), is_heard: false)
+  tab.set_storage_full(true)
+  time_position(tab, "2")
+  tab.set_storage_full(false)
+  open_new_watch("Third").close()
+  tab.click("I’ve wound it again")
+  tab.reload()
+  expect rates(tab) == ["+1.0", "+2.0"]
+  tab.click("All watches")
+  expect names(tab) == ["Third", "Other", "New"]
+}
+
 test "if another tab changed or removed the same watch, she's told, and goes on with a copy" {
   first = open_with_unsaved_reading()
   second = open_quiet_tab()
