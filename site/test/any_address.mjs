@@ -34,7 +34,7 @@ await withPage(async (page) => {
   }
 
   for (const address of addresses) {
-    await page.send("Page.navigate", { url: origin + address });
+    await page.load(origin + address);
     await click(page, "Time a watch");
     await page.run(() => (window.isSameLoad = true));
     await move(`a new watch at ${address}`, () => click(page, "Put it on the bench"));

@@ -49,7 +49,7 @@ await withPage(async (page) => {
   }
 
   const count = await page.run(saveCopies, 4_800_000);
-  await page.send("Page.navigate", { url: await page.run(() => location.origin) });
+  await page.load(await page.run(() => location.origin));
   for (const [hours, state] of [[0, "Running down"], [24, "Check due"], [4, "Check missed"]]) {
     await page.run(skipHours, hours);
     await page.run(waitFor, ".watches .badge", state, count);

@@ -26,7 +26,7 @@ await withPage(async (page) => {
 
   // This waits for the notice, and fails if there's none.
   async function reopenAndAsk() {
-    await page.send("Page.navigate", { url });
+    await page.load(url);
     await click(page, "Discard it");
   }
 

@@ -91,7 +91,7 @@ await withPage(async (page) => {
   for (const look in looks) checkPale(look, before[look], await readDots(page, looks[look]));
 
   await page.run(repeatTheNextDay);
-  await page.send("Page.navigate", { url: await page.run(() => location.href) });
+  await page.reload();
   await click(page, "Chime when settled"); // This waits for the page.
   for (const look in looks) {
     const dots = await readDots(page, looks[look], ".dot:not(.diamond)");

@@ -52,21 +52,21 @@ await withPage(async (first, openTab) => {
   await click(first, "It’s fully wound");
   await time(first, "1");
   await click(first, "Fix a typo");
-  await first.send("Page.navigate", { url: "data:text/html,Elsewhere" });
+  await first.load("data:text/html,Elsewhere");
 
   const second = await openTab();
   for (const name of ["Watch 1", "Read it again"]) await click(second, name);
   await plot(second, "12", "280");
   await click(second, "Fix a typo");
   await first.send("Page.bringToFront");
-  await first.run(() => history.back());
+  await first.comeBack();
   await expectSoon(first, ["+12.0", "280"], fields);
   await click(first, "Plot it");
   await expectSoon(first, ["+1.0 270°", "+12.0 280°"], texts, ".logbook .figures");
 
   const count = await first.run(saveCopies, 4_800_000);
   await first.run(fillStorage);
-  await first.send("Page.reload");
+  await first.reload();
   await expectSoon(second, ["Watch 1"], texts, "h1");
   await time(first, "2");
   await expectSoon(first, true, hasFailed);
@@ -77,7 +77,7 @@ await withPage(async (first, openTab) => {
   await expectSoon(first, false, hasFailed);
   await first.run(() => localStorage.removeItem("filler"));
   await time(first, "3");
-  await first.send("Page.reload");
+  await first.reload();
   await expectSoon(first, ["+12.0", "+2.0", "+3.0", "–", "–"], texts, ".strip b");
   await expectSoon(second, count - 1, () => document.querySelectorAll(".watches a").length);
 });

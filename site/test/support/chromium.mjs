@@ -1,6 +1,6 @@
 // Shows the built site in Chromium, for checks of its pixels, which a page test can't read.
 import { spawn } from "node:child_process";
-import { once } from "node:events";
+import { EventEmitter, once } from "node:events";
 import { mkdtemp, readFile, rm } from "node:fs/promises";
 import { createServer } from "node:http";
 import { tmpdir } from "node:os";
@@ -23,29 +23,37 @@ async function serve(folder) {
   return server;
 }
 
-// Returns a function that sends a DevTools command. Each message is JSON that ends in a zero byte.
+// Speaks to DevTools. Each message is JSON that ends in a zero byte.
 function connect(browser) {
-  const waiting = new Map();
+  const heard = new EventEmitter(); // A reply goes by its id, and an event by its tab and its name.
   const closed = once(browser, "close").then(() => ({ error: { message: "Chromium has ended" } }));
   let unread = "";
+  let lastId = 0;
   browser.stdio[3].on("error", () => {}); // The command that was being written fails by `closed`.
   browser.stdio[4].setEncoding("utf8").on("data", (text) => {
     const messages = (unread + text).split("\0");
     unread = messages.pop();
-    for (const reply of messages.map((json) => JSON.parse(json))) waiting.get(reply.id)?.(reply);
+    for (const message of messages.map((json) => JSON.parse(json))) {
+      heard.emit(message.id ?? `${message.sessionId} ${message.method}`, message);
+    }
   });
 
-  return async (method, params, sessionId) => {
-    const id = waiting.size + 1;
-    const reply = new Promise((resolve) => waiting.set(id, resolve));
-    browser.stdio[3].write(JSON.stringify({ id, method, params, sessionId }) + "\0");
-    const { result, error } = await Promise.race([reply, closed]);
+  async function hear(key, method) {
+    const { result, error } = await Promise.race([once(heard, key).then(([it]) => it), closed]);
     if (error) throw new Error(`${method}: ${error.message}`);
     return result;
-  };
+  }
+
+  function command(method, params, sessionId) {
+    const id = ++lastId;
+    browser.stdio[3].write(JSON.stringify({ id, method, params, sessionId }) + "\0");
+    return hear(id, method);
+  }
+
+  return { command, nextEvent: (method, sessionId) => hear(`${sessionId} ${method}`, method) };
 }
 
-async function openPage(command, url) {
+async function openPage({ command, nextEvent }, url) {
   const { targetId } = await command("Target.createTarget", { url: "about:blank" });
   const { sessionId } = await command("Target.attachToTarget", { targetId, flatten: true });
   const send = (method, params) => command(method, params, sessionId);
@@ -61,10 +69,24 @@ async function openPage(command, url) {
     return result.value;
   }
 
+  // Chromium may answer before the tab has left its document, where the next step would then run.
+  async function leaveBy(method, params) {
+    await Promise.all([nextEvent("Page.frameNavigated", sessionId), send(method, params)]);
+  }
+  const load = (url) => leaveBy("Page.navigate", { url });
+  const reload = () => leaveBy("Page.reload");
+
+  // Goes Back to another document. A script that did so could be gone before it had answered.
+  async function comeBack() {
+    const { entries, currentIndex } = await send("Page.getNavigationHistory");
+    await leaveBy("Page.navigateToHistoryEntry", { entryId: entries[currentIndex - 1].id });
+  }
+
   const screen = { width: 1280, height: 1200, deviceScaleFactor: 1, mobile: false };
   await send("Emulation.setDeviceMetricsOverride", screen);
-  await send("Page.navigate", { url });
-  return { send, run };
+  await send("Page.enable");
+  await load(url);
+  return { send, run, load, reload, comeBack };
 }
 
 // `check` gets the page, and a function that opens it in another tab.
@@ -82,8 +104,8 @@ export async function withPage(check) {
   });
   const closed = once(browser, "close");
   try {
-    const command = connect(browser);
-    const openTab = () => openPage(command, `http://127.0.0.1:${server.address().port}/`);
+    const devTools = connect(browser);
+    const openTab = () => openPage(devTools, `http://127.0.0.1:${server.address().port}/`);
     await check(await openTab(), openTab);
   } finally {
     browser.kill();
