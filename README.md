@@ -83,11 +83,17 @@ Both kinds belong to one round, and these rules hold for each kind separately.
 - A saved watch that can't be read is set aside, with no guess at a repair, and the others work as usual. A save that can't be split into watches is set aside whole. Damaged defaults go back to the everyday ones. Any part of the save whose name the page doesn't know is set aside too, since it may be the defaults. Damaged text that an older page saved over isn't offered.
 - The first screen then says so, and offers to download the text, or to discard it after a yes. Until then, the notice and the text outlast saves, reloads and further damage.
 
-### Three limits
+### Limits
 
 - A countdown goes on running while the page is hidden or closed, so a clock that leaps forward just then shortens it. So does a leap between a reading and Read it again, if you've raised the settling time.
 - If two tabs save within a few milliseconds of each other, one change can be lost.
 - An older version of the page, after a rollback or in a tab that was left open, may set aside a watch that uses something newer. That's the next-day check, or a Read it again form that was opened and neither plotted nor closed. Its text can be downloaded, but the newer page doesn't put it back on the bench.
+- The sheet doesn't give an earlier round's minimum amplitude.
+- A dismissed notice of a failed save doesn't come back while saves go on failing.
+- A countdown chimes only on its own watch's screen. After a reload, the browser may hold the chime back until the first click.
+- A clock that's set back can put a countdown before Read it again.
+- In print, a long chart may break inside a round, and its second page has no axis.
+- Once an unsaved watch has a new address, Back can lead to the other tab's watch.
 
 ## How the rules are checked
 
