@@ -2,11 +2,13 @@
 // hand.
 import json
 import test_tabs { BrowserTab, css, role, wait }
-import ./views/steps { adjust, advice, lay, open_new_watch, open_quiet_tab, plot, time_round, wind }
+import ./views/steps {
+  adjust, advice, lay, names, open_new_watch, open_quiet_tab, plot, save_elsewhere, saved_text,
+  step, time_round, wind,
+}
 
 with test_tabs
 
-const key = "regulating-a-watch"
 const first_bench: Str = embed "golden/first_bench.json"
 
 // This was saved before there was a check. Its crown up reading came 25 hours after the winding.
@@ -16,18 +18,18 @@ test "if the clock is set back, the countdown starts again instead of stalling" 
   tab = open_new_watch()
   wind(tab)
   lay(tab)
-  laid_later = tab.stored(:unsent, key)?.replace(`"since":"2027-03-01T09`, `"since":"2027-03-01T10`)
-  tab.store(:unsent, key, laid_later)
+  laid_later = saved_text(tab).replace(`"since":"2027-03-01T09`, `"since":"2027-03-01T10`)
+  save_elsewhere(tab, laid_later)
   wait(10_500ms)
-  expect tab.texts(role(:timer)) == ["0:20"] and tab.stored(:unsent, key) != laid_later
+  expect tab.texts(role(:timer)) == ["0:20"] and saved_text(tab) != laid_later
 }
 
 test "if the clock is set back to before the winding, the guide says to wind" {
   tab = open_new_watch()
   wind(tab)
   lay(tab)
-  tab.store(:unsent, key, tab.stored(:unsent, key)?.replace("2027-03-01", "2027-03-02"))
-  expect tab.texts(css(".step h2")) == ["Wind it again"]
+  save_elsewhere(tab, saved_text(tab).replace("2027-03-01", "2027-03-02"))
+  expect step(tab) == "Wind it again"
   time_round(tab, ["4"])
   expect advice(tab)[1] == "1 of 5 timed"
 }
@@ -37,8 +39,8 @@ test "a tab that missed a longer settling time can't record early" {
   wind(tab)
   lay(tab)
   wait(40_200ms)
-  longer = tab.stored(:unsent, key)?.replace(`"settling_seconds":30`, `"settling_seconds":60`)
-  tab.store(:unsent, key, longer, is_heard: false)
+  longer = saved_text(tab).replace(`"settling_seconds":30`, `"settling_seconds":60`)
+  save_elsewhere(tab, longer, is_heard: false)
   plot(tab, "4")
   expect tab.is_visible("That wasn’t recorded, because the watch hasn’t settled yet.")
   expect tab.texts(role(:timer)) == ["0:20"] and advice(tab)[1] == "0 of 5 timed"
@@ -63,9 +65,7 @@ test "two watches that are timed at once, in two tabs, keep their own rounds" {
   expect (advice(one)[0], advice(other)[0]) == ("Round 2", "Round 1")
 }
 
-fn saved_watches(tab: BrowserTab) -> List<Watch> {
-  json.decode<Bench>(tab.stored(:unsent, key) else "").watches
-}
+fn saved_watches(tab: BrowserTab) -> List<Watch> { json.decode<Bench>(saved_text(tab)).watches }
 
 // Clicks a control, and returns the ids of the watches that changed.
 fn changed_by(tab: BrowserTab, control: Str) -> List<Int> {
@@ -112,7 +112,7 @@ test "each button changes the open watch, and neither of its neighbors" {
 test "saved watches that can't be read are reported, and the page still works" {
   warning = "Something that was saved in this browser couldn’t be read, so it has been set aside."
   tab = open_new_watch()
-  tab.store(:unsent, key, "[")
+  save_elsewhere(tab, "[")
   tab.reload()
   expect tab.is_visible(warning)
   tab.click("Practice on Sleepy Sam")
@@ -121,9 +121,9 @@ test "saved watches that can't be read are reported, and the page still works" {
 
 test "watches that the page's first version saved are still there" {
   tab = open_quiet_tab()
-  tab.store(:unsent, key, first_bench)
+  save_elsewhere(tab, first_bench)
   tab.reload()
-  expect tab.texts(css(".watches a")) == ["Sleepy Sam", "Seamaster"]
+  expect names(tab) == ["Sleepy Sam", "Seamaster"]
   expect not tab.is_visible(css(".damage"))
   tab.click("Seamaster")
   expect tab.texts(css(".logbook .figures")) == ["+4.0 270°", "+24.0 270°"]
@@ -132,14 +132,14 @@ test "watches that the page's first version saved are still there" {
 test "a watch that passed before there was a check still passes, and its typos can be fixed" {
   wait(each(0h, 26h))  // The clock may have been set back since.
   tab = open_quiet_tab()
-  tab.store(:unsent, key, passed_bench)
+  save_elsewhere(tab, passed_bench)
   tab.reload()
   expect tab.texts(css(".watches .badge")) == ["Passed"] and not tab.is_visible(css(".damage"))
   for name in ["Seamaster", "Fix a typo"] { tab.click(name) }
   plot(tab, "6")
   expect advice(tab)[1] == "It passes!" and not tab.screen().contains("drift")
   corrected = passed_bench.trim().replace(`"rate":50`, `"rate":60`)
-  expect tab.stored(:unsent, key) == corrected.replace(`,"replaced":[]`, "")
+  expect saved_text(tab) == corrected.replace(`,"replaced":[]`, "")
 }
 
 test "an adjustment still closes the round when it can't be saved" {

@@ -5,7 +5,8 @@ import test_tabs { BrowserTab, css, wait }
 import ./rules/limits { everyday }
 import ./rules/units { signed }
 import ./views/steps {
-  advice, open_new_watch, open_quiet_tab, read_again, time_position, time_round,
+  advice, names, open_new_watch, open_quiet_tab, read_again, save_elsewhere, saved_text,
+  time_position, time_round,
 }
 
 with test_tabs
@@ -13,8 +14,6 @@ with test_tabs
 const failure_notice = "Your changes couldn't be saved on this device."
 
 fn rates(tab: BrowserTab) -> List<Text> { tab.texts(css(".strip b")).filter(rate => rate != "–") }
-
-fn names(tab: BrowserTab) -> List<Text> { tab.texts(css(".watches a")) }
 
 // New has a saved reading of +1, and one of +2 that only this tab has. There's room again.
 fn open_with_unsaved_reading() -> BrowserTab {
@@ -54,9 +53,9 @@ test "a tab saves again after another has added a watch, and both watches keep t
 
 test "a tab that missed the other's save catches up at her next change" {
   first = open_with_unsaved_reading()
-  var theirs = load(first.stored(:unsent, bench_key) else "")
+  var theirs = load(saved_text(first))
   _ = theirs.add("Other", everyday)
-  first.store(:unsent, bench_key, json.encode(theirs), is_heard: false)
+  save_elsewhere(first, json.encode(theirs), is_heard: false)
   first.click("I’ve wound it again")
   first.reload()
   expect rates(first) == ["+1.0", "+2.0"] and first.browser_messages().is_empty()
@@ -67,9 +66,9 @@ test "a tab that missed the other's save catches up at her next change" {
 test "a save that a tab missed before its own failed isn't undone either" {
   tab = open_new_watch("New")
   time_round(tab, ["1"])
-  var theirs = load(tab.stored(:unsent, bench_key) else "")
+  var theirs = load(saved_text(tab))
   _ = theirs.add("Other", everyday)
-  tab.store(:unsent, bench_key, json.encode(theirs), is_heard: false)
+  save_elsewhere(tab, json.encode(theirs), is_heard: false)
   tab.set_storage_full(true)
   time_position(tab, "2")
   tab.set_storage_full(false)
@@ -154,7 +153,7 @@ test "at index.html, she can go to All watches to make room, and keep her unsave
 
 test "a discard is saved, even if this tab had no room for the spare copy and another tab had" {
   first = open_quiet_tab()
-  first.store(:unsent, bench_key, "not a save", is_heard: false)
+  save_elsewhere(first, "not a save", is_heard: false)
   first.set_storage_full(true)
   first.reload()
   first.set_storage_full(false)
@@ -208,7 +207,7 @@ test "whatever two tabs do, full or not, every reading is saved once there's roo
   bench.set_defaults(Limits { ..everyday, settling_seconds: 1 })
   for name in ["A", "B"] { _ = bench.add(name, bench.defaults) }
   tabs = [open_quiet_tab(), open_quiet_tab()]
-  tabs[0].store(:unsent, bench_key, json.encode(bench))
+  save_elsewhere(tabs[0], json.encode(bench))
   for tab in tabs { tab.reload() }
   var wanted = List<Text>()
   for turn in 1..=6 {

@@ -1,5 +1,8 @@
 import test_tabs { css, open_tab, role, wait }
-import ./steps { adjust, advice, lay, open_new_watch, open_quiet_tab, plot, time_round, wind }
+import ./steps {
+  adjust, advice, lay, open_new_watch, open_unheard_tab, plot, save_elsewhere, saved_text,
+  time_round, wind,
+}
 
 with test_tabs
 
@@ -59,18 +62,12 @@ test "a tab that missed an adjustment can't put its old numbers in the new round
   tab = open_new_watch()
   wind(tab)
   lay(tab)
-
-  // A second browser stands in for a tab whose saves this one doesn't hear of.
-  key = "regulating-a-watch"
-  other = open_quiet_tab(browser: "other")
-  other.store(:unsent, key, tab.stored(:unsent, key))
-  other.visit(tab.address())
+  other = open_unheard_tab(tab)
   adjust(other)
   wind(other)
   lay(other)
   wait(31s)
-  tab.store(:unsent, key, other.stored(:unsent, key), is_heard: false)
-
+  save_elsewhere(tab, saved_text(other), is_heard: false)
   plot(tab, "4")
   expect tab.is_visible("That wasn’t recorded, because this watch has moved on in another tab.")
   expect advice(tab)[..2] == ["Round 2", "0 of 5 timed"]

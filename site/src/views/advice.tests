@@ -1,7 +1,7 @@
 import test_tabs { css, role, wait }
 import ./steps {
   advice, leave_until, open_checked_watch, open_new_watch, plot, set_settling_time, step,
-  time_next_day, wind, time_position, time_round,
+  time_next_day, time_position, time_round, wind,
 }
 
 with test_tabs
@@ -87,7 +87,7 @@ test "a longer settling time takes a pass away, until she lowers it again" {
   set_settling_time(tab, 600)
   if each(false, true) { tab.reload() }
   expect advice(tab)[1] == "0 of 5 timed"
-  expect tab.count(css(".dot")) == 0 and tab.texts(css(".step h2")) == ["Lay it dial up"]
+  expect tab.count(css(".dot")) == 0 and step(tab) == "Lay it dial up"
   expect tab.texts(css(".strip b")) == ["+1.0", "+2.0", "+3.0", "+4.0", "+5.0"]
   expect tab.texts(css(".logbook .figures b")) == ["+1.0", "+2.0", "+3.0", "+4.0", "+5.0"]
   for marks in [".strip small", ".logbook small"] {

@@ -1,15 +1,14 @@
 import test_tabs { BrowserTab, css }
-import ./steps { adjust, advice, check_switch, open_new_watch, open_quiet_tab, time_round }
+import ./steps {
+  adjust, check_switch, names, open_new_watch, open_quiet_tab, save_elsewhere, save_key, saved_text,
+  time_round,
+}
 
 with test_tabs
 
-const key = "regulating-a-watch"
-
-fn saved_text(tab: BrowserTab) -> Text { tab.stored(:unsent, key) else panic("nothing is saved") }
-
 fn open_with(saved: Str) -> BrowserTab {
   tab = open_quiet_tab()
-  tab.store(:unsent, key, saved, is_heard: false)
+  save_elsewhere(tab, saved, is_heard: false)
   tab.reload()
   tab
 }
@@ -27,8 +26,6 @@ fn open_with_b_damaged(positions: Int = 1) -> BrowserTab {
   (before, after) = saved.cut_text(`"rate":20,"amplitude":270`)
   open_with(before + `"rate":20,"amplitude":999` + (after else panic("B should have a reading")))
 }
-
-fn names(tab: BrowserTab) -> List<Text> { tab.texts(css(".watches a")) }
 
 fn has_notice(tab: BrowserTab) -> Bool { tab.is_visible(css(".damage")) }
 
@@ -119,19 +116,19 @@ test "what was set aside outlasts further damage, whether or not she has saved s
 test "damage to the spare copy hides nothing" {
   tab = open_with("not a save")
   open_new_watch("D").close()
-  tab.store(:unsent, "{key}-set-aside", "garbled", is_heard: false)
+  tab.store(:unsent, "{save_key}-set-aside", "garbled", is_heard: false)
   tab.reload()
   expect names(tab) == ["D"] and download(tab) == "garbled\n\nnot a save"
 }
 
 test "a save keeps the text even if there was no room for its spare copy" {
   tab = open_quiet_tab()
-  tab.store(:unsent, key, "not a save", is_heard: false)
+  save_elsewhere(tab, "not a save", is_heard: false)
   tab.set_storage_full(true)
   tab.reload()
   tab.set_storage_full(false)
   for name in ["Practice on Sleepy Sam", "All watches"] { tab.click(name) }
-  expect tab.stored(:unsent, "{key}-set-aside") is none
+  expect tab.stored(:unsent, "{save_key}-set-aside") is none
   tab.reload()
   expect names(tab) == ["Sleepy Sam"] and download(tab) == "not a save"
 }
@@ -140,7 +137,7 @@ test "a yes discards in every tab, but only what she was asked about" {
   tab = open_with("not a save")
   other = open_quiet_tab()
   tab.click("Discard it")
-  other.store(:unsent, key, "nor is this")
+  save_elsewhere(other, "nor is this")
   tab.click("Discard")
   expect download(other) == "nor is this"
   for name in ["Discard it", "Discard"] { other.click(name) }

@@ -1,7 +1,7 @@
 import test_tabs { BrowserTab, css, open_tab, role, wait }
 import ./steps {
-  adjust, advice, lay, open_new_watch, open_quiet_tab, plot, set_settling_time, time_position,
-  time_round, wind,
+  adjust, advice, lay, open_new_watch, open_quiet_tab, plot, set_settling_time, step, time_position,
+  time_round, typed, wind,
 }
 
 with test_tabs
@@ -46,7 +46,7 @@ test "a position that she picks and then drops from the limits isn't asked for" 
   tab = open_new_watch()
   wind(tab)
   for name in ["Time crown up", "Limits", "Vintage", "Save"] { tab.click(name) }
-  expect tab.texts(css(".step h2")) == ["Lay it dial up"] and not tab.is_visible("Never mind")
+  expect step(tab) == "Lay it dial up" and not tab.is_visible("Never mind")
 }
 
 test "dropping a position while it settles ends its countdown" {
@@ -55,12 +55,11 @@ test "dropping a position while it settles ends its countdown" {
   lay(tab)
   expect tab.is_visible("Let it settle, crown up") and tab.is_visible(role(:timer))
   for name in ["Limits", "Crown up", "Save"] { tab.click(name) }
-  expect tab.texts(css(".step h2")) == ["Put the tweezers down"]
-    and not tab.is_visible(role(:timer))
+  expect step(tab) == "Put the tweezers down" and not tab.is_visible(role(:timer))
   wait(1m)
-  expect tab.texts(css(".step h2")) == ["Put the tweezers down"]
+  expect step(tab) == "Put the tweezers down"
   for name in ["Limits", "Crown up", "Save"] { tab.click(name) }
-  expect tab.texts(css(".step h2")) == ["Lay it crown up"]
+  expect step(tab) == "Lay it crown up"
 }
 
 test "the fields appear only when the countdown ends, even across a reload" {
@@ -144,7 +143,7 @@ test "pressing Enter twice on an adjustment doesn't skip the winding" {
   tab.click("Record the nudge")
   tab.press_in("Note (optional)", "enter")
   tab.press("enter")
-  expect tab.texts(css(".step h2")) == ["Top it up for round 2"]
+  expect step(tab) == "Top it up for round 2"
 }
 
 // Presses Enter twice on a control, and returns the step that the guide then shows.
@@ -152,7 +151,7 @@ fn step_after_double_press(tab: BrowserTab, control: Str) -> Text {
   tab.press_in(control, "enter")
   tab.press("enter")
   wait(1s)
-  tab.texts(css(".step h2"))[0]
+  step(tab)
 }
 
 test "a double press moves the guide on by one step, wherever it comes" {
@@ -191,7 +190,7 @@ test "a typo is fixed at once, but timing a position again takes a new wait" {
   time_round(tab, ["1", "22"])
   tab.click("Fix a typo")
   expect tab.is_visible("Correct the dial down reading")
-  expect (tab.value("Rate (s/day)"), tab.value("Amplitude (°)")) == ("+22.0", "270")
+  expect typed(tab) == ("+22.0", "270")
   plot(tab, "2")
   tab.click("Time dial up again")
   lay(tab)
@@ -232,9 +231,9 @@ test "a correction closes if its reading turns short, and is offered again once 
   tab.click("Fix a typo")
   set_settling_time(tab, 60)
   wait(2m)
-  expect tab.texts(css(".step h2")) == ["Lay it dial up"] and not tab.is_visible("Fix a typo")
+  expect step(tab) == "Lay it dial up" and not tab.is_visible("Fix a typo")
   set_settling_time(tab, 30)
-  expect tab.texts(css(".step h2")) == ["Lay it dial down"] and tab.is_visible("Fix a typo")
+  expect step(tab) == "Lay it dial down" and tab.is_visible("Fix a typo")
 }
 
 test "the tab's title counts down, even while the tab is hidden" {

@@ -1,5 +1,5 @@
 import test_tabs { css, open_tab, role, wait }
-import ./steps { open_new_watch }
+import ./steps { names, open_new_watch }
 
 with test_tabs
 
@@ -15,12 +15,12 @@ test "watches are kept, newest first, and one is removed only after a yes" {
   tab = open_new_watch("  ")
   tab.click("All watches")
   tab.reload()
-  expect tab.texts(css(".watches a")) == ["Watch 2", "Seamaster"]
+  expect names(tab) == ["Watch 2", "Seamaster"]
   tab.click("Remove Seamaster")
   tab.click("Cancel")
   tab.click("Remove Watch 2")
   tab.click("Remove")
-  expect tab.texts(css(".watches a")) == ["Seamaster"]
+  expect names(tab) == ["Seamaster"]
   tab.click("Seamaster")
   expect tab.texts(css("h1")) == ["Seamaster"]
 }

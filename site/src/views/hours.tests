@@ -1,7 +1,7 @@
 import test_tabs { css, role, wait }
 import ./steps {
-  adjust, advice, lay, leave_until, open_checked_watch, open_new_watch, plot, step, switch_check,
-  time_next_day, time_position, time_round, wind,
+  adjust, advice, lay, leave_until, open_checked_watch, open_new_watch, save_elsewhere, saved_text,
+  step, switch_check, time_next_day, time_position, time_round, wind,
 }
 
 with test_tabs
@@ -88,11 +88,11 @@ test "a winding that would lose the wait takes a yes" {
 
 test "a tab that missed the check being switched on still asks before a winding" {
   tab = open_checked_watch()
-  checked = tab.stored(:unsent, "regulating-a-watch")
+  checked = saved_text(tab)
   switch_check(tab)
-  tab.store(:unsent, "regulating-a-watch", checked, is_heard: false)
+  save_elsewhere(tab, checked, is_heard: false)
   for name in ["I’ve wound it again", "No, keep waiting"] { tab.click(name) }
-  expect advice(tab)[1] == "Running down" and tab.stored(:unsent, "regulating-a-watch") == checked
+  expect advice(tab)[1] == "Running down" and saved_text(tab) == checked
 }
 
 test "being asked about a winding loses nothing that couldn't be saved" {

@@ -1,11 +1,12 @@
 import json
-import test_tabs { BrowserTab, css, role, wait }
+import test_tabs { css, role, wait }
 import ../rules/limits { everyday }
 import ../rules/watches { Bench }
 import ../rules/wording { short_mark }
 import ./steps {
-  adjust, advice, leave_until, open_checked_watch, open_new_watch, open_quiet_tab, plot, set_limit,
-  set_settling_time, switch_check, time_next_day, time_position, time_round,
+  adjust, advice, leave_until, open_checked_watch, open_new_watch, open_quiet_tab, plot,
+  save_elsewhere, set_limit, set_settling_time, switch_check, time_next_day, time_position,
+  time_round, under_crown_up,
 }
 
 with test_tabs
@@ -67,7 +68,7 @@ test "the printed logbook has every round" {
   }
 
   tab = open_quiet_tab()
-  tab.store(:unsent, "regulating-a-watch", json.encode(bench))
+  save_elsewhere(tab, json.encode(bench))
   tab.click("Seamaster")
   time_round(tab, ["4"])
   tab.set_printing(true)
@@ -97,8 +98,6 @@ test "an earlier round keeps its pass, beside the settling time that it was judg
   expect tab.texts(css(".logbook td.card-top")) == ["Unfinished", "Passed 30 s to settle"]
   expect tab.count(css(".pale")) == 5
 }
-
-fn under_crown_up(tab: BrowserTab) -> List<Text> { tab.texts(css(".logbook td:nth-child(6)")) }
 
 test "timing a position again leaves a trace, on screen and in print" {
   set_time_limit(120s)

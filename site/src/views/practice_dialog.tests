@@ -1,5 +1,5 @@
 import test_tabs { BrowserTab, css, wait }
-import ./steps { advice, lay, open_new_watch, open_quiet_tab, wind }
+import ./steps { advice, lay, names, open_new_watch, open_quiet_tab, wind }
 
 with test_tabs
 
@@ -73,7 +73,7 @@ test "starting a lesson again replaces only that lesson's watch" {
 
   tab.click("Start over")
   tab.click("All watches")
-  expect tab.texts(css(".watches a")) == ["Sleepy Sam", "Wobbly Walter", "Sleepy Sam"]
+  expect names(tab) == ["Sleepy Sam", "Wobbly Walter", "Sleepy Sam"]
 }
 
 test "a practice watch's limits can't be made the default" {

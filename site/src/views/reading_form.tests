@@ -1,38 +1,27 @@
 // A form that's left open in a tab which is frozen, or which she leaves and comes Back to.
 import test_tabs { BrowserTab, css, wait }
-import ./steps { lay, open_new_watch, open_quiet_tab, plot, read_again, time_round, wind }
+import ./steps {
+  lay, open_new_watch, open_unheard_tab, plot, read_again, save_elsewhere, saved_text, time_round,
+  typed, under_dial_up, wind,
+}
 
 with test_tabs
-
-const key = "regulating-a-watch"
-
-fn form(tab: BrowserTab) -> (Text, Text) { (tab.value("Rate (s/day)"), tab.value("Amplitude (°)")) }
-
-fn under_dial_up(tab: BrowserTab) -> List<Text> { tab.texts(css(".logbook td:nth-child(2)")) }
-
-// It's in another browser, so that the first tab hears nothing until the test hands it the save.
-fn open_second_tab(first: BrowserTab) -> BrowserTab {
-  second = open_quiet_tab(browser: "second")
-  second.store(:unsent, key, first.stored(:unsent, key))
-  second.click("Seamaster")
-  second
-}
 
 // The tab is left correcting +1.0, while another reads +12.0 and opens a correction of that.
 fn open_overtaken_correction(is_heard: Bool) -> BrowserTab {
   first = open_new_watch()
   time_round(first, ["1"])
   first.click("Fix a typo")
-  second = open_second_tab(first)
+  second = open_unheard_tab(first)
   read_again(second, "12", "280")
   second.click("Fix a typo")
-  first.store(:unsent, key, second.stored(:unsent, key), is_heard: is_heard)
+  save_elsewhere(first, saved_text(second), is_heard: is_heard)
   first
 }
 
 test "a correction catches up with the reading that it would change" {
   tab = open_overtaken_correction(is_heard: true)
-  expect form(tab) == ("+12.0", "280")
+  expect typed(tab) == ("+12.0", "280")
   tab.click("Plot it")
   expect under_dial_up(tab) == ["+1.0 270° replaced +12.0 280°"]
 }
@@ -42,7 +31,7 @@ test "a correction that hasn't caught up is refused, and she's told why" {
   tab.click("Plot it")
   expect under_dial_up(tab) == ["+1.0 270° replaced +12.0 280°"]
   expect tab.is_visible("That wasn’t recorded, because this reading has changed in another tab.")
-  expect form(tab) == ("+12.0", "280")
+  expect typed(tab) == ("+12.0", "280")
   plot(tab, "11", "280")
   expect under_dial_up(tab) == ["+1.0 270° replaced +11.0 280°"]
 }
@@ -59,15 +48,15 @@ test "whichever form is left open, and whatever another tab plots, only what it 
     first.click(opener)
   }
 
-  second = open_second_tab(first)
+  second = open_unheard_tab(first)
   plot(second, "2")
   if each(false, true) { read_again(second, "3", after: 1s) }
   second.click("Fix a typo")
   newest = under_dial_up(second)
-  first.store(:unsent, key, second.stored(:unsent, key), is_heard: each(false, true))
-  is_up_to_date = form(first) == form(second)
+  save_elsewhere(first, saved_text(second), is_heard: each(false, true))
+  is_up_to_date = typed(first) == typed(second)
   plot(first, "4")
-  corrected = newest.map(cell => cell.replace(form(second).0, "+4.0"))
+  corrected = newest.map(cell => cell.replace(typed(second).0, "+4.0"))
   expect under_dial_up(first) == if is_up_to_date { corrected } else { newest }
   expect first.is_visible(css(".toast")) != is_up_to_date
 }

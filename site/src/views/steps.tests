@@ -1,4 +1,4 @@
-// What a repairer does on the page, for the page tests to share.
+// What a repairer does and sees on the page, for the page tests to share.
 import json
 import test_tabs { BrowserTab, css, open_blank_tab, role, wait }
 import time
@@ -7,6 +7,27 @@ import ../rules/kinds { Kind }
 import ../rules/limits { Limits, everyday }
 import ../rules/units { Rate }
 import ../rules/watches { Bench }
+
+// This is spelled out, so that the tests fail if the page stops looking where it used to save.
+pub const save_key = "regulating-a-watch"
+
+pub fn saved_text(tab: BrowserTab) -> Text {
+  tab.stored(:unsent, save_key) else panic("nothing is saved")
+}
+
+// Saves as another tab would. A tab that's frozen doesn't hear of that.
+pub fn save_elsewhere(tab: BrowserTab, text: Str, is_heard: Bool = true) {
+  tab.store(:unsent, save_key, text, is_heard: is_heard)
+}
+
+// Opens the same watch in another browser, so that the first tab misses whatever is done there
+// until the test gives it that save.
+pub fn open_unheard_tab(first: BrowserTab) -> BrowserTab {
+  second = open_quiet_tab(browser: "unheard")
+  save_elsewhere(second, saved_text(first))
+  second.visit(first.address())
+  second
+}
 
 // Sound would move a test to Chromium, where waiting out the countdowns is far slower.
 pub fn open_quiet_tab(browser: Str = "tab") -> BrowserTab {
@@ -83,13 +104,26 @@ pub fn switch_check(tab: BrowserTab) {
 
 pub fn advice(tab: BrowserTab) -> List<Text> { tab.texts(css(".advice > *")) }
 
-pub fn step(tab: BrowserTab) -> Text { tab.texts(css(".step h2"))[0] }
+pub fn step(tab: BrowserTab) -> Text {
+  [heading] = tab.texts(css(".step h2")) else panic("the guide should show one step")
+  heading
+}
+
+pub fn names(tab: BrowserTab) -> List<Text> { tab.texts(css(".watches a")) }
+
+pub fn under_dial_up(tab: BrowserTab) -> List<Text> { tab.texts(css(".logbook td:nth-child(2)")) }
+
+pub fn under_crown_up(tab: BrowserTab) -> List<Text> { tab.texts(css(".logbook td:nth-child(6)")) }
+
+// The rate and the amplitude that are in the form.
+pub fn typed(tab: BrowserTab) -> (Text, Text) {
+  (tab.value("Rate (s/day)"), tab.value("Amplitude (°)"))
+}
 
 // Leaves the watch until this long after its last winding. A hidden page has far fewer timers to
 // run, so it shows only for the last few seconds.
 pub fn leave_until(tab: BrowserTab, since_winding: Duration) {
-  saved = tab.stored(:unsent, "regulating-a-watch") else panic("nothing is saved")
-  rest = saved.cut_text(`"wound_at":"`).1 else panic("it hasn't been wound")
+  rest = saved_text(tab).cut_text(`"wound_at":"`).1 else panic("it hasn't been wound")
   end = (time.parse(rest.cut('"').0) else panic("that's no time")) + since_winding
   tab.hide()
   wait(end - 3s - Clock.now())
@@ -137,7 +171,7 @@ pub fn open_twice_checked_watch(next_day: [Rate]) -> BrowserTab {
   }
 
   tab = open_quiet_tab()
-  tab.store(:unsent, "regulating-a-watch", json.encode(bench))
+  save_elsewhere(tab, json.encode(bench))
   tab.click("Seamaster")
   tab
 }

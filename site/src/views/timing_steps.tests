@@ -1,7 +1,8 @@
 import test_tabs { BrowserTab, css, role, wait }
 import ./steps {
-  adjust, advice, lay, leave_until, open_checked_watch, open_new_watch, open_quiet_tab, plot,
-  read_again, set_settling_time, step, time_next_day, time_position, time_round, wind,
+  adjust, advice, lay, leave_until, open_checked_watch, open_new_watch, open_quiet_tab,
+  open_unheard_tab, plot, read_again, save_elsewhere, saved_text, set_settling_time, step,
+  time_next_day, time_position, time_round, typed, under_crown_up, under_dial_up, wind,
 }
 
 with test_tabs
@@ -9,12 +10,6 @@ with test_tabs
 const both: List<Text> = ["Fix a typo", "Read it again"]
 
 fn offers(tab: BrowserTab) -> List<Text> { tab.texts(css(".offers button")) }
-
-fn under_dial_up(tab: BrowserTab) -> List<Text> { tab.texts(css(".logbook td:nth-child(2)")) }
-
-fn has_empty_form(tab: BrowserTab) -> Bool {
-  (tab.value("Rate (s/day)"), tab.value("Amplitude (°)")) == ("", "")
-}
 
 test "reading it again opens an empty form at once, and replaces the earlier reading" {
   tab = open_new_watch()
@@ -24,7 +19,7 @@ test "reading it again opens an empty form at once, and replaces the earlier rea
   expect tab.has_text(css(".logbook"), "9:00 AM")
   wait(20s)
   always(() => not tab.is_visible(role(:timer)), () => tab.click("Read it again"))
-  expect step(tab) == "Read the machine again, dial up" and has_empty_form(tab)
+  expect step(tab) == "Read the machine again, dial up" and typed(tab) == ("", "")
   expect tab.is_focused("Rate (s/day)") and offers(tab).is_empty()
   plot(tab, "6.5", "272")
   expect advice(tab)[1] == "1 of 5 timed" and step(tab) == "Lay it dial down"
@@ -40,7 +35,7 @@ test "she can read it again and again, and Fix a typo changes only the newest" {
   read_again(tab, "6.5", "272")
   read_again(tab, "6", "274")
   tab.click("Fix a typo")
-  expect (tab.value("Rate (s/day)"), tab.value("Amplitude (°)")) == ("+6.0", "274")
+  expect typed(tab) == ("+6.0", "274")
   plot(tab, "6.2", "274")
   for _ in 0..2 {
     expect under_dial_up(tab) == ["+8.0 265° replaced +6.5 272° replaced +6.2 274°"]
@@ -63,15 +58,15 @@ test "it can be read again whatever the verdict, and the new reading is judged" 
 test "Never mind changes nothing, and a bump starts a whole countdown" {
   tab = open_new_watch()
   time_round(tab, ["1"])
-  saved = tab.stored(:unsent, "regulating-a-watch")
+  saved = saved_text(tab)
   wait(20s)
   tab.click("Read it again")
   tab.type("Rate (s/day)", "3")
   tab.click("Never mind")
   expect under_dial_up(tab) == ["+1.0 270°"] and offers(tab) == both
-  expect tab.stored(:unsent, "regulating-a-watch") == saved
+  expect saved_text(tab) == saved
   tab.click("Read it again")
-  expect has_empty_form(tab)
+  expect typed(tab) == ("", "")
   tab.click("Bumped it? Restart the countdown")
   expect tab.texts(role(:timer)) == ["0:30"] and offers(tab).is_empty()
   expect not tab.is_visible("Never mind")
@@ -125,7 +120,7 @@ test "a practice watch can be read again, and the form outlasts a reload" {
   time_round(tab, ["30"], after: 4s)
   tab.click("Read it again")
   tab.reload()
-  expect step(tab) == "Read the machine again, dial up" and has_empty_form(tab)
+  expect step(tab) == "Read the machine again, dial up" and typed(tab) == ("", "")
   for name in ["Type them for me", "Plot it"] { tab.click(name) }
   expect under_dial_up(tab) == ["+30.0 270° replaced +27.2 288°"]
 }
@@ -139,7 +134,7 @@ test "it's still offered during a correction, and after a tile is picked from ei
   tab.click("Fix a typo")
   expect offers(tab) == ["Read it again"]
   tab.click("Read it again")
-  expect has_empty_form(tab)
+  expect typed(tab) == ("", "")
   plot(tab, "2")
   expect under_dial_up(tab) == ["+1.0 270° replaced +2.0 270°"]
 }
@@ -173,23 +168,17 @@ test "the offer and its form end with the reading's hours, and a typo can still 
   expect offers(tab) == ["Fix a typo"] and step(tab) == "Lay it dial up"
   tab.click("Fix a typo")
   plot(tab, "6")
-  expect tab.texts(css(".logbook td:nth-child(6)")) == ["+6.0 270°"]
+  expect under_crown_up(tab) == ["+6.0 270°"]
 }
 
 test "two tabs that read it again at once plot one reading, and change none" {
   one = open_new_watch()
   time_round(one, ["1"])
   one.click("Read it again")
-  other = open_quiet_tab()
-  other.click("Seamaster")
-  opened = other.stored(:unsent, "regulating-a-watch")
+  other = open_unheard_tab(one)
   plot(other, "2")
   if each(false, true) { other.click("Fix a typo") }
-
-  // The first tab is put back to where it would be if it had been frozen.
-  moved_on = other.stored(:unsent, "regulating-a-watch")
-  one.store(:unsent, "regulating-a-watch", opened)
-  one.store(:unsent, "regulating-a-watch", moved_on, is_heard: false)
+  save_elsewhere(one, saved_text(other), is_heard: false)
   plot(one, "3")
   expect one.is_visible("That wasn’t recorded, because this watch has moved on in another tab.")
   expect under_dial_up(one) == ["+1.0 270° replaced +2.0 270°"]
@@ -203,5 +192,5 @@ test "another tab shows no countdown either, however long ago it last ticked" {
   set_settling_time(one, 60)
   wait(1m)
   always(() => not other.is_visible(role(:timer)), () => one.click("Read it again"))
-  expect has_empty_form(other)
+  expect typed(other) == ("", "")
 }
