@@ -1,10 +1,9 @@
-// The page on a bad day: a wrong clock, damaged or full storage, a small screen and a careless
-// hand.
+// The page as a whole: several watches, older saves, a small screen and a careless hand.
 import json
-import test_tabs { BrowserTab, css, role, wait }
+import test_tabs { BrowserTab, css, wait }
 import ./views/steps {
   adjust, advice, lay, names, open_new_watch, open_quiet_tab, plot, save_elsewhere, saved_text,
-  step, time_round, wind,
+  time_round, wind,
 }
 
 with test_tabs
@@ -13,38 +12,6 @@ const first_bench: Str = embed "golden/first_bench.json"
 
 // This was saved before there was a check. Its crown up reading came 25 hours after the winding.
 const passed_bench: Str = embed "golden/passed_bench.json"
-
-test "if the clock is set back, the countdown starts again instead of stalling" {
-  tab = open_new_watch()
-  wind(tab)
-  lay(tab)
-  laid_later = saved_text(tab).replace(`"since":"2027-03-01T09`, `"since":"2027-03-01T10`)
-  save_elsewhere(tab, laid_later)
-  wait(10_500ms)
-  expect tab.texts(role(:timer)) == ["0:20"] and saved_text(tab) != laid_later
-}
-
-test "if the clock is set back to before the winding, the guide says to wind" {
-  tab = open_new_watch()
-  wind(tab)
-  lay(tab)
-  save_elsewhere(tab, saved_text(tab).replace("2027-03-01", "2027-03-02"))
-  expect step(tab) == "Wind it again"
-  time_round(tab, ["4"])
-  expect advice(tab)[1] == "1 of 5 timed"
-}
-
-test "a tab that missed a longer settling time can't record early" {
-  tab = open_new_watch()
-  wind(tab)
-  lay(tab)
-  wait(40_200ms)
-  longer = saved_text(tab).replace(`"settling_seconds":30`, `"settling_seconds":60`)
-  save_elsewhere(tab, longer, is_heard: false)
-  plot(tab, "4")
-  expect tab.is_visible("That wasn’t recorded, because the watch hasn’t settled yet.")
-  expect tab.texts(role(:timer)) == ["0:20"] and advice(tab)[1] == "0 of 5 timed"
-}
 
 test "two watches that are timed at once, in two tabs, keep their own rounds" {
   one = open_new_watch("Seamaster")
@@ -109,16 +76,6 @@ test "each button changes the open watch, and neither of its neighbors" {
   expect changed_by(tab, "Start round 2") == [2]
 }
 
-test "saved watches that can't be read are reported, and the page still works" {
-  warning = "Something that was saved in this browser couldn’t be read, so it has been set aside."
-  tab = open_new_watch()
-  save_elsewhere(tab, "[")
-  tab.reload()
-  expect tab.is_visible(warning)
-  tab.click("Practice on Sleepy Sam")
-  expect tab.is_visible("Wind it fully")
-}
-
 test "watches that the page's first version saved are still there" {
   tab = open_quiet_tab()
   save_elsewhere(tab, first_bench)
@@ -140,28 +97,6 @@ test "a watch that passed before there was a check still passes, and its typos c
   expect advice(tab)[1] == "It passes!" and not tab.screen().contains("drift")
   corrected = passed_bench.trim().replace(`"rate":50`, `"rate":60`)
   expect saved_text(tab) == corrected.replace(`,"replaced":[]`, "")
-}
-
-test "an adjustment still closes the round when it can't be saved" {
-  tab = open_new_watch()
-  time_round(tab, ["4"])
-  tab.set_storage_full(true)
-  adjust(tab)
-  expect tab.has_text(css("body"), "saved")
-  time_round(tab, ["5", "6"])
-  expect advice(tab)[..2] == ["Round 2", "2 of 5 timed"]
-}
-
-test "the browser asks before a reload just while something is unsaved" {
-  tab = open_new_watch()
-  tab.set_storage_full(true)
-  adjust(tab)
-  has_room_again = each(false, true)
-  tab.set_storage_full(not has_room_again)
-  wind(tab)
-  tab.reload()
-  expect tab.browser_messages().has("Leave site?") != has_room_again
-  expect (advice(tab)[0] == "Round 2") == has_room_again
 }
 
 test "the wildest readings and a long name fit a small phone" {

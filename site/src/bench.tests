@@ -5,8 +5,8 @@ import test_tabs { BrowserTab, css, wait }
 import ./rules/limits { everyday }
 import ./rules/units { signed }
 import ./views/steps {
-  advice, names, open_new_watch, open_quiet_tab, read_again, save_elsewhere, saved_text,
-  time_position, time_round,
+  adjust, advice, names, open_new_watch, open_quiet_tab, read_again, save_elsewhere, saved_text,
+  switch_check, time_position, time_round, wind,
 }
 
 with test_tabs
@@ -14,6 +14,37 @@ with test_tabs
 const failure_notice = "Your changes couldn't be saved on this device."
 
 fn rates(tab: BrowserTab) -> List<Text> { tab.texts(css(".strip b")).filter(rate => rate != "–") }
+
+test "an adjustment still closes the round when it can't be saved" {
+  tab = open_new_watch()
+  time_round(tab, ["4"])
+  tab.set_storage_full(true)
+  adjust(tab)
+  expect tab.has_text(css("body"), "saved")
+  time_round(tab, ["5", "6"])
+  expect advice(tab)[..2] == ["Round 2", "2 of 5 timed"]
+}
+
+test "the browser asks before a reload just while something is unsaved" {
+  tab = open_new_watch()
+  tab.set_storage_full(true)
+  adjust(tab)
+  has_room_again = each(false, true)
+  tab.set_storage_full(not has_room_again)
+  wind(tab)
+  tab.reload()
+  expect tab.browser_messages().has("Leave site?") != has_room_again
+  expect (advice(tab)[0] == "Round 2") == has_room_again
+}
+
+test "being asked about a winding loses nothing that couldn't be saved" {
+  tab = open_new_watch()
+  tab.set_storage_full(true)
+  switch_check(tab)
+  time_round(tab, ["1"; 5])
+  for name in ["I’ve wound it again", "No, keep waiting"] { tab.click(name) }
+  expect advice(tab)[1] == "Running down"
+}
 
 // New has a saved reading of +1, and one of +2 that only this tab has. There's room again.
 fn open_with_unsaved_reading() -> BrowserTab {
@@ -149,19 +180,6 @@ test "at index.html, she can go to All watches to make room, and keep her unsave
   expect names(tab) == ["New"]
   tab.click("New")
   expect advice(tab)[1] == "3 of 5 timed" and tab.browser_messages().is_empty()
-}
-
-test "a discard is saved, even if this tab had no room for the spare copy and another tab had" {
-  first = open_quiet_tab()
-  save_elsewhere(first, "not a save", is_heard: false)
-  first.set_storage_full(true)
-  first.reload()
-  first.set_storage_full(false)
-  open_quiet_tab().close()
-  expect first.is_visible(css(".damage"))
-  for name in ["Discard it", "Discard"] { first.click(name) }
-  first.reload()
-  expect not first.is_visible(css(".damage"))
 }
 
 type Row = top | bottom

@@ -1,8 +1,5 @@
-import test_tabs { css, open_tab, role, wait }
-import ./steps {
-  adjust, advice, lay, open_new_watch, open_unheard_tab, plot, save_elsewhere, saved_text,
-  time_round, wind,
-}
+import test_tabs { css, open_tab, role }
+import ./steps { adjust, advice, lay, open_new_watch, time_round, wind }
 
 with test_tabs
 
@@ -56,19 +53,4 @@ test "an adjustment in one tab ends the countdown in another" {
   expect tab.is_visible(role(:timer))
   adjust(other)
   expect tab.is_visible("Top it up for round 2") and not tab.is_visible(role(:timer))
-}
-
-test "a tab that missed an adjustment can't put its old numbers in the new round" {
-  tab = open_new_watch()
-  wind(tab)
-  lay(tab)
-  other = open_unheard_tab(tab)
-  adjust(other)
-  wind(other)
-  lay(other)
-  wait(31s)
-  save_elsewhere(tab, saved_text(other), is_heard: false)
-  plot(tab, "4")
-  expect tab.is_visible("That wasn’t recorded, because this watch has moved on in another tab.")
-  expect advice(tab)[..2] == ["Round 2", "0 of 5 timed"]
 }

@@ -145,3 +145,26 @@ test "a yes discards in every tab, but only what she was asked about" {
   tab.reload()
   expect not has_notice(tab) and not has_notice(other)
 }
+
+test "saved watches that can't be read are reported, and the page still works" {
+  warning = "Something that was saved in this browser couldn’t be read, so it has been set aside."
+  tab = open_new_watch()
+  save_elsewhere(tab, "[")
+  tab.reload()
+  expect tab.is_visible(warning)
+  tab.click("Practice on Sleepy Sam")
+  expect tab.is_visible("Wind it fully")
+}
+
+test "a discard is saved, even if this tab had no room for the spare copy and another tab had" {
+  first = open_quiet_tab()
+  save_elsewhere(first, "not a save", is_heard: false)
+  first.set_storage_full(true)
+  first.reload()
+  first.set_storage_full(false)
+  open_quiet_tab().close()
+  expect first.is_visible(css(".damage"))
+  for name in ["Discard it", "Discard"] { first.click(name) }
+  first.reload()
+  expect not first.is_visible(css(".damage"))
+}

@@ -9,9 +9,10 @@ import ../rules/positions { Position }
 import ../rules/step { next_step }
 import ./asking
 import ./conclusion { Conclusion }
+import ./last_reading { LastReading }
 import ./picture { Picture }
 import ./position_strip { PositionStrip }
-import ./timing_steps { LastReading, Place, RunDown, Settle, Wind, Winding }
+import ./timing_steps { Place, RunDown, Settle, Wind, Winding }
 
 pub view Guide(watch: Watch, now: Moment, on.adjust) {
   var picked: Position? = none

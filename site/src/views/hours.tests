@@ -94,12 +94,3 @@ test "a tab that missed the check being switched on still asks before a winding"
   for name in ["I’ve wound it again", "No, keep waiting"] { tab.click(name) }
   expect advice(tab)[1] == "Running down" and saved_text(tab) == checked
 }
-
-test "being asked about a winding loses nothing that couldn't be saved" {
-  tab = open_new_watch()
-  tab.set_storage_full(true)
-  switch_check(tab)
-  time_round(tab, ["1"; 5])
-  for name in ["I’ve wound it again", "No, keep waiting"] { tab.click(name) }
-  expect advice(tab)[1] == "Running down"
-}

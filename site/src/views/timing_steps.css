@@ -1,2 +1,1 @@
 [role="timer"] { font-size: 4.6rem; font-weight: 700; font-variant-numeric: tabular-nums; line-height: 1 }
-.offers { white-space: nowrap }

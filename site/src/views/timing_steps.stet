@@ -7,8 +7,7 @@ import ../chime
 import ../rules/job { Job, Rest }
 import ../rules/positions { Position }
 import ../rules/step { Need }
-import ../rules/units { countdown, signed }
-import ../rules/wording { short_mark }
+import ../rules/units { countdown }
 import ./reading_form { ReadingForm }
 
 table how_to_lay(position: Position) -> Str {
@@ -104,34 +103,6 @@ pub view Settle(watch: Watch, rest: Rest, time_left: Duration, on.restart) {
     <button class="link" on.click={bench.perform(watch.id, :close_form)}>"Never mind"</button>
   }
   <button class="link" on.click={on.restart()}>"Bumped it? Restart the countdown"</button>
-}
-
-pub view LastReading(watch: Watch, now: Moment, on.read_again) {
-  job = watch.job
-  rest = job.last_read() else return
-  reading = job.reading_from(rest) else return
-  counts = job.round.counted(rest.kind).has(rest.position)
-  can_fix = counts and job.rest_in_hand(now) is none
-  can_read_again = job.can_read_again(now) and job.rest_in_hand(now) != rest.again()
-
-  if not can_fix and not can_read_again { return }
-
-  <div>
-    <span class="last-reading">
-      "{rest.position.label} read {signed(reading.rate)} s/day at {reading.amplitude}°"
-      if rest.kind is :next_day { " the next day" }
-      if counts { ". " } else { ", but {short_mark}. " }
-    </span>
-    <span class="offers">
-      if can_fix {
-        <button class="link" on.click={bench.perform(watch.id, :reopen)}>"Fix a typo"</button>
-      }
-      if can_fix and can_read_again { " · " }
-      if can_read_again {
-        <button class="link" on.click={on.read_again()}>"Read it again"</button>
-      }
-    </span>
-  </div>
 }
 
 // A watch that was left overnight has run down, and its amplitude would look like a fault.

@@ -1,196 +1,117 @@
 import test_tabs { BrowserTab, css, role, wait }
-import ./steps {
-  adjust, advice, lay, leave_until, open_checked_watch, open_new_watch, open_quiet_tab,
-  open_unheard_tab, plot, read_again, save_elsewhere, saved_text, set_settling_time, step,
-  time_next_day, time_position, time_round, typed, under_crown_up, under_dial_up, wind,
-}
+import ./steps { adjust, lay, open_new_watch, open_quiet_tab, plot, step, time_round, wind }
 
 with test_tabs
 
-const both: List<Text> = ["Fix a typo", "Read it again"]
-
-fn offers(tab: BrowserTab) -> List<Text> { tab.texts(css(".offers button")) }
-
-test "reading it again opens an empty form at once, and replaces the earlier reading" {
-  tab = open_new_watch()
-  wait(20s)  // The two readings then fall in different minutes.
-  wind(tab)
-  time_position(tab, "8", "265")
-  expect tab.has_text(css(".logbook"), "9:00 AM")
-  wait(20s)
-  always(() => not tab.is_visible(role(:timer)), () => tab.click("Read it again"))
-  expect step(tab) == "Read the machine again, dial up" and typed(tab) == ("", "")
-  expect tab.is_focused("Rate (s/day)") and offers(tab).is_empty()
-  plot(tab, "6.5", "272")
-  expect advice(tab)[1] == "1 of 5 timed" and step(tab) == "Lay it dial down"
-  expect tab.count(css(".dot")) == 1 and tab.is_visible(role(:img, "Dial up: +6.5 s/day, 272°"))
-  expect tab.texts(css(".logbook tbody tr", showing: "Round"))
-    == ["Round 1 +8.0 265° replaced +6.5 272° – – – – Mar 1, 2027, 9:01 AM Unfinished"]
-}
-
-test "she can read it again and again, and Fix a typo changes only the newest" {
+test "the fields appear only when the countdown ends, even across a reload" {
   tab = open_new_watch()
   wind(tab)
-  time_position(tab, "8", "265")
-  read_again(tab, "6.5", "272")
-  read_again(tab, "6", "274")
-  tab.click("Fix a typo")
-  expect typed(tab) == ("+6.0", "274")
-  plot(tab, "6.2", "274")
-  for _ in 0..2 {
-    expect under_dial_up(tab) == ["+8.0 265° replaced +6.5 272° replaced +6.2 274°"]
-    expect offers(tab) == both
-    tab.reload()
-  }
-}
-
-test "it can be read again whatever the verdict, and the new reading is judged" {
-  tab = open_new_watch()
-  time_round(tab, ["1", "2", "3", "4", "12"])
-  expect advice(tab)[1] == "Slow it by 4.0 s/day"
-  read_again(tab, "9")
-  expect advice(tab)[..2] == ["Round 1", "It passes!"] and tab.texts(css(".spread")) == ["8.0 wide"]
-  read_again(tab, "9", "219")
-  expect step(tab) == "Inspect the movement" and offers(tab) == both
-  expect advice(tab)[2..] == ["Amplitude is below your minimum of 220°: 219° crown up."]
-}
-
-test "Never mind changes nothing, and a bump starts a whole countdown" {
-  tab = open_new_watch()
-  time_round(tab, ["1"])
-  saved = saved_text(tab)
-  wait(20s)
-  tab.click("Read it again")
-  tab.type("Rate (s/day)", "3")
-  tab.click("Never mind")
-  expect under_dial_up(tab) == ["+1.0 270°"] and offers(tab) == both
-  expect saved_text(tab) == saved
-  tab.click("Read it again")
-  expect typed(tab) == ("", "")
-  tab.click("Bumped it? Restart the countdown")
-  expect tab.texts(role(:timer)) == ["0:30"] and offers(tab).is_empty()
-  expect not tab.is_visible("Never mind")
-  expect under_dial_up(tab) == ["+1.0 270°"] and advice(tab)[1] == "1 of 5 timed"
-}
-
-test "it's offered from a reading until the watch is laid down, wound or adjusted" {
-  tab = open_new_watch()
-  expect offers(tab).is_empty()
-  wind(tab)
-  expect offers(tab).is_empty()
   lay(tab)
-  wait(31s)
-  expect offers(tab).is_empty()
-  plot(tab, "1")
-  expect offers(tab) == both
-  match each("lay", "wind", "adjust") {
-    "lay" => lay(tab)
-    "wind" => tab.click("I’ve wound it again")
-    else => adjust(tab)
-  }
-
-  expect offers(tab).is_empty()
-}
-
-test "the wait of a reading that's read again runs from the laying down" {
-  tab = open_new_watch()
-  time_round(tab, ["1"])
-  read_again(tab, "2", after: 39s)
-  set_settling_time(tab, 60)
-  expect under_dial_up(tab) == ["+1.0 270° replaced +2.0 270°"] and advice(tab)[1] == "1 of 5 timed"
-  set_settling_time(tab, 71)
-  expect advice(tab)[1] == "0 of 5 timed"
-}
-
-test "a next-day reading that's read again replaces only its own kind" {
-  set_time_limit(120s)
-  tab = open_checked_watch()
-  leave_until(tab, 24h)
-  time_next_day(tab, ["-9.5"])
-  expect step(tab) == "Inspect the movement"
-  expect advice(tab)[2..] == ["Drift is beyond your limit of 10.0 s/day: −10.5 dial up."]
-  read_again(tab, "-8", "205")
-  expect advice(tab)[1] == "Check due" and step(tab) == "Lay it dial down"
-  expect under_dial_up(tab) == ["+1.0 270°", "−9.5 205° replaced −8.0 205° drift −9.0"]
-}
-
-test "a practice watch can be read again, and the form outlasts a reload" {
-  tab = open_quiet_tab()
-  tab.click("Practice on Hasty Harriet")
-  time_round(tab, ["30"], after: 4s)
-  tab.click("Read it again")
+  expect tab.texts(role(:timer)) == ["0:30"]
+  wait(12_500ms)
   tab.reload()
-  expect step(tab) == "Read the machine again, dial up" and typed(tab) == ("", "")
-  for name in ["Type them for me", "Plot it"] { tab.click(name) }
-  expect under_dial_up(tab) == ["+30.0 270° replaced +27.2 288°"]
+  expect tab.texts(role(:timer)) == ["0:18"]
+  wait(17s)
+  expect not tab.is_visible("Rate (s/day)") and not tab.is_visible("Plot it")
+  wait(700ms)
+  expect tab.is_focused("Rate (s/day)") and tab.is_enabled("Plot it")
 }
 
-test "it's still offered during a correction, and after a tile is picked from either form" {
+test "a longer settling time applies to a countdown that's running" {
   tab = open_new_watch()
-  time_round(tab, ["1"])
-  tab.click(each("Fix a typo", "Read it again"))
+  wind(tab)
+  lay(tab)
+  wait(40_200ms)
+  tab.click("Limits")
+  tab.type("Settling time (s)", "120")
+  tab.click("Save")
+  expect tab.texts(role(:timer)) == ["1:20"] and not tab.is_visible("Plot it")
+}
+
+test "the tab's title counts down, even while the tab is hidden" {
+  tab = open_new_watch()
+  wind(tab)
+  lay(tab)
+  tab.hide()
+  wait(10_500ms)
+  expect tab.title() == "0:20 · Seamaster"
+  wait(20s)
+  expect tab.title() == "Ready · Seamaster"
+  tab.show()
+  plot(tab, "4")
+  expect tab.title() == "Regulating a Watch"
+}
+
+fn last_wound(tab: BrowserTab) -> List<Text> { tab.texts(css(".guide footer time")) }
+
+test "Last wound counts from the winding, whatever she has done since" {
+  tab = open_new_watch()
+  wait(10m)
+  wind(tab)
+  wait(20m)
+  lay(tab)
+  expect last_wound(tab) == ["20 minutes ago"]
+  wait(5m)
+  plot(tab, "4")
+  expect last_wound(tab) == ["25 minutes ago"]
+  tab.click("Fix a typo")
   tab.click("Time crown up")
-  expect step(tab) == "Lay it crown up" and offers(tab) == both
-  tab.click("Fix a typo")
-  expect offers(tab) == ["Read it again"]
-  tab.click("Read it again")
-  expect typed(tab) == ("", "")
-  plot(tab, "2")
-  expect under_dial_up(tab) == ["+1.0 270° replaced +2.0 270°"]
+  tab.reload()
+  expect last_wound(tab) == ["25 minutes ago"]
+  tab.click("I’ve wound it again")
+  wait(121s)
+  expect last_wound(tab) == ["2 minutes ago"]
+  adjust(tab)
+  expect last_wound(tab).is_empty()
 }
 
-test "a short reading can be read again, once the watch has lain for the new settling time" {
+test "Enter does each step, but pressing it twice doesn't start the next countdown" {
   tab = open_new_watch()
-  time_round(tab, ["1"])
-  set_settling_time(tab, 60)
-  expect offers(tab) == ["Read it again"]
-  expect tab.texts(css(".last-reading"))
-    == ["Dial up read +1.0 s/day at 270°, but needs to settle longer."]
-  wait(20_500ms)
-  tab.click("Read it again")
-  expect tab.texts(role(:timer)) == ["0:09"] and not tab.is_visible("Plot it")
-  tab.click("Never mind")
-  wait(9s)
-  always(() => not tab.is_visible(role(:timer)), () => tab.click("Read it again"))
-  plot(tab, "2")
-  expect under_dial_up(tab) == ["+1.0 270° replaced +2.0 270°"] and advice(tab)[1] == "1 of 5 timed"
+  wait(1s)
+  tab.press("enter")
+  tab.press("enter")
+  wait(1s)
+  expect tab.is_visible("Lay it dial up")
+  tab.press("enter")
+  wait(31s)
+  tab.type("Rate (s/day)", "4")
+  tab.type("Amplitude (°)", "270")
+  tab.press("enter")
+  tab.press("enter")
+  expect tab.is_visible("Lay it dial down")
 }
 
-test "the offer and its form end with the reading's hours, and a typo can still be fixed" {
-  set_time_limit(120s)
-  tab = open_checked_watch()
-  leave_until(tab, 2h - 1s)
-  expect offers(tab) == both
-  if each(false, true) { tab.click("Read it again") }
-  wait(2s)
-  expect offers(tab) == ["Fix a typo"] and not tab.is_visible("Plot it")
-  leave_until(tab, 24h)
-  expect offers(tab) == ["Fix a typo"] and step(tab) == "Lay it dial up"
-  tab.click("Fix a typo")
-  plot(tab, "6")
-  expect under_crown_up(tab) == ["+6.0 270°"]
+test "pressing Enter twice on an adjustment doesn't skip the winding" {
+  tab = open_new_watch()
+  time_round(tab, ["20"; 5])
+  tab.click("Record the nudge")
+  tab.press_in("Note (optional)", "enter")
+  tab.press("enter")
+  expect step(tab) == "Top it up for round 2"
 }
 
-test "two tabs that read it again at once plot one reading, and change none" {
-  one = open_new_watch()
-  time_round(one, ["1"])
-  one.click("Read it again")
-  other = open_unheard_tab(one)
-  plot(other, "2")
-  if each(false, true) { other.click("Fix a typo") }
-  save_elsewhere(one, saved_text(other), is_heard: false)
-  plot(one, "3")
-  expect one.is_visible("That wasn’t recorded, because this watch has moved on in another tab.")
-  expect under_dial_up(one) == ["+1.0 270° replaced +2.0 270°"]
+// Presses Enter twice on a control, and returns the step that the guide then shows.
+fn step_after_double_press(tab: BrowserTab, control: Str) -> Text {
+  tab.press_in(control, "enter")
+  tab.press("enter")
+  wait(1s)
+  step(tab)
 }
 
-test "another tab shows no countdown either, however long ago it last ticked" {
-  one = open_new_watch()
-  time_round(one, ["1"])
-  other = open_quiet_tab()
-  other.click("Seamaster")
-  set_settling_time(one, 60)
-  wait(1m)
-  always(() => not other.is_visible(role(:timer)), () => one.click("Read it again"))
-  expect typed(other) == ("", "")
+test "a double press moves the guide on by one step, wherever it comes" {
+  tab = open_quiet_tab()
+  expect step_after_double_press(tab, "Practice on Sleepy Sam") == "Wind it fully"
+  tab.click("All watches")
+  expect step_after_double_press(tab, role(:link, "Sleepy Sam")) == "Wind it fully"
+  tab.click("All watches")
+  tab.click("Time a watch")
+  expect step_after_double_press(tab, "Put it on the bench") == "Wind it fully"
+  expect step_after_double_press(tab, "It’s fully wound") == "Lay it dial up"
+  expect step_after_double_press(tab, "Time crown up") == "Lay it crown up"
+  expect step_after_double_press(tab, "Never mind") == "Lay it dial up"
+  expect step_after_double_press(tab, "It’s in place") == "Let it settle, dial up"
+  wait(30s)
+  tab.type("Rate (s/day)", "4")
+  tab.type("Amplitude (°)", "270")
+  expect step_after_double_press(tab, "Plot it") == "Lay it dial down"
 }

@@ -1,0 +1,1 @@
+.offers { white-space: nowrap }
