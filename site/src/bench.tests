@@ -1,12 +1,12 @@
 // A tab that has work which it couldn't save.
 import json
 import random
-import test_tabs { BrowserTab, css, wait }
+import test_tabs { BrowserTab, css, role, wait }
 import ./rules/limits { everyday }
 import ./rules/units { signed }
 import ./views/steps {
-  adjust, advice, names, open_new_watch, open_quiet_tab, read_again, save_elsewhere, saved_text,
-  switch_check, time_position, time_round, wind,
+  adjust, advice, lay, names, open_new_watch, open_quiet_tab, plot, read_again, save_elsewhere,
+  saved_text, set_limit, step, switch_check, time_position, time_round, wind,
 }
 
 with test_tabs
@@ -55,6 +55,26 @@ fn open_with_unsaved_reading() -> BrowserTab {
   tab.set_storage_full(false)
   expect tab.has_text(css("body"), failure_notice)
   tab
+}
+
+test "a dismissed notice stays away while saves fail, but the browser still asks before a reload" {
+  tab = open_new_watch("New")
+  time_round(tab, ["1"])
+  tab.set_storage_full(true)
+  time_position(tab, "2")
+  expect tab.has_text(css("body"), failure_notice)
+  tab.click("Dismiss")
+  time_position(tab, "3")
+  expect not tab.has_text(css("body"), failure_notice)
+  has_room_again = each(false, true)
+  if has_room_again {
+    tab.set_storage_full(false)
+    time_position(tab, "4")
+  }
+
+  tab.reload()
+  expect tab.browser_messages().has("Leave site?") != has_room_again
+  expect advice(tab)[1] == if has_room_again { "4 of 5 timed" } else { "1 of 5 timed" }
 }
 
 test "a tab saves again once she has made room from another" {
@@ -129,6 +149,29 @@ test "if another tab changed or removed the same watch, she's told, and goes on 
   for tab in [first, second] { tab.reload() }
   expect first.texts(css("h1")) == ["New (copy)"] and rates(first) == ["+1.0", "+2.0", "+3.0"]
   if is_removed { expect names(second) == ["New (copy)"] } else { expect rates(second) == ["+9.0"] }
+}
+
+test "a watch that becomes a copy while it's settling keeps its countdown" {
+  first = open_new_watch("New")
+  time_round(first, ["1"])
+  first.set_storage_full(true)
+  time_position(first, "2")
+  lay(first)
+  first.set_storage_full(false)
+  wait(10s)
+  second = open_quiet_tab()
+  second.click("New")
+  set_limit(second, "Name or ticket number", "Ticket 88")
+  wait(200ms)
+  expect first.texts(css("h1")) == ["New (copy)"] and step(first) == "Let it settle, crown down"
+  expect first.texts(role(:timer)) == ["0:20"]
+  wait(20s)
+  plot(first, "3")
+  for tab in [first, second] { tab.reload() }
+  expect rates(first) == ["+1.0", "+2.0", "+3.0"] and rates(second) == ["+1.0"]
+  expect second.texts(css("h1")) == ["Ticket 88"]
+  first.click("All watches")
+  expect names(first) == ["New (copy)", "Ticket 88"]
 }
 
 // Only this tab has Mine, whose id another tab will give to its next watch.

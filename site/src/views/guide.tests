@@ -1,6 +1,7 @@
 import test_tabs { css, role, wait }
 import ./steps {
-  advice, lay, open_new_watch, set_settling_time, step, time_position, time_round, wind,
+  advice, lay, open_new_watch, save_elsewhere, saved_text, set_settling_time, step, time_position,
+  time_round, typed, under_dial_up, wind,
 }
 
 with test_tabs
@@ -81,4 +82,28 @@ test "a short reading's position is asked for, even if she has dropped it" {
   expect tab.is_visible("Lay it crown up")
   time_position(tab, "5", after: 61s)
   expect advice(tab)[1] == "It passes!"
+}
+
+test "the tile of the position whose form is open leaves that form as it is" {
+  (offer, logged) =
+    each(("Fix a typo", "+7.0 270°"), ("Read it again", "+1.0 270° replaced +7.0 270°"))
+  tab = open_new_watch("New")
+  time_round(tab, ["1"])
+  tab.click(offer)
+  tab.type("Rate (s/day)", "7")
+  tab.click("Time dial up again")
+  expect typed(tab).0 == "7"
+  tab.type("Amplitude (°)", "270")
+  tab.click("Plot it")
+  expect under_dial_up(tab) == [logged]
+}
+
+test "another tile ends Read it again, even if damage to the save has parted it from its reading" {
+  tab = open_new_watch()
+  time_round(tab, ["1"])
+  tab.click("Read it again")
+  save_elsewhere(tab, saved_text(tab).replace(`"position":"dial_up"`, `"position":"crown_left"`))
+  expect step(tab) == "Read the machine again, crown left"
+  tab.click("Time crown up")
+  expect step(tab) == "Lay it crown up"
 }

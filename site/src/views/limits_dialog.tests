@@ -1,5 +1,7 @@
 import test_tabs { BrowserTab, css, open_tab, role }
-import ./steps { adjust, advice, check_switch, open_new_watch, set_limit, switch_check, time_round }
+import ./steps {
+  adjust, advice, check_switch, lay, open_new_watch, set_limit, switch_check, time_round, wind,
+}
 
 with test_tabs
 
@@ -61,6 +63,28 @@ test "limits that make no sense are explained, and aren't saved" {
     tab.click("Cancel")
     expect tab.is_visible(everyday_line)
   }
+}
+
+test "mistakes are given one at a time, and a blank name and the greatest limits are accepted" {
+  tab = open_new_watch("New")
+  tab.click("Limits")
+  tab.type("Name or ticket number", "  ")
+  tab.type("Minimum amplitude (°)", "0")
+  tab.type("Settling time (s)", "3601")
+  for (mistake, field, mended) in [
+    (Mistake.amplitude, "Minimum amplitude (°)", "360"),
+    (Mistake.settling, "Settling time (s)", "3600"),
+  ] {
+    tab.click("Save")
+    expect tab.texts(css("dialog .danger")) == [mistake.message]
+    tab.type(field, mended)
+  }
+
+  tab.click("Save")
+  expect tab.texts(css("h1")) == ["Watch 1"]
+  wind(tab)
+  lay(tab)
+  expect tab.texts(role(:timer)) == ["60:00"]
 }
 
 test "a mistake's message goes however she mends it" {

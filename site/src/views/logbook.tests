@@ -6,7 +6,7 @@ import ../rules/wording { short_mark }
 import ./steps {
   adjust, advice, leave_until, open_checked_watch, open_new_watch, open_quiet_tab, plot,
   save_elsewhere, set_limit, set_settling_time, switch_check, time_next_day, time_position,
-  time_round, under_crown_up,
+  time_round, under_crown_up, wind,
 }
 
 with test_tabs
@@ -97,6 +97,22 @@ test "an earlier round keeps its pass, beside the settling time that it was judg
   set_settling_time(tab, 600)
   expect tab.texts(css(".logbook td.card-top")) == ["Unfinished", "Passed 30 s to settle"]
   expect tab.count(css(".pale")) == 5
+}
+
+test "an earlier round keeps its pass under a higher minimum amplitude, with no note or mark" {
+  tab = open_new_watch("New")
+  set_limit(tab, "Minimum amplitude (°)", "180")
+  wind(tab)
+  for rate in ["1", "2", "3", "4", "5"] { time_position(tab, rate, "200") }
+  adjust(tab)
+  set_limit(tab, "Minimum amplitude (°)", "240")
+  expect tab.texts(css(".logbook td.card-top")) == ["Unfinished", "Passed"]
+  expect tab.count(css(".logbook .beyond")) == 0
+  wind(tab)
+  time_position(tab, "1", "200")
+  expect advice(tab)[2..] == ["Amplitude is below your minimum of 240°: 200° dial up."]
+  expect tab.texts(css(".logbook .beyond")) == ["200°"]
+  expect tab.texts(css(".logbook tbody tr:first-child .beyond")) == ["200°"]
 }
 
 test "timing a position again leaves a trace, on screen and in print" {
