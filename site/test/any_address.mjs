@@ -3,24 +3,20 @@
 // may load the page afresh, since that would drop whatever couldn't be saved.
 import assert from "node:assert/strict";
 import { withPage } from "./support/chromium.mjs";
-import { click } from "./support/steps.mjs";
+import { click, text, waitFor } from "./support/steps.mjs";
 
 const addresses = ["/", "/index.html", "/a/folder/", "/a/folder/index.html", "/index.html?a=b#c"];
-const pause = (ms) => new Promise((resolve) => setTimeout(resolve, ms));
 
 await withPage(async (page) => {
   await click(page, "Time a watch");
   const origin = await page.run(() => location.origin);
-  const heading = () => page.run(() => document.querySelector("h1")?.textContent);
 
   // Makes a move, and fails unless it leads to another screen of the same loaded page.
   async function move(what, step) {
-    const before = await heading();
+    const before = await text(page, "h1");
+    const hasMoved = async () => ![before, undefined].includes(await text(page, "h1"));
     await step();
-    for (let tries = 0; [before, undefined].includes(await heading()); tries++) {
-      assert.ok(tries < 400, `${what} led nowhere`);
-      await pause(50);
-    }
+    await waitFor(hasMoved, true, `${what} led nowhere`);
     assert.ok(await page.run(() => window.isSameLoad), `${what} loaded the page afresh`);
   }
 

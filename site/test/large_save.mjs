@@ -2,26 +2,21 @@
 // Damages one watch, in a small save and in one that nearly fills the browser's real storage.
 import assert from "node:assert/strict";
 import { withPage } from "./support/chromium.mjs";
-import { click, startWatch, timePositions } from "./support/steps.mjs";
+import { readSave, saveCopies, writeSave } from "./support/save.mjs";
+import { click, count, startPracticeWatch, timePracticePositions, waitFor } from "./support/steps.mjs";
 
-// Saves copies of one watch up to this size, with one of them damaged. Returns how many are sound.
-function saveCopies(size) {
-  const key = Object.keys(localStorage).find((it) => it.endsWith("regulating-a-watch"));
-  const bench = JSON.parse(localStorage[key]);
-  const watch = bench.watches.at(-1);
-  const count = Math.floor(size / JSON.stringify(watch).length);
-  const watches = Array.from({ length: count }, (_, at) => ({ ...watch, id: count - at }));
-  const saved = JSON.stringify({ ...bench, watches, next_id: count + 1 });
-  localStorage[key] = saved.replace(/"amplitude":\d+/, '"amplitude":999');
-  return count - 1;
+async function damageNewestWatch(page) {
+  const bench = await readSave(page);
+  const [[, reading]] = bench.watches[0].job.round.readings;
+  reading.amplitude = 999;
+  await writeSave(page, bench);
 }
 
-const countWatches = () => document.querySelectorAll(".watches a").length;
 const isDamageStored = () => /amplitude\W+999/.test(Object.values(localStorage).join());
 
 await withPage(async (page) => {
-  await startWatch(page);
-  await timePositions(page, 6);
+  await startPracticeWatch(page);
+  await timePracticePositions(page, 6);
   const url = await page.run(() => location.origin);
 
   // This waits for the notice, and fails if there's none.
@@ -31,19 +26,18 @@ await withPage(async (page) => {
   }
 
   for (const size of [10_000, 4_800_000]) {
-    const sound = await page.run(saveCopies, size);
+    const sound = (await saveCopies(page, size)) - 1;
+    await damageNewestWatch(page);
     await reopenAndAsk();
     await click(page, "Cancel");
-    assert.equal(await page.run(countWatches), sound);
+    assert.equal(await count(page, ".watches a"), sound);
 
     await click(page, "Practice on Sleepy Sam");
     await reopenAndAsk();
     assert.ok(await page.run(isDamageStored), "a save should keep the damaged text");
     await click(page, "Discard");
-    await page.run(async () => {
-      while (document.querySelector(".damage")) await new Promise((done) => setTimeout(done, 20));
-    });
+    await waitFor(() => count(page, ".damage"), 0, "the notice should go");
     assert.ok(!(await page.run(isDamageStored)), "discarding should leave no copy behind");
-    assert.equal(await page.run(countWatches), sound + 1);
+    assert.equal(await count(page, ".watches a"), sound + 1);
   }
 });

@@ -2,9 +2,8 @@
 // Changes the device's clock while a watch is settling and another screen is showing.
 import assert from "node:assert/strict";
 import { withPage } from "./support/chromium.mjs";
-import { click, leap, plot, skip } from "./support/steps.mjs";
+import { click, leap, pause, plot, skip, text } from "./support/steps.mjs";
 
-const pause = (ms) => new Promise((resolve) => setTimeout(resolve, ms));
 const tickMs = 1100; // The page has looked at the clock by then.
 
 // Notes whether the form for a reading is ever drawn, however briefly.
@@ -18,8 +17,6 @@ function lookOutForForm() {
 }
 
 await withPage(async (page) => {
-  const text = (selector) => page.run((it) => document.querySelector(it)?.textContent, selector);
-
   // Lets this many seconds pass, of which only the last is waited out.
   async function wait(seconds) {
     await skip(page, seconds * 1000 - tickMs);
@@ -27,7 +24,7 @@ await withPage(async (page) => {
   }
 
   async function open(name) {
-    if (await text(".guide")) await click(page, "All watches");
+    if (await text(page, ".guide")) await click(page, "All watches");
     if (name) await click(page, name);
   }
 
@@ -35,7 +32,7 @@ await withPage(async (page) => {
   async function lay(...names) {
     for (const name of names) {
       await open(name);
-      await click(page, (await text(".guide time")) ? "I’ve wound it again" : "It’s fully wound");
+      await click(page, (await text(page, ".guide time")) ? "I’ve wound it again" : "It’s fully wound");
     }
     await skip(page, 120_000); // The clock can then go back a minute, and stay within their hours.
     for (const name of names) {
@@ -48,8 +45,8 @@ await withPage(async (page) => {
   async function stateOf(name) {
     await open(name);
     await pause(50);
-    const timer = await text('[role="timer"]');
-    return timer ? Number(timer.split(":")[1]) : text(".step h2");
+    const timer = await text(page, '[role="timer"]');
+    return timer ? Number(timer.split(":")[1]) : text(page, ".step h2");
   }
 
   for (let count = 0; count < 2; count++) {
@@ -100,5 +97,5 @@ await withPage(async (page) => {
 
   assert.ok(await page.run(() => window.sawForm));
   await plot(page, "1");
-  assert.match(await text(".advice"), /1 of 5 timed/);
+  assert.match(await text(page, ".advice"), /1 of 5 timed/);
 });

@@ -2,7 +2,8 @@
 // Times a practice watch, adjusts it, and checks by the pixels on the screen that its dots turn pale.
 import assert from "node:assert/strict";
 import { withPage } from "./support/chromium.mjs";
-import { click, startWatch, timePositions } from "./support/steps.mjs";
+import { readSave, writeSave } from "./support/save.mjs";
+import { click, startPracticeWatch, timePracticePositions } from "./support/steps.mjs";
 
 const looks = {
   light: { media: "screen", scheme: "light" },
@@ -63,20 +64,19 @@ function checkPale(look, before, [fresh, ...earlier]) {
 }
 
 // Gives each saved reading a next-day twin.
-function repeatTheNextDay() {
-  const key = Object.keys(localStorage).find((it) => it.endsWith("regulating-a-watch"));
-  const bench = JSON.parse(localStorage[key]);
+async function repeatTheNextDay(page) {
+  const bench = await readSave(page);
   const { earlier, round } = bench.watches[0].job;
   for (const each of [...earlier, round]) {
     each.limits.checks_next_day = true;
     each.next_day_readings = each.readings;
   }
-  localStorage[key] = JSON.stringify(bench);
+  await writeSave(page, bench);
 }
 
 await withPage(async (page) => {
-  await startWatch(page);
-  await timePositions(page, 6);
+  await startPracticeWatch(page);
+  await timePracticePositions(page, 6);
   const before = {};
   for (const look in looks) {
     before[look] = await readDots(page, looks[look]);
@@ -87,10 +87,10 @@ await withPage(async (page) => {
   await page.run(() => document.querySelector('dialog [type="checkbox"]').click());
   await click(page, "Start round 2");
   await click(page, "It’s fully wound");
-  await timePositions(page, 1);
+  await timePracticePositions(page, 1);
   for (const look in looks) checkPale(look, before[look], await readDots(page, looks[look]));
 
-  await page.run(repeatTheNextDay);
+  await repeatTheNextDay(page);
   await page.reload();
   await click(page, "Chime when settled"); // This waits for the page.
   for (const look in looks) {

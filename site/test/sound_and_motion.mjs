@@ -2,7 +2,8 @@
 // Checks two things that a page test can't: when the chime sounds, and which way the lever moves.
 import assert from "node:assert/strict";
 import { withPage } from "./support/chromium.mjs";
-import { click, setSettlingTime, startWatch, timePositions } from "./support/steps.mjs";
+import { readSave, writeSave } from "./support/save.mjs";
+import { click, pause, setSettlingTime, startPracticeWatch, timePracticePositions } from "./support/steps.mjs";
 
 // For each tone, this notes how many milliseconds had passed since the watch was laid down.
 function listenForTones() {
@@ -20,15 +21,12 @@ function listenForTones() {
   };
 }
 
-// Saves what a second tab would, if she chose Read it again there after this long.
-async function readAgainElsewhere(afterMs) {
-  await new Promise((resolve) => setTimeout(resolve, afterMs));
-  const key = Object.keys(localStorage).find((it) => it.endsWith("regulating-a-watch"));
-  const bench = JSON.parse(localStorage[key]);
+// Saves what a second tab would, if she chose Read it again there.
+async function readAgainElsewhere(page) {
+  const bench = await readSave(page);
   const { job } = bench.watches[0];
   job.stage = { resting: { ...job.stage.timed, is_again: true } };
-  const newValue = (localStorage[key] = JSON.stringify(bench));
-  dispatchEvent(new StorageEvent("storage", { key, newValue, storageArea: localStorage }));
+  await writeSave(page, bench, { isHeard: true });
 }
 
 // How far the lever is from the minus mark as its movement starts, and as it ends.
@@ -49,10 +47,10 @@ function leverGapsToMinus() {
 await withPage(async (page) => {
   const features = [{ name: "prefers-reduced-motion", value: "no-preference" }];
   await page.send("Emulation.setEmulatedMedia", { features });
-  await startWatch(page);
+  await startPracticeWatch(page);
   await page.run(listenForTones);
 
-  await timePositions(page, 3);
+  await timePracticePositions(page, 3);
   const tones = await page.run(() => window.tones);
   assert.equal(tones.length, 6, "three countdowns should end in two gongs each");
   assert.ok(tones.every((waited) => waited >= 1000), `it rang too soon: ${tones}`);
@@ -62,13 +60,14 @@ await withPage(async (page) => {
 
   // The page's last tick is now from before the watch had settled, and a second tab opens the form.
   await setSettlingTime(page, 4);
-  await page.run(readAgainElsewhere, 4000);
+  await pause(4000);
+  await readAgainElsewhere(page);
   for (const name of ["Type them for me", "Plot it"]) await click(page, name);
   assert.deepEqual(await page.run(() => window.tones), tones, "it rang for another tab's form");
   await setSettlingTime(page, 1);
 
   await click(page, "Chime when settled");
-  await timePositions(page, 3);
+  await timePracticePositions(page, 3);
   assert.deepEqual(await page.run(() => window.tones), tones, "it rang with the chime off");
 
   // Harriet gains, so the advice is to slow her.

@@ -1,4 +1,5 @@
-// Shows the built site in Chromium, for checks of its pixels, which a page test can't read.
+// Serves the built site and drives it in Chromium, for what a page test can't do, such as changing
+// the clock, filling real storage, going Back to a frozen tab, or checking pixels and sound.
 import { spawn } from "node:child_process";
 import { EventEmitter, once } from "node:events";
 import { mkdtemp, readFile, rm } from "node:fs/promises";
