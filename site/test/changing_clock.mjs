@@ -3,7 +3,7 @@
 import assert from "node:assert/strict";
 import { withPage } from "./support/chromium.mjs";
 import { readSave } from "./support/save.mjs";
-import { click, count, leap, pause, text, waitForForm } from "./support/steps.mjs";
+import { click, count, leap, pause, text, waitFor } from "./support/steps.mjs";
 
 const settlingMs = 3000;
 const roundingMs = 2; // The device's clock counts whole milliseconds, at each end of the wait.
@@ -15,7 +15,7 @@ async function timeCountdown(page, { afterMs, leapMs }) {
   await click(page, "Bumped it? Restart the countdown");
   await pause(afterMs);
   await leap(page, leapMs);
-  await waitForForm(page);
+  await waitFor(() => count(page, "#rate"), 1, "no form opened");
   return (await steadyTime()) - start;
 }
 

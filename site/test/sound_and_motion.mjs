@@ -3,7 +3,9 @@
 import assert from "node:assert/strict";
 import { withPage } from "./support/chromium.mjs";
 import { readSave, writeSave } from "./support/save.mjs";
-import { click, pause, setSettlingTime, startPracticeWatch, timePracticePositions } from "./support/steps.mjs";
+import {
+  click, pause, plot, setSettlingTime, startPracticeWatch, text, timePracticePositions, type,
+} from "./support/steps.mjs";
 
 // For each tone, this notes how many milliseconds had passed since the watch was laid down.
 function listenForTones() {
@@ -73,4 +75,30 @@ await withPage(async (page) => {
   // Harriet gains, so the advice is to slow her.
   const [first, last] = await page.run(leverGapsToMinus);
   assert.ok(last < first - 3, "the lever should move toward the minus");
+});
+
+// A countdown chimes only on its own watch's screen.
+await withPage(async (page) => {
+  const tones = () => page.run(() => window.tones);
+  await click(page, "Time a watch");
+  await type(page, "Name", "New");
+  await type(page, "Settling time", "3");
+  await page.run(listenForTones);
+  for (const name of ["Put it on the bench", "It’s fully wound", "It’s in place", "All watches"]) {
+    await click(page, name);
+  }
+
+  await pause(4000);
+  assert.deepEqual(await tones(), [], "it rang on the first screen");
+  assert.equal(await text(page, ".watches .badge"), "Unfinished");
+
+  await click(page, "New");
+  await pause(500);
+  assert.equal(await text(page, ".step h2"), "Read the machine, dial up");
+  await plot(page, "1");
+  assert.deepEqual(await tones(), [], "it rang for a watch that had already settled");
+
+  await click(page, "It’s in place");
+  await plot(page, "2");
+  assert.deepEqual((await tones()).map((waited) => waited >= 3000), [true, true]);
 });

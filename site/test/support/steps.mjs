@@ -26,8 +26,6 @@ export const text = async (page, selector) => (await texts(page, selector))[0];
 
 export const count = async (page, selector) => (await texts(page, selector)).length;
 
-export const waitForForm = (page) => waitFor(() => count(page, "#rate"), 1, "no form opened");
-
 // Waits for the button or link to be there and enabled.
 export function click(page, name) {
   function tryToClick(name) {
