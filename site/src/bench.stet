@@ -9,7 +9,7 @@ import ./rules/limits { Limits }
 import ./rules/loading { load }
 import ./rules/practice { Lesson }
 import ./rules/watch { Deed, Watch }
-import ./rules/watches { Bench, Moved }
+import ./rules/watches { Bench, Moved, join }
 
 const bench_key = "regulating-a-watch"
 const spare_key = "regulating-a-watch-set-aside"
@@ -102,10 +102,10 @@ action catch_up_shortly() {
 fn catch_up() {
   text = Storage.get(:unsent, bench_key)
   if text == @base_text { return }
-  combined = bench_in(text).with_unsaved(bench_in(@base_text), @saved.value)
+  joined = join(theirs: bench_in(text), base: bench_in(@base_text), ours: @saved.value)
   @base_text = text
-  @saved.set(combined.bench)
-  follow(combined.moved)
+  @saved.set(joined.bench)
+  follow(joined.moved)
 }
 
 fn bench_in(text: Text?) -> Bench { text.map(saved => load(saved)) else Bench() }

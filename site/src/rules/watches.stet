@@ -160,77 +160,94 @@ pub fn Bench.find(self, id: Int) -> Watch? {
 // An unsaved watch that's now a copy, or whose id another tab had given to a watch of its own.
 pub data Moved { old_id: Int, id: Int, is_copy: Bool }
 
-pub data Combined { bench: Bench, moved: List<Moved> }
+pub data Joined { bench: Bench, moved: List<Moved> }
 
-// It's the other tabs' work, or else this tab has it, and has worked on it if they've removed it.
-spec fn is_wanted(kept: Watch, saved: Bench, base: Bench, own: Bench) -> Bool {
-  (saved.watches.has(kept) and not base.watches.has(kept)) or any watch in own.watches {
-    identical(kept.job, watch.job)
-      and (not base.watches.has(watch) or any other in saved.watches { other.id == watch.id })
+// A join has three benches. `theirs` is what other tabs have saved, `ours` has this tab's unsaved
+// work, and `base` is the save that ours was made from.
+
+spec fn is_their_work(watch: Watch, theirs: Bench, base: Bench) -> Bool {
+  theirs.watches.has(watch) and not base.watches.has(watch)
+}
+
+// They've removed this watch of ours, and we had done nothing to it.
+spec fn is_removed_for_good(watch: Watch, theirs: Bench, base: Bench) -> Bool {
+  base.watches.has(watch) and every other in theirs.watches { other.id != watch.id }
+}
+
+// One of ours is known by its job, since the join may change its name and its id.
+spec fn belongs_in_join(kept: Watch, theirs: Bench, base: Bench, ours: Bench) -> Bool {
+  is_their_work(kept, theirs, base) or any watch in ours.watches {
+    identical(kept.job, watch.job) and not is_removed_for_good(watch, theirs, base)
   }
 }
 
-// Adds one tab's unsaved work to this bench, which other tabs have saved. That tab has `own`, and
-// made it from `base`. Where both have changed a watch, theirs stands, and its own becomes a copy.
-pub fn Bench.with_unsaved(self, base: Bench, own: Bench) -> Combined {
+// Where both sides have changed a watch, theirs stands, and ours becomes a copy.
+pub fn join(theirs: Bench, base: Bench, ours: Bench) -> Joined {
   // No unsaved reading is lost, whatever the other tabs did.
-  claim every watch in own.watches {
+  claim every watch in ours.watches {
     base.watches.has(watch) or any kept in result.bench.watches { kept.job == watch.job }
   }
 
   // Their watches stand, at the same addresses, but for those that this tab alone has touched.
-  claim every watch in @watches {
-    result.bench.watches.has(watch) or (base.watches.has(watch) and not own.watches.has(watch))
+  claim every watch in theirs.watches {
+    result.bench.watches.has(watch) or (base.watches.has(watch) and not ours.watches.has(watch))
   }
 
   // Nothing else is on the bench, so a removal is undone only for the other side's work.
-  claim every kept in result.bench.watches { is_wanted(kept, self, base, own) }
+  claim every kept in result.bench.watches { belongs_in_join(kept, theirs, base, ours) }
 
-  claim result.bench.defaults == if @defaults == base.defaults { own.defaults } else { @defaults }
+  claim result.bench.defaults
+    == if theirs.defaults == base.defaults { ours.defaults } else { theirs.defaults }
 
-  var bench = @with_undisputed(base, own), moved = List<Moved>()
-  for at, watch in reverse own.watches {
-    invariant every done in own.watches[at..] {
+  var bench = join_undisputed(theirs, base, ours), moved = List<Moved>()
+  for at, watch in reverse ours.watches {
+    invariant every done in ours.watches[at..] {
       base.watches.has(done) or any kept in bench.watches { kept.job == done.job }
     }
 
-    // It needs a place of its own if the tab added it, or if its changes haven't been taken.
     was = base.find(watch.id)
-    is_copy = was is not none
-    if was == watch or (is_copy and bench.find(watch.id) == watch) { continue }
-    id = bench.put_first(if is_copy { watch.as_copy() } else { watch })
-    if is_copy or id != watch.id { moved.push(Moved { old_id: watch.id, id, is_copy }) }
+    if was is none {
+      // We added it.
+      id = bench.put_first(watch)
+      if id != watch.id { moved.push(Moved { old_id: watch.id, id, is_copy: false }) }
+    } else if was != watch and bench.find(watch.id) != watch {
+      // We changed it, and they changed it in another way or removed it.
+      id = bench.put_first(watch.as_copy())
+      moved.push(Moved { old_id: watch.id, id, is_copy: true })
+    }
   }
 
-  Combined { bench: Bench { ..bench, next_id: max(bench.next_id, own.next_id) }, moved }
+  Joined { bench: Bench { ..bench, next_id: max(bench.next_id, ours.next_id) }, moved }
 }
 
-// Takes the tab's changes to whatever the other tabs have left as it was in `base`.
-fn Bench.with_undisputed(self, base: Bench, own: Bench) -> Bench {
-  claim every watch in @watches {
-    result.watches.has(watch) or (base.watches.has(watch) and not own.watches.has(watch))
+// Their bench, with our changes to whatever they've left as it was.
+fn join_undisputed(theirs: Bench, base: Bench, ours: Bench) -> Bench {
+  claim every watch in theirs.watches {
+    result.watches.has(watch) or (base.watches.has(watch) and not ours.watches.has(watch))
   }
 
-  claim every kept in result.watches { is_wanted(kept, self, base, own) }
+  claim every kept in result.watches { belongs_in_join(kept, theirs, base, ours) }
 
   var watches = List<Watch>()
-  for at, watch in @watches {
+  for at, watch in theirs.watches {
     invariant every kept in watches {
-      kept.id < @next_id and at > 0 and kept.id >= @watches[at - 1].id
+      kept.id < theirs.next_id and at > 0 and kept.id >= theirs.watches[at - 1].id
     }
 
     if base.find(watch.id) != watch {
       watches.push(watch)
-    } else if own.find(watch.id) is some(kept) {
+    } else if ours.find(watch.id) is some(kept) {
       watches.push(kept)
     }
   }
 
   Bench {
     watches,
-    next_id: @next_id,
-    defaults: if @defaults == base.defaults { own.defaults } else { @defaults },
-    set_aside: @set_aside.filter(text => own.set_aside.has(text) or not base.set_aside.has(text)),
+    next_id: theirs.next_id,
+    defaults: if theirs.defaults == base.defaults { ours.defaults } else { theirs.defaults },
+    set_aside: theirs.set_aside.filter(
+      text => ours.set_aside.has(text) or not base.set_aside.has(text)
+    ),
   }
 }
 

@@ -51,43 +51,43 @@ fn without(take bench: Bench, id: Int) -> Bench {
 
 test "unsaved work joins another tab's, where they changed different watches" {
   base = bench_of(["A", "B", "C", "D"])
-  combined = without(adjusted(base, 2), 4).with_unsaved(base, without(adjusted(base, 1), 3))
-  expect describe(combined.bench) == ["2 B, round 2", "1 A, round 2"] and combined.moved.is_empty()
+  joined = join(without(adjusted(base, 2), 4), base, without(adjusted(base, 1), 3))
+  expect describe(joined.bench) == ["2 B, round 2", "1 A, round 2"] and joined.moved.is_empty()
 }
 
 test "where both changed a watch, the other tab's stands, and the unsaved one becomes a copy" {
   base = bench_of(["A"])
-  own = adjusted(adjusted(base, 1), 1)
-  changed = adjusted(base, 1).with_unsaved(base, own)
+  ours = adjusted(adjusted(base, 1), 1)
+  changed = join(adjusted(base, 1), base, ours)
   expect describe(changed.bench) == ["2 A (copy), round 3", "1 A, round 2"]
-  removed = without(base, 1).with_unsaved(base, own)
+  removed = join(without(base, 1), base, ours)
   expect describe(removed.bench) == ["2 A (copy), round 3"]
   expect changed.moved == [Moved { old_id: 1, id: 2, is_copy: true }]
   expect removed.moved == changed.moved
-  expect own.with_unsaved(base, own).bench == own
+  expect join(ours, base, ours).bench == ours
 }
 
 test "an unsaved removal gives way to another tab's work on that watch" {
   base = bench_of(["A"])
-  expect adjusted(base, 1).with_unsaved(base, without(base, 1)).bench == adjusted(base, 1)
+  expect join(adjusted(base, 1), base, without(base, 1)).bench == adjusted(base, 1)
 }
 
 test "an unsaved watch keeps its id unless another tab has used it, and no id is used again" {
   base = bench_of(["A"])
-  own = without(bench_of(["A", "Mine", "Gone"]), 3)
-  var alone = adjusted(base, 1).with_unsaved(base, own)
+  ours = without(bench_of(["A", "Mine", "Gone"]), 3)
+  var alone = join(adjusted(base, 1), base, ours)
   expect describe(alone.bench) == ["2 Mine, round 1", "1 A, round 2"] and alone.moved.is_empty()
   expect alone.bench.add("Next", everyday) == 4
-  clash = bench_of(["A", "Theirs"]).with_unsaved(base, own)
+  clash = join(bench_of(["A", "Theirs"]), base, ours)
   expect describe(clash.bench) == ["3 Mine, round 1", "2 Theirs, round 1", "1 A, round 1"]
   expect clash.moved == [Moved { old_id: 2, id: 3, is_copy: false }]
 }
 
 test "unsaved defaults and discards are kept, unless another tab has set the defaults too" {
   base = Bench.restore([], none, everyday, ["old", "kept"])
-  own = Bench.restore([], none, fine, ["kept"])
-  theirs = each(everyday, vintage)
-  bench = Bench.restore([], none, theirs, ["old", "kept", "new"]).with_unsaved(base, own).bench
-  expect bench.defaults == (if theirs == everyday { fine } else { vintage })
+  ours = Bench.restore([], none, fine, ["kept"])
+  theirs = Bench.restore([], none, each(everyday, vintage), ["old", "kept", "new"])
+  bench = join(theirs, base, ours).bench
+  expect bench.defaults == (if theirs.defaults == everyday { fine } else { vintage })
   expect bench.set_aside == ["kept", "new"]
 }
