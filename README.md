@@ -141,7 +141,7 @@ These are **proved**, in site/src/rules. "Where the proofs stop", below, has the
 
 The screens can't change a saved watch themselves. They ask `bench.perform` to. So the claims in `app.stet` prove these of **every button and timer**, including any that's added later.
 
-- Nothing saves but the chime's switch and eight functions in `bench.stet`, and only a new watch starts with an empty logbook.
+- Nothing saves but the chime's switch and eight functions in `bench.stet`, `saving.stet` and `spare.stet`, and only a new watch starts with an empty logbook.
 - The time of a winding, a laying down, a reading or an adjustment is one that the clock gave.
 - A reading's rate and amplitude are the numbers that were read from text, unchanged.
 - It takes a yes to remove a watch, to start a practice watch over, or to discard what the bench has set aside.

@@ -9,6 +9,8 @@ import ./rules/job { Job }
 import ./rules/units { read_amplitude, read_rate }
 import ./rules/watch { Watch }
 import ./rules/watches { Bench }
+import ./saving
+import ./spare
 import ./views/home { Home }
 import ./views/workbench { Workbench }
 
@@ -17,8 +19,8 @@ const config = site.Config { base: "./" }
 
 // These claims cover every handler and task on the page, including any that's added later.
 
-// Only these can save. Each that changes the bench calls one method of Bench, whose claims say what
-// it keeps.
+// Only these can save. Each that changes the bench calls one function of rules/watches.stet, whose
+// claims say what it keeps.
 claim never uses Storage.set except [
   bench.add,
   bench.start_practice,
@@ -26,15 +28,15 @@ claim never uses Storage.set except [
   bench.set_defaults,
   bench.perform,
   bench.discard,
-  bench.catch_up,
-  bench.copy_to_spare,
+  saving.join_unsaved_work,
+  spare.keep,
   chime.toggle,
 ]
 
 // The bench is never started over, and a job begins only with a new watch. It takes a yes to remove
 // one, or to discard what was set aside.
-claim never uses Bench.new except [bench.saved, bench.bench_in]
-claim never uses Bench.restore except [bench.saved, bench.bench_in]
+claim never uses Bench.new except [saving.bench_in]
+claim never uses Bench.restore except [saving.bench_in]
 claim never uses Job.new except [Bench.add]
 claim before Bench.remove(_, _) { dialog.confirm returned true }
 claim before Bench.discard(_, _) { dialog.confirm returned true }

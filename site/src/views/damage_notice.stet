@@ -2,16 +2,17 @@
 import browser
 import widgets/dialog
 import ../bench
+import ../spare
 
 pub view DamageNotice() {
   fn download() {
-    Files.download(File([bench.set_aside.join("\n\n")], "watches-set-aside.txt"))
+    Files.download(File([spare.set_aside.join("\n\n")], "watches-set-aside.txt"))
   }
 
   action ask_to_discard() {
     skip if running
 
-    texts = bench.set_aside
+    texts = spare.set_aside
     is_sure = await dialog.confirm(
       "Discard what was set aside?",
       detail: "Its text will be erased. The watches on your bench will stay.",

@@ -1,5 +1,6 @@
 // Shows how the watch should lie, and the one thing to do next.
 import tab
+import ../asking
 import ../bench
 import ../rules/watch { Watch }
 import ../chime
@@ -7,7 +8,6 @@ import ../countdowns
 import ../rules/job { Rest }
 import ../rules/positions { Position }
 import ../rules/step { next_step }
-import ./asking
 import ./conclusion { Conclusion }
 import ./last_reading { LastReading }
 import ./picture { Picture }

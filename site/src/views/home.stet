@@ -2,6 +2,7 @@
 import icons { Icon }
 import locale
 import router
+import ../asking
 import ../bench
 import ../rules/positions { Position }
 import ../rules/practice { Lesson }
@@ -9,8 +10,8 @@ import ../rules/verdict { judge }
 import ../rules/waiting { Wait, is_waiting, wait_since }
 import ../rules/watch { Details, Watch }
 import ../rules/wording
+import ../spare
 import ./advice { VerdictBadge }
-import ./asking
 import ./damage_notice { DamageNotice }
 import ./hours { hours_since }
 import ./lesson_card { LessonCard }
@@ -42,7 +43,7 @@ pub view Home() {
   }
 
   <main>
-    if not bench.set_aside.is_empty() { <DamageNotice/> }
+    if not spare.set_aside.is_empty() { <DamageNotice/> }
     <section class="hero">
       <div class="pitch">
         <h1>"Regulating a Watch"</h1>

@@ -1,9 +1,13 @@
 // Asks for a yes before something is done to a watch.
 import widgets/dialog
 import widgets/toasts
-import ../bench
 
-// The caller knows the watch by its id, which can come to mean another while the question is open.
+// Counts the times that an id has come to mean another watch. A question's caller knows the watch
+// by its id, so if this changes while the question is open, a yes could be for the wrong one.
+var renumberings = 0
+
+pub fn void_open_questions() { @renumberings += 1 }
+
 pub fn confirm(
   title: Str,
   detail: Str,
@@ -11,7 +15,7 @@ pub fn confirm(
   decline: Str? = none,
   is_destructive: Bool = false,
 ) -> Bool {
-  renumberings = bench.renumberings
+  when_asked = @renumberings
   is_sure = await dialog.confirm(
     title,
     detail: detail,
@@ -20,7 +24,7 @@ pub fn confirm(
     is_destructive: is_destructive,
   )
   if not is_sure { return false }
-  if bench.renumberings == renumberings { return true }
+  if @renumberings == when_asked { return true }
   toasts.show("Nothing was done, because another tab has just changed the bench.", kind: :error)
   false
 }

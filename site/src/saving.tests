@@ -2,7 +2,7 @@
 import json
 import random
 import test_tabs { BrowserTab, css, role, wait }
-import ./rules/limits { everyday }
+import ./rules/limits { Limits, everyday }
 import ./rules/units { signed }
 import ./views/steps {
   adjust, advice, lay, names, open_new_watch, open_quiet_tab, plot, read_again, save_elsewhere,
@@ -102,7 +102,7 @@ test "a tab saves again after another has added a watch, and both watches keep t
   expect advice(second)[1] == "1 of 5 timed" and rates(second) == ["+7.0"]
 }
 
-test "a tab that missed the other's save catches up at her next change" {
+test "a tab that missed the other's save joins its work to that at her next change" {
   first = open_with_unsaved_reading()
   var theirs = load(saved_text(first))
   _ = theirs.add("Other", everyday)
