@@ -1,5 +1,4 @@
 // Shows how the watch should lie, and the one thing to do next.
-import tab
 import ../asking
 import ../bench
 import ../rules/watch { Watch }
@@ -16,7 +15,6 @@ import ./timing_steps { Place, RunDown, Settle, Wind, Winding }
 
 pub view Guide(watch: Watch, now: Moment, on.adjust) {
   var picked: Position? = none
-  var ticked_at = Clock.now()
 
   live step = next_step(watch.job, @picked, now)
 
@@ -26,27 +24,7 @@ pub view Guide(watch: Watch, now: Moment, on.adjust) {
     else => false
   }
 
-  // `ticked_at` can be a moment older than a countdown that has just begun.
-  live whole_wait = watch.job.settling_time()
-  live time_left = match @step {
-    :settle(rest) => min(watch.job.time_left(rest, @ticked_at), @whole_wait)
-    else => @whole_wait
-  }
-
-  task count_down {
-    restart on @step, tab.visible
-
-    :settle(rest) = @step else return
-    if watch.job.reading_from(rest) is not none { return }
-    loop {
-      @ticked_at = countdowns.read_clock()
-
-      // If the clock is set back, the countdown would otherwise stall until it had caught up.
-      if @ticked_at < rest.since { start_over(rest) }
-      waited = @ticked_at - rest.since
-      await sleep(waited.round_down(1s) + 1s - waited)
-    }
-  }
+  live timer = countdowns.timer(watch, @step, on.set_back: lay_again(value))
 
   action wind() {
     skip if running
@@ -71,7 +49,8 @@ pub view Guide(watch: Watch, now: Moment, on.adjust) {
     if bench.perform(watch.id, :lay(position)) is none { @picked = none }
   }
 
-  fn start_over(rest: Rest) {
+  // If it's too late for a new countdown, she has to wind, and is then sent back to this position.
+  fn lay_again(rest: Rest) {
     chime.prepare()
     @picked = if countdowns.start_over(watch, rest) { none } else { rest.position }
   }
@@ -98,7 +77,7 @@ pub view Guide(watch: Watch, now: Moment, on.adjust) {
       current={@step.position()}
       on.pick={pick(value)}
     />
-    <Picture watch={watch} step={@step} time_left={@time_left}/>
+    <Picture watch={watch} step={@step} time_left={@timer.time_left}/>
     <div class="step" tabindex="-1">
       if @step.is_for_next_day() { <span class="badge primary">"Next-day check"</span> }
       match @step {
@@ -108,8 +87,8 @@ pub view Guide(watch: Watch, now: Moment, on.adjust) {
           key={(rest.since.ms(), rest.is_again)}
           watch={watch}
           rest={rest}
-          time_left={@time_left}
-          on.restart={start_over(rest)}
+          time_left={@timer.time_left}
+          on.restart={lay_again(rest)}
         />
         :run_down(due) => <RunDown due={due}/>
         :conclude(verdict) => <Conclusion

@@ -13,7 +13,7 @@ import ../rules/wording
 import ../spare
 import ./advice { VerdictBadge }
 import ./damage_notice { DamageNotice }
-import ./hours { hours_since }
+import ./hours { ticking_clock }
 import ./lesson_card { LessonCard }
 import ./limits_dialog { LimitsDialog }
 import ./watch_drawing { WatchDrawing }
@@ -22,7 +22,7 @@ pub view Home() {
   var is_adding = false
 
   live waiting = bench.watches.filter(watch => is_waiting(watch.job))
-  live hours = hours_since(@waiting.map(watch => watch.job.wound_at))
+  live clock = ticking_clock(@waiting.map(watch => watch.job.wound_at))
 
   action start(lesson: Lesson) {
     skip if running
@@ -59,7 +59,7 @@ pub view Home() {
       <section class="stack">
         <h2>"On your bench"</h2>
         <ul class="list panel watches" tabindex="-1">
-          for watch in bench.watches { <WatchRow watch={watch} hours={@hours}/> }
+          for watch in bench.watches { <WatchRow watch={watch} clock={@clock}/> }
         </ul>
       </section>
     }
@@ -88,10 +88,10 @@ pub view Home() {
 
 fn open(id: Int) { router.push("?watch={id}") }
 
-view WatchRow(watch: Watch, hours: hours_since) {
+view WatchRow(watch: Watch, clock: ticking_clock) {
   // These are apart so that a tick of the clock doesn't judge every watch again.
   live waiting_since = if is_waiting(watch.job) { watch.job.wound_at } else { none }
-  live wait = @waiting_since.map(wound_at => wait_since(wound_at, hours.now))
+  live wait = @waiting_since.map(wound_at => wait_since(wound_at, clock.now))
 
   action ask_to_remove() {
     skip if running

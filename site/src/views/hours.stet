@@ -1,8 +1,10 @@
-// Keeps up with the clock, for what depends on the hours since a winding.
+// The present time, for what depends on the hours since a winding. A countdown needs more care, and
+// has its own timer in countdowns.stet.
 import tab
 import ../rules/kinds { Kind }
 
-pub helper hours_since(windings: List<Moment?>) {
+// It ticks only while one of `windings` has a time.
+pub helper ticking_clock(windings: List<Moment?>) {
   pub var now = Clock.now()
 
   // It looks often, since one long sleep would miss a clock that's been set, or a device that has

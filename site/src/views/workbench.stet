@@ -10,7 +10,7 @@ import ./adjustment_dialog { AdjustmentDialog }
 import ./advice { Advice }
 import ./chart { Chart }
 import ./guide { Guide }
-import ./hours { hours_since }
+import ./hours { ticking_clock }
 import ./limits_dialog { LimitsDialog }
 import ./logbook { Logbook }
 import ./practice_dialog { PracticeDialog }
@@ -18,7 +18,7 @@ import ./practice_dialog { PracticeDialog }
 pub view Workbench(watch: Watch) {
   var is_adjusting = false
 
-  live hours = hours_since([watch.job.wound_at])
+  live clock = ticking_clock([watch.job.wound_at])
 
   <main>
     <Heading watch={watch} on.adjust={@is_adjusting = true}/>
@@ -26,11 +26,11 @@ pub view Workbench(watch: Watch) {
       <Guide
         key={watch.job.round_number()}
         watch={watch}
-        now={@hours.now}
+        now={@clock.now}
         on.adjust={@is_adjusting = true}
       />
       <section class="panel stack" aria-label="Results">
-        <Advice job={watch.job} now={@hours.now}/>
+        <Advice job={watch.job} now={@clock.now}/>
         <Chart job={watch.job}/>
       </section>
     </div>
