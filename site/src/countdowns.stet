@@ -56,7 +56,7 @@ pub helper timer(watch: Watch, step: Step, on.set_back: Rest) {
     restart on step, tab.visible
 
     :settle(rest) = step else return
-    if watch.job.reading_from(rest) is not none { return }
+    if watch.job.form_for(rest) is :correction(_) { return }
     loop {
       @checked_at = start_over_if_leapt()
 

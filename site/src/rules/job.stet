@@ -16,10 +16,21 @@ pub fn Rest.again(self) -> Rest { Rest { ..self, is_again: true } }
 
 pub fn Rest.as_laid(self) -> Rest { Rest { ..self, is_again: false } }
 
-// After its reading a watch is still lying as it was, so a typo can be mended, or the machine read
-// again, without a new wait.
+// `in_hand` is a watch that isn't lying in any position. `resting` is one that's lying with a form
+// open, or with a countdown to one, and `Job.form_for` says which form. `timed` is one that's still
+// lying as it was read, so a typo can be mended, or the machine read again, without a new wait.
 pub type Stage = in_hand | resting(Rest) | timed(Rest)
 pub Stage is Json
+
+// What a rest's form is for. `another_reading` is Read it again, and comes `after` a reading from
+// the same rest unless the save has been damaged. `correction` is Fix a typo, which has no
+// countdown.
+pub type Form = first_reading | another_reading(after: Reading?) | correction(Reading)
+
+// The reading whose numbers the form opens with.
+pub fn Form.shown(self) -> Reading? {
+  if self is :correction(mistyped) { mistyped } else { none }
+}
 
 pub type Refusal = not_wound | not_settled | moved | changed | out_of_hours | loses_wait
 
@@ -163,19 +174,28 @@ pub fn Job.pick_up(edit self) {
 
 // The rest whose countdown or form she should see. An earlier version of the page may have saved
 // one that today's would have ended.
-pub fn Job.rest_in_hand(self, now: Moment) -> Rest? {
+pub fn Job.open_rest(self, now: Moment) -> Rest? {
   claim every rest: Rest { (result == rest) == @awaits(rest, now) }
 
   :resting(rest) = @stage else return none
   if not @can_use(rest) { return none }
-  if @reading_from(rest) is none and not rest.kind.covers(now - try @wound_at) { return none }
-  rest
+  if @form_for(rest) is :correction(_) { return rest }
+  if rest.kind.covers(now - try @wound_at) { rest } else { none }
+}
+
+pub fn Job.form_for(self, rest: Rest) -> Form {
+  claim (result is :another_reading(_)) == rest.is_again
+  claim result.shown()
+    == if @has_plotted(rest) { @round.newest(rest.kind).get(rest.position) } else { none }
+
+  if rest.is_again { return :another_reading(after: @reading_from(rest)) }
+  if @reading_from(rest) is some(mistyped) { :correction(mistyped) } else { :first_reading }
 }
 
 fn Job.can_use(self, rest: Rest) -> Bool {
   claim result == @has_use_for(rest)
 
-  if @reading_from(rest) is not none { return @round.counted(rest.kind).has(rest.position) }
+  if @form_for(rest) is :correction(_) { return @round.counted(rest.kind).has(rest.position) }
   @round.includes(rest.kind, rest.position) and @can_time(rest.kind, rest.since)
 }
 
@@ -188,7 +208,7 @@ pub fn Job.time_left(self, rest: Rest, now: Moment) -> Duration {
     == (waited >= @round.limits.settling_seconds * 1_000_000 or @has_plotted(rest))
 
   // A correction has had its wait, whatever the clock says now.
-  if @reading_from(rest) is not none { return 0s }
+  if @form_for(rest) is :correction(_) { return 0s }
   max(0s, @settling_time() - (now - rest.since))
 }
 
@@ -201,7 +221,7 @@ pub fn Job.countdown_at(self, now: Moment) -> Rest? {
         and now.micros() - rest.since.micros() < @round.limits.settling_seconds * 1_000_000)
   }
 
-  rest = try @rest_in_hand(now)
+  rest = try @open_rest(now)
   if @time_left(rest, now) > 0s { rest } else { none }
 }
 
@@ -245,10 +265,10 @@ pub fn Job.record(edit self, rest: Rest, rate: Rate, amplitude: Amplitude, now: 
   claim identical(@earlier, old @earlier) and @round.limits == old @round.limits
 
   if @stage != :resting(rest) or not @can_use(rest) { fail Refusal.moved }
-  if @rest_in_hand(now) is none { fail Refusal.out_of_hours }
+  if @open_rest(now) is none { fail Refusal.out_of_hours }
   if @time_left(rest, now) > 0s { fail Refusal.not_settled }
-  plotted = @reading_from(rest)
-  reading = if plotted is some(mistyped) {
+  form = @form_for(rest)
+  reading = if form is :correction(mistyped) {
     Reading { ..mistyped, rate, amplitude }
   } else {
     Reading {
@@ -260,14 +280,14 @@ pub fn Job.record(edit self, rest: Rest, rate: Rate, amplitude: Amplitude, now: 
     }
   }
 
-  @round.plot(rest.kind, rest.position, reading, plotted is not none)
+  @round.plot(rest.kind, rest.position, reading, form is :correction(_))
   @stage = :timed(rest.as_laid())
 }
 
-// The reading that this rest has already given, if it has been reopened.
+// The latest reading that this rest has given, whether or not a form is open.
 pub fn Job.reading_from(self, rest: Rest) -> Reading? {
   reading = try @round.newest(rest.kind).get(rest.position)
-  if reading.laid_at == rest.since and not rest.is_again { reading } else { none }
+  if reading.laid_at == rest.since { reading } else { none }
 }
 
 // The rest that gave the latest reading, until the watch is moved.
@@ -275,7 +295,7 @@ pub fn Job.last_read(self) -> Rest? {
   claim every rest: Rest { (result == rest) == @lies_as_read(rest) }
 
   :resting(rest) | :timed(rest) = @stage else return none
-  if @reading_from(rest.as_laid()) is none { none } else { rest.as_laid() }
+  if @reading_from(rest) is none { none } else { rest.as_laid() }
 }
 
 // Lets the latest reading be typed again, so long as it counts and the watch hasn't been moved.

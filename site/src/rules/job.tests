@@ -113,7 +113,7 @@ fn checked_job() -> Job {
 
 fn lay_dial_up(edit job: Job, since_winding: Duration) -> Rest {
   job.lay(:dial_up, at(2h + since_winding))
-  job.rest_in_hand(at(2h + since_winding)) else panic("its countdown should have begun")
+  job.open_rest(at(2h + since_winding)) else panic("its countdown should have begun")
 }
 
 test "a watch is laid down only if it can settle within a kind's hours" {

@@ -61,7 +61,7 @@ pub fn next_step(job: Job, picked: Position?, now: Moment) -> Step {
   claim never panics
 
   if job.wound_at is none { return :wind(:new_round) }
-  if job.rest_in_hand(now) is some(rest) { return :settle(rest) }
+  if job.open_rest(now) is some(rest) { return :settle(rest) }
   wait = wait_at(job, now)
   need: Need = if wait is some(:due | :missed) { :another_day } else { :full_wind }
   if picked is some(position) and job.round.includes(:full_wind, position) {

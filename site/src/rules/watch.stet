@@ -83,7 +83,7 @@ pub fn Watch.perform(edit self, deed: Deed, now: Moment) {
     :wind => not has_wait_to_lose(old @job, now)
     :lay(_) => any kind: Kind { (old @job).could_time(kind, now) }
     :record(rest, shown, _, _) => (old @job).awaits(rest, now)
-      and (old @job).reading_from(rest) == shown
+      and (old @job).form_for(rest).shown() == shown
       and (has_settled(old @job, rest.since, now) or (old @job).has_plotted(rest))
     :read_again => any rest: Rest { (old @job).could_read_again(rest, now) }
     else => true
@@ -201,7 +201,10 @@ pub fn Watch.perform(edit self, deed: Deed, now: Moment) {
     :lay(position) => @job.lay(position, now)
     :pick_up => @job.pick_up()
     :record(rest, shown, rate, amplitude) => {
-      if @job.stage == :resting(rest) and @job.reading_from(rest) != shown { fail Refusal.changed }
+      if @job.stage == :resting(rest) and @job.form_for(rest).shown() != shown {
+        fail Refusal.changed
+      }
+
       @job.record(rest, rate, amplitude, now)
     }
     :reopen => @job.reopen()

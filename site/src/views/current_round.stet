@@ -1,4 +1,4 @@
-// The chart's lines for the round in hand. Rings show where a slide of the regulator would put the
+// The chart's lines for the current round. Rings show where a slide of the regulator would put the
 // dots, and she can drag them, which makes it plain why a wide cluster will never fit.
 import ../rules/kinds { Kind }
 import ../rules/positions { Position }

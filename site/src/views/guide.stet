@@ -63,8 +63,11 @@ pub view Guide(watch: Watch, now: Moment, on.adjust) {
   // A pick ends a countdown. A watch that has been read stays as it lies until she lays it down.
   fn pick(position: Position) {
     if @step.position() == position { return }
-    if @step is :settle(_) {
-      bench.perform(watch.id, if watch.job.last_read() is none { :pick_up } else { :close_form })
+    if @step is :settle(rest) {
+      match watch.job.form_for(rest) {
+        :first_reading | :another_reading(none) => bench.perform(watch.id, :pick_up)
+        :another_reading(_) | :correction(_) => bench.perform(watch.id, :close_form)
+      }
     }
 
     @picked = position
@@ -84,7 +87,7 @@ pub view Guide(watch: Watch, now: Moment, on.adjust) {
         :wind(need) => <Wind key={need} job={watch.job} need={need} on.done={wind()}/>
         :place(_, position) => <Place key={position} position={position} on.done={lay(position)}/>
         :settle(rest) => <Settle
-          key={(rest.since.ms(), rest.is_again)}
+          key={rest}
           watch={watch}
           rest={rest}
           time_left={@timer.time_left}

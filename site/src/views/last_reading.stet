@@ -9,8 +9,9 @@ pub view LastReading(watch: Watch, now: Moment, on.read_again) {
   rest = job.last_read() else return
   reading = job.reading_from(rest) else return
   counts = job.round.counted(rest.kind).has(rest.position)
-  can_fix = counts and job.rest_in_hand(now) is none
-  can_read_again = job.can_read_again(now) and job.rest_in_hand(now) != rest.again()
+  open_form = job.open_rest(now).map(open => job.form_for(open))
+  can_fix = counts and open_form is none
+  can_read_again = job.can_read_again(now) and open_form is not some(:another_reading(_))
 
   if not can_fix and not can_read_again { return }
 

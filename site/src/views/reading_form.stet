@@ -19,7 +19,7 @@ table explain(refusal: Refusal) -> Str {
 }
 
 pub view ReadingForm(watch: Watch, rest: Rest) {
-  var shown = watch.job.reading_from(rest)
+  var shown = watch.job.form_for(rest).shown()
   var typed_rate = @shown.map(it => signed(it.rate)) else ""
   var typed_amplitude = @shown.map(it => "{it.amplitude}") else ""
   var wrong: Field? = none

@@ -77,17 +77,18 @@ pub view Settle(watch: Watch, rest: Rest, time_left: Duration, on.restart) {
   }
 
   name = rest.position.label.lower_ascii()
+  form = watch.job.form_for(rest)
 
   <title>"{if @is_waiting { countdown(time_left) } else { "Ready" }} · {watch.name}"</title>
   <h2 aria-live="polite">
     if @is_waiting {
       "Let it settle, {name}"
-    } else if rest.is_again {
-      "Read the machine again, {name}"
-    } else if watch.job.reading_from(rest) is none {
-      "Read the machine, {name}"
     } else {
-      "Correct the {name} reading"
+      match form {
+        :first_reading => "Read the machine, {name}"
+        :another_reading(_) => "Read the machine again, {name}"
+        :correction(_) => "Correct the {name} reading"
+      }
     }
   </h2>
 
@@ -95,11 +96,11 @@ pub view Settle(watch: Watch, rest: Rest, time_left: Duration, on.restart) {
   if @is_waiting {
     <div role="timer">{countdown(time_left)}</div>
   } else {
-    <ReadingForm key={watch.job.reading_from(rest)} watch={watch} rest={rest}/>
+    <ReadingForm key={form.shown()} watch={watch} rest={rest}/>
   }
 
   // On a phone, a double tap on Read it again lands on the first of these, so that one is harmless.
-  if rest.is_again {
+  if form is :another_reading(_) {
     <button class="link" on.click={bench.perform(watch.id, :close_form)}>"Never mind"</button>
   }
   <button class="link" on.click={on.restart()}>"Bumped it? Restart the countdown"</button>
