@@ -1,4 +1,4 @@
-// Puts a round's verdict into words.
+// Puts limits, hours and a round's verdict into words.
 import ./kinds { Kind }
 import ./limits { Limits }
 import ./positions { Position }
@@ -9,13 +9,31 @@ import ./waiting { Wait }
 
 pub const short_mark = "needs to settle longer"
 
-pub fn check_limits(limits: Limits) -> List<Text> {
+// All that a watch's heading says of its limits, a phrase for each.
+pub fn describe_limits(limits: Limits) -> List<Text> {
+  phrases: List<Text> = [
+    "{signed(limits.band.low)} to {signed(limits.band.high)} s/day",
+    "at least {limits.min_amplitude}°",
+    limits.positions.size.with_noun("position", "positions"),
+    describe_settling(limits),
+  ]
+  phrases + describe_next_day(limits)
+}
+
+pub fn describe_settling(limits: Limits) -> Text { "{limits.settling_seconds} s to settle" }
+
+pub fn describe_next_day(limits: Limits) -> List<Text> {
   if not limits.checks_next_day { return [] }
   [
     "next day at least {limits.min_next_day_amplitude}°",
     "drift up to {unsigned(limits.max_drift)} s/day",
   ]
 }
+
+// These are for a Kind's times, which are all whole hours.
+pub fn hours(time: Duration) -> Text { (time / 1h).with_noun("hour", "hours") }
+
+pub fn span_of_hours(kind: Kind) -> Text { "{kind.opens / 1h} to {hours(kind.closes)}" }
 
 pub fn headline(round: Round) -> Text {
   match judge(round) {

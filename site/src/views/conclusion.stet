@@ -2,6 +2,7 @@
 import ../rules/job { Job }
 import ../rules/units { signed }
 import ../rules/verdict { Faults, Verdict }
+import ../rules/wording { span_of_hours }
 
 pub view Conclusion(job: Job, verdict: Verdict, on.adjust) {
   match verdict {
@@ -20,7 +21,7 @@ pub view Conclusion(job: Job, verdict: Verdict, on.adjust) {
       if not job.round.missing(:full_wind).is_empty() {
         <p>"The tiles above will time the rest, if you’d like to see them first."</p>
       } else if job.takes(:next_day) and not job.round.missing(:next_day).is_empty() {
-        <p>"The tiles above will time the rest, from 24 to 28 hours after winding."</p>
+        <p>"The tiles above will time the rest, from {span_of_hours(:next_day)} after winding."</p>
       }
       <button class="primary big" on.click={on.adjust()}>"Record the repair"</button>
     }

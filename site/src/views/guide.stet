@@ -5,8 +5,10 @@ import ../rules/watch { Watch }
 import ../chime
 import ../countdowns
 import ../rules/job { Rest }
+import ../rules/kinds { Kind }
 import ../rules/positions { Position }
 import ../rules/step { next_step }
+import ../rules/wording { hours }
 import ./conclusion { Conclusion }
 import ./last_reading { LastReading }
 import ./picture { Picture }
@@ -34,7 +36,8 @@ pub view Guide(watch: Watch, now: Moment, on.adjust) {
     if bench.perform(watch.id, :wind) != :loses_wait { return }
     is_sure = await asking.confirm(
       "Record a winding?",
-      detail: "The 24 hours until its next-day check will start over. Your readings all stay.",
+      detail: "The {hours(Kind.next_day.opens)} until its next-day check will start over. "
+        + "Your readings all stay.",
       accept: "Yes, I’ve wound it",
       decline: "No, keep waiting",
     )

@@ -2,9 +2,11 @@
 import widgets/dialog
 import ../bench
 import ../rules/draft { Draft, Mistake }
+import ../rules/kinds { Kind }
 import ../rules/limits { everyday, fine, vintage }
 import ../rules/positions { Position }
 import ../rules/watch { Details }
+import ../rules/wording { hours }
 
 pub view LimitsDialog(
   title: Str,
@@ -113,7 +115,7 @@ view Positions(edit draft: Draft) {
 view NextDayCheck(edit draft: Draft) {
   <label>
     <input type="checkbox" role="switch" checked={edit @draft.checks_next_day}/>
-    "Next-day check, 24 hours after winding"
+    "Next-day check, {hours(Kind.next_day.opens)} after winding"
   </label>
   <div class="numbers">
     <label>

@@ -9,7 +9,7 @@ import ../rules/limits { Limits }
 import ../rules/positions { Position }
 import ../rules/round { Round }
 import ../rules/verdict { judge }
-import ../rules/wording { check_limits, short_mark }
+import ../rules/wording { describe_next_day, describe_settling, short_mark }
 import ./advice { VerdictBadge }
 import ./figures { Drift, Figures, ReplacedFigures, UncountedFigures }
 
@@ -89,10 +89,10 @@ pub view Logbook(job: Job) {
 view VerdictCell(round: Round, current: Limits) {
   <VerdictBadge verdict={judge(round)}/>
   if round.limits.settling_seconds != current.settling_seconds {
-    <div class="muted"><small>"{round.limits.settling_seconds} s to settle"</small></div>
+    <div class="muted"><small>{describe_settling(round.limits)}</small></div>
   }
-  if check_limits(round.limits) != check_limits(current) {
-    for limit in check_limits(round.limits) { <div class="muted"><small>{limit}</small></div> }
+  if describe_next_day(round.limits) != describe_next_day(current) {
+    for limit in describe_next_day(round.limits) { <div class="muted"><small>{limit}</small></div> }
     if not round.limits.checks_next_day {
       <div class="muted"><small>"no next-day check"</small></div>
     }

@@ -5,9 +5,11 @@ import ../bench
 import ../rules/watch { Watch }
 import ../chime
 import ../rules/job { Job, Rest }
+import ../rules/kinds { Kind }
 import ../rules/positions { Position }
 import ../rules/step { Need }
 import ../rules/units { countdown }
+import ../rules/wording { hours }
 import ./reading_form { ReadingForm }
 
 table how_to_lay(position: Position) -> Str {
@@ -22,11 +24,15 @@ table how_to_lay(position: Position) -> Str {
 pub view Wind(job: Job, need: Need, on.done) {
   if need is :another_day {
     <h2>"Wind it, and wait another day"</h2>
-    <p>"A next-day reading has to be plotted by 28 hours after winding. Your readings all stay."</p>
+    <p>
+      "A next-day reading has to be plotted by {hours(Kind.next_day.closes)} after winding. "
+      "Your readings all stay."
+    </p>
   } else if need is :full_wind {
     <h2>"Wind it again"</h2>
     <p>
-      "A full-wind reading has to be plotted within 2 hours of winding. Your readings all stay."
+      "A full-wind reading has to be plotted within {hours(Kind.full_wind.closes)} of winding. "
+      "Your readings all stay."
     </p>
   } else if job.earlier.is_empty() {
     <h2>"Wind it fully"</h2>
@@ -39,8 +45,10 @@ pub view Wind(job: Job, need: Need, on.done) {
 }
 
 pub view RunDown(due: Moment) {
+  leeway = hours(Kind.next_day.closes - Kind.next_day.opens)
+
   <h2>"Let it run, without winding"</h2>
-  <p>"Come back on {locale.date_time(due)}, or up to 4 hours later. You can close this page."</p>
+  <p>"Come back on {locale.date_time(due)}, or up to {leeway} later. You can close this page."</p>
 }
 
 pub view Place(position: Position, on.done) {

@@ -4,8 +4,7 @@ import ../bench
 import ../rules/watch { Details, Watch }
 import ../chime
 import ../rules/limits { Limits }
-import ../rules/units { signed }
-import ../rules/wording { check_limits }
+import ../rules/wording { describe_limits }
 import ./adjustment_dialog { AdjustmentDialog }
 import ./advice { Advice }
 import ./chart { Chart }
@@ -95,19 +94,9 @@ view ChimeSwitch() {
   </button>
 }
 
-fn describe(limits: Limits) -> List<Text> {
-  words: List<Text> = [
-    "{signed(limits.band.low)} to {signed(limits.band.high)} s/day",
-    "at least {limits.min_amplitude}°",
-    limits.positions.size.with_noun("position", "positions"),
-    "{limits.settling_seconds} s to settle",
-  ]
-  words + check_limits(limits)
-}
-
 view LimitsLine(limits: Limits) {
   <p class="limits">
-    for index, limit in describe(limits) key index {
+    for index, limit in describe_limits(limits) key index {
       if index > 0 { " · " }
       <span>{limit}</span>
     }
