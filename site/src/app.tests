@@ -1,4 +1,5 @@
-// The page as a whole: several watches, older saves, a small screen and a careless hand.
+// The page as a whole: the example, several watches, older saves, a small screen and a careless
+// hand.
 import json
 import test_tabs { BrowserTab, css, wait }
 import ./views/steps {
@@ -12,6 +13,17 @@ const first_bench: Str = embed "golden/first_bench.json"
 
 // This was saved before there was a check. Its crown up reading came 25 hours after the winding.
 const passed_bench: Str = embed "golden/passed_bench.json"
+
+test "the example in README.md runs as shown" {
+  tab = open_new_watch("Seamaster")
+  expect tab.is_visible("−5.0 to +10.0 s/day · at least 220° · 5 positions · 30 s to settle")
+  time_round(tab, ["24", "22", "16", "18", "20"])
+  expect advice(tab)[1] == "Slow it by 17.5 s/day"
+  for name in ["Record the nudge", "Start round 2"] { tab.click(name) }
+  expect tab.count(css(".pale")) == 5
+  time_round(tab, ["6", "4", "−2", "0", "2"])
+  expect advice(tab)[1] == "It passes!" and tab.is_visible("Print its timing sheet")
+}
 
 test "two watches that are timed at once, in two tabs, keep their own rounds" {
   one = open_new_watch("Seamaster")
